@@ -1,5 +1,7 @@
-import ./lexicon
+import io
+import ./stanza { Stanza }
 
 fn main() {
-  for image in lexicon.Image.all { Console.print(image.words().join(" ")) }
+  stanza = Stanza([io.read_stdin().utf8_lossy()])
+  Console.print("{stanza.images}")
 }

@@ -1,0 +1,73 @@
+// Reads a stanza's words, and from those its images, season and place.
+import unicode
+import ./lexicon { Image, Place, Season, image_named }
+
+pub type Stanza {
+  pub readonly lines: List<Text>,
+  pub readonly words: List<Text>,
+  pub readonly images: List<Image>,  // Each comes once, in the order of its first mention.
+}
+  // The rules of the game look at `images`, so it has to be just what the words name.
+  claim every word in @words {
+    if image_named(word) is some(image) { @images.has(image) }
+  }
+  claim every image in @images {
+    any word in @words { image_named(word) == image }
+  }
+
+pub fn Stanza.new(lines: [Text]) -> Stanza {
+  claim result.lines == lines
+
+  words = lines.flat_map(line => split_words(line))
+  var images = List<Image>()
+  for word in words {
+    if image_named(word) is some(image) { images.push_unique(image) }
+  }
+
+  Stanza { lines, words, images }
+}
+
+fn is_word_char(c: Char) -> Bool {
+  unicode.is_letter(c)
+    or unicode.is_digit(c)
+    or unicode.category(c) is :nonspacing_mark | :spacing_mark
+    or c == '\''
+}
+
+// Quotation marks and a possessive ending aren't part of a word, but the apostrophe in "don't" is.
+fn bare_word(token: Str) -> Str {
+  var word = token.trim_chars("'")
+  while word.strip_suffix("'s") is some(owner) { word = owner.trim_chars("'") }
+  word
+}
+
+fn split_words(line: Str) -> List<Text> {
+  plain = unicode.lower(line).replace("’", "'")
+  var words = List<Text>()
+  for token in unicode.split_where(plain, c => not is_word_char(c)) {
+    word = bare_word(token)
+    if not word.is_empty() { words.push(word) }
+  }
+
+  words
+}
+
+// The first word that the stanza uses for one of its images.
+pub fn Stanza.word_for(self, image: Image) -> Text {
+  require @images.has(image)
+
+  @words.first_where(word => image_named(word) == image) else panic("every image has a word")
+}
+
+// A season that's named outright wins, so that "snow in spring" is a spring stanza.
+pub fn Stanza.season(self) -> Season? {
+  if @images.first_where(image => image.names_season()) is some(named) { return named.season }
+  commonest(@images.filter_map(image => image.season))
+}
+
+pub fn Stanza.place(self) -> Place? { commonest(@images.filter_map(image => image.place)) }
+
+// A tie goes to the one that comes first.
+fn commonest<T: Equal + Copy>(tags: [T]) -> T? {
+  tags.max_by(tag => tags.count(each => each == tag))
+}
