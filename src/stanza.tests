@@ -1,4 +1,4 @@
-fn verse(text: Str) -> Stanza { Stanza(text.split('/').map(line => "{line}")) }
+import ./helpers { verse }
 
 test "reads the season, place and images" {
   stanza = verse("An old pond/a frog jumps in—/the sound of water")

@@ -1,0 +1,80 @@
+// What joins a stanza to the one before it.
+import ./lexicon { Association, Image, image_named }
+import ./stanza { Stanza }
+
+// An image in the earlier stanza and one in the later, which both call the same thing to mind.
+pub data Pairing { earlier: Image, later: Image, association: Association }
+
+pub type Link =
+  | paired(Pairing)
+  | echoed(Text)  // Both stanzas have this word, which isn't on the word list.
+
+// The rule for a link, as the claims use it.
+pub spec fn is_linked(before: Stanza, after: Stanza) -> Bool {
+  share_association(before.images, after.images)
+    or any word in before.words { is_catchword(word, before) and after.words.has(word) }
+}
+
+spec fn share_association(before: [Image], after: [Image]) -> Bool {
+  any earlier in before {
+    any later in after {
+      any association in earlier.associations { later.associations.has(association) }
+    }
+  }
+}
+
+spec fn is_pairing_of(pairing: Pairing, before: [Image], after: [Image]) -> Bool {
+  before.has(pairing.earlier)
+    and pairing.earlier.associations.has(pairing.association)
+    and after.has(pairing.later)
+    and pairing.later.associations.has(pairing.association)
+}
+
+// Returns the link that's most worth pointing out.
+pub fn find_link(before: Stanza, after: Stanza) -> Link? {
+  claim (result is not none) == is_linked(before, after)
+  claim if result is some(:paired(pairing)) { is_pairing_of(pairing, before.images, after.images) }
+  claim if result is some(:echoed(word)) { before.words.has(word) and after.words.has(word) }
+
+  if closest_pairing(before.images, after.images) is some(pairing) { return :paired(pairing) }
+
+  later_words = Set.of(after.words)
+  echo = try before.words.first_where(word => later_words.has(word) and is_catchword(word, before))
+  :echoed(echo)
+}
+
+pub fn closest_pairing(before: [Image], after: [Image]) -> Pairing? {
+  claim (result is not none) == share_association(before, after)
+  claim if result is some(pairing) { is_pairing_of(pairing, before, after) }
+
+  earlier = try before.max_by(image => best_closeness(image, after))
+  later = try after.max_by(image => closeness(earlier, image))
+  association = try earlier.associations.first_where(each => later.associations.has(each))
+  Pairing { earlier, later, association }
+}
+
+fn best_closeness(earlier: Image, after: [Image]) -> Int {
+  claim (result > 0) == any later in after { closeness(earlier, later) > 0 }
+
+  after.map(later => closeness(earlier, later)).max() else 0
+}
+
+// Two images are closer the more they have in common. Merely repeating one is the weakest link.
+pub fn closeness(earlier: Image, later: Image) -> Int {
+  claim (result > 0) == any each in earlier.associations { later.associations.has(each) }
+
+  in_common = earlier.associations.count(each => later.associations.has(each))
+  if earlier == later { min(in_common, 1) } else { 2 * in_common }
+}
+
+const small_words: Str = embed "small_words.txt"
+const small_word_set: Set<Text> = Set.of(small_words.words().map(word => "{word}"))
+
+// Whether a word, such as "the", says too little for two stanzas to be linked by it.
+pub fn is_small(word: Str) -> Bool { small_word_set.has(word) }
+
+// Whether repeating one of a stanza's words makes a link to it. A small word counts only if the
+// stanza has no image, so that even "and so it is" can be answered.
+pub fn is_catchword(word: Str, stanza: Stanza) -> Bool {
+  image_named(word) is none and (stanza.images.is_empty() or not is_small(word))
+}
