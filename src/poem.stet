@@ -1,0 +1,90 @@
+// The chain of stanzas, and the rules for adding to it. Stanzas are counted from 0 here.
+import ./lexicon { Image, image_named }
+import ./link { find_link, is_linked }
+import ./stanza { Stanza }
+
+pub type Poet = human | partner
+
+// The human opens, and then the poets take turns.
+pub fn poet_of(at: Int) -> Poet {
+  if at % 2 == 0 { :human } else { :partner }
+}
+
+pub type Poem { pub readonly stanzas: List<Stanza> }
+  // Each of the partner's stanzas links to the one just before it.
+  claim every at in 1..@stanzas.size {
+    if at % 2 == 1 { is_linked(@stanzas[at - 1], @stanzas[at]) }
+  }
+  // It shares no image with the one before that.
+  claim every at in 2..@stanzas.size {
+    if at % 2 == 1 {
+      not @stanzas[at].images.any(image => @stanzas[at - 2].images.has(image))
+    }
+  }
+  // Between any two uses of an image, there are at least as many stanzas as it rests for.
+  claim every later in 0..@stanzas.size {
+    every earlier in 0..later {
+      every image in @stanzas[later].images {
+        if @stanzas[earlier].images.has(image) { later - earlier - 1 >= image.rest }
+      }
+    }
+  }
+
+pub fn Poem.new() -> Poem { Poem { stanzas: [] } }
+
+// The stanza that the next one has to turn away from.
+pub fn Poem.last_but_one(self) -> read Stanza? { @stanzas.get(@stanzas.size - 2) }
+
+spec fn Poem.is_resting(self, image: Image) -> Bool {
+  any at in 0..@stanzas.size {
+    @stanzas[at].images.has(image) and @stanzas.size - at <= image.rest
+  }
+}
+
+// How many more stanzas the image has to stay out of.
+pub fn Poem.rest_left(self, image: Image) -> Size {
+  claim (result > 0) == @is_resting(image)
+
+  for gap in 0..min(image.rest, @stanzas.size) {
+    if @stanzas[@stanzas.size - 1 - gap].images.has(image) { return image.rest - gap }
+  }
+
+  0
+}
+
+pub type Fault =
+  | resting(Image)
+  | no_link            // Only the partner is held to this.
+  | looks_back(Image)  // The same goes for this.
+
+// Why the stanza can't come next, if it can't.
+pub fn Poem.fault(self, stanza: Stanza) -> Fault? {
+  // The human's stanza is faulted exactly when it has a resting image.
+  claim if @stanzas.size % 2 == 0 {
+    (result is not none) == stanza.images.any(image => @is_resting(image))
+  }
+
+  // What's called the human's fault is always a word on the list, and never an unknown one.
+  claim if @stanzas.size % 2 == 0 and result is some(fault) {
+    fault is :resting(image)
+      and @is_resting(image)
+      and any word in stanza.words { image_named(word) == image }
+  }
+
+  if stanza.images.first_where(image => @rest_left(image) > 0) is some(image) {
+    return :resting(image)
+  }
+
+  if poet_of(@stanzas.size) == :human { return none }
+  if find_link(@stanzas[@stanzas.size - 1], stanza) is none { return :no_link }
+  left_behind = try @last_but_one()
+  :looks_back(try stanza.images.first_where(image => left_behind.images.has(image)))
+}
+
+pub fn Poem.add(edit self, take stanza: Stanza) {
+  claim succeeds == ((old self).fault(old stanza) is none)
+  claim @stanzas == if succeeds { old @stanzas + [old stanza] } else { old @stanzas }
+
+  if @fault(stanza) is some(fault) { fail fault }
+  @stanzas.push(stanza)
+}
