@@ -1,0 +1,65 @@
+import ./helpers { poem_of, verse }
+
+test "the finished chain has every stanza, and a note on every link and shift" {
+  poem = poem_of([
+    "an old pond/a frog jumps in",
+    "a bell from across the lake",
+    "geese over the rainy street",
+    "a letter in the drizzle",
+    "zeppelin traffic",
+  ])
+  expect finished_chain(poem).join("\n") == """
+
+    ~ The finished chain ~
+
+      1  an old pond
+         a frog jumps in
+
+      2      a bell from across the lake
+
+      3  geese over the rainy street
+
+      4      a letter in the drizzle
+
+      5  zeppelin traffic
+
+    ~ Links and shifts ~
+
+      1  Yours: spring · the waterside · pond, frog
+         It sets the verse aloft.
+
+      2  Mine: no season · the waterside · bell, lake (pond)
+         Link: “bell” answers “frog” through a sound that carries.
+         Shift: there's nothing to leave behind yet.
+
+      3  Yours: autumn · the town · geese (goose), rainy, street (city)
+         Link: a leap, by a thread that my word list doesn't have.
+         Shift: leaves behind “pond” and “frog” in stanza 1,
+                moving from spring to autumn, and from the waterside to the town.
+
+      4  Mine: no season · letter, drizzle (rain)
+         Link: “letter” answers “geese” through word from afar.
+         Shift: leaves behind “bell” and “lake” in stanza 2,
+                moving away from the waterside.
+
+      5  Yours: no season · the town · traffic (city)
+         Link: a leap, by a thread that my word list doesn't have.
+         Shift: circles back to “street” in stanza 3,
+                moving away from autumn.
+    """
+}
+
+test "a repeated word is explained as one, on the list or not" {
+  word = each("rain", "zeppelin")
+  expect link_note(verse(word), verse(word)) == "Link: “{word}” is caught and carried on."
+}
+
+test "unknown words are described without blame" {
+  expect reading(verse("zeppelin")) == "words beyond my list, and welcome"
+  expect shift_note(verse("zeppelin"), 1, verse("zeppelin"))
+    == ["Shift: stanza 1 has no tagged image to leave behind."]
+}
+
+test "a stanza can't send commands to the terminal" {
+  expect labeled(0, false, ["a\u{1b}[2Jb"]) == ["  1  a\u{fffd}[2Jb"]
+}
