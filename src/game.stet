@@ -1,0 +1,94 @@
+// The conversation: it takes the human's lines one at a time, and returns the lines to print.
+import unicode
+import ./commentary
+import ./lexicon { Image }
+import ./partner { Partner }
+import ./poem { Poem }
+import ./stanza { Stanza }
+
+// In a round, each poet writes one stanza.
+pub type Rounds = Int where it >= 1, "has to be at least 1"
+
+pub type Game {
+  poem: Poem,
+  partner: Partner,
+  rounds: Rounds,
+  draft: List<Text> = [],  // The lines of the stanza that's being typed.
+  was_ended: Bool = false,
+}
+
+const help: Str = embed "help.txt"
+
+pub fn Game.new(rounds: Rounds, seed: Int) -> Game {
+  Game { poem: Poem(), partner: Partner(seed), rounds }
+}
+
+pub fn Game.greeting(self) -> List<Text> { ["~ Keep the Verse Aloft ~", "", help] + @invitation() }
+
+pub fn Game.is_over(self) -> Bool { @was_ended or @poem.stanzas.size / 2 >= @rounds }
+
+pub fn Game.hear(edit self, typed: Str) -> List<Text> {
+  line = unicode.trim(typed)
+  if line.starts_with("/") { return @obey(line) }
+  if not line.is_empty() {
+    @draft.push(line)
+    return []
+  }
+
+  if @draft.is_empty() { return [] }
+  response = @play_draft()
+  if @is_over() { response } else { response + [""] + @invitation() }
+}
+
+// A stanza that's still being typed is played as it stands.
+pub fn Game.finish(edit self) -> List<Text> {
+  response = if @draft.is_empty() { List<Text>() } else { @play_draft() }
+  if @poem.stanzas.is_empty() { return response + ["No verse today. The page will keep."] }
+  response + commentary.finished_chain(@poem)
+}
+
+fn Game.obey(edit self, command: Str) -> List<Text> {
+  match command.lower_ascii() {
+    "/end" => {
+      @was_ended = true
+      []
+    }
+    "/help" => [help]
+    else => ["I don't have that command. /help lists the ones that I do."]
+  }
+}
+
+fn Game.invitation(self) -> List<Text> {
+  is_last = @poem.stanzas.size / 2 + 1 == @rounds
+  turn = "Stanza {@poem.stanzas.size + 1} is yours{if is_last { ", and your last" } else { "" }}."
+  rests = Image.all
+    .filter(image => @poem.rest_left(image) > 0)
+    .map(image => "{image.name} (back in stanza {@back_at(image)})")
+  if rests.is_empty() { [turn] } else { [turn, "Resting: {rests.join(", ")}."] }
+}
+
+// The number of the first stanza that may use the image again.
+fn Game.back_at(self, image: Image) -> Int { @poem.stanzas.size + 1 + @poem.rest_left(image) }
+
+fn Game.play_draft(edit self) -> List<Text> {
+  stanza = Stanza(replace(edit @draft, []))
+  if stanza.words.is_empty() { return ["I need a word to catch. Any word will do."] }
+  @poem.add(stanza) catch fault {
+    if fault is not :resting(_) { panic("only rests bind the human") }
+    return @handed_back(stanza)
+  }
+
+  reply = @partner.reply(@poem)
+  @poem.add(reply) catch fault { panic("the partner's reply broke a rule: {fault}") }
+
+  ["     ({commentary.reading(stanza)})", ""]
+    + commentary.labeled(@poem.stanzas.size - 1, true, reply.lines)
+    + ["", "     ({commentary.link_note(stanza, reply)})"]
+}
+
+// Names every resting image at once, so that one more try is enough.
+fn Game.handed_back(self, stanza: Stanza) -> List<Text> {
+  stanza.images.filter(image => @poem.rest_left(image) > 0).map(image => {
+    "Not yet: {commentary.mention(stanza, image)} is resting, and comes back in stanza {@back_at(image)}."
+  }) + ["Take the stanza back, and toss me another."]
+}

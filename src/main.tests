@@ -1,0 +1,74 @@
+// These tests run the real main on a simulated machine.
+import server/scenarios { becomes_true, run_command, start_command }
+
+fn with_tool(scene: fn()) { scenarios.run(main, autostart: false, scene) }
+
+// What a game prints while it's played, and its finished chain.
+fn play(arguments: Str, input: [u8]) -> (Text, Text) {
+  result = run_command("--seed 1 {arguments}", input: input)
+  expect result.exit_code == 0 and result.stderr == ""
+  (during, chain) = result.stdout.cut_text("~ The finished chain ~")
+  (during, chain else "")
+}
+
+test "it answers each stanza as it arrives, and ends after the last round" with scenarios {
+  with_tool(() => {
+    process = start_command("--rounds 2")
+    process.type_text("an old pond\na frog jumps in\n\n")
+    expect becomes_true(1s, () => process.stdout().contains("Stanza 3 is yours, and your last."))
+    expect process.stdout().contains("(spring · the waterside · pond, frog)")
+    expect process.stdout().contains("frog (back in stanza 5)")
+
+    process.type_text("a train\n\n")
+    expect process.wait_for_exit(1s) == 0
+    expect process.stdout().contains("  4  Mine: ")
+  })
+}
+
+test "ending early plays the stanza that's being typed" with scenarios {
+  with_tool(() => {
+    for input in ["rain", "\n\nrain\r\n", "rain\n/end\nsnow\n\n"] {
+      (_, chain) = play("", input)
+      expect chain.contains("  1  rain\n\n  2  ") and not chain.contains("  3  ")
+    }
+  })
+}
+
+test "a resting image is handed back, and the unknown words beside it aren't blamed"
+    with scenarios {
+  with_tool(() => {
+    (during, chain) = play("", "moon and geese\n\nzeppelin, moonlit goose\n\nzeppelin\n")
+    expect during.lines().filter(line => line.starts_with("Not yet")) == [
+      "Not yet: moonlit is resting, and comes back in stanza 9.",
+      "Not yet: goose is resting, and comes back in stanza 7.",
+    ]
+    expect chain.contains("  3  zeppelin\n") and not chain.contains("moonlit goose")
+  })
+}
+
+test "no words make no poem" with scenarios {
+  with_tool(() => {
+    expect play("", "").0.ends_with("No verse today. The page will keep.\n")
+    (during, chain) = play("", "...\n\n/dance\n")
+    expect during.contains("I need a word") and during.contains("I don't have that command")
+    expect chain == ""
+  })
+}
+
+test "any bytes at all can be typed" (input: List<u8>) with scenarios {
+  with_tool(() => {
+    expect play("", concat(["rain\n\n", input])).1.contains("  2  Mine: ")
+  })
+}
+
+test "the seed decides the replies" with scenarios {
+  with_tool(() => {
+    input = "rain\n\na road\n\nbread\n"
+    expect run_command("--seed 1", input: input) == run_command("--seed 1", input: input)
+    expect run_command("--seed 1", input: input) != run_command("--seed 2", input: input)
+  })
+}
+
+test "a game has at least one round" with scenarios {
+  with_tool(() => { expect run_command("--rounds 0").exit_code == 2 })
+}
