@@ -87,21 +87,24 @@ fn shift_note(earlier: Stanza, number: Int, after: Stanza) -> List<Text> {
     "Shift: circles back to {quoted_words(earlier, kept)} in stanza {number}"
   }
 
-  moves = [
-    move(earlier.season()?.name, after.season()?.name),
-    move(earlier.place()?.phrase, after.place()?.phrase),
-  ].filter_map(phrase => phrase)
+  moves = [season_move(earlier, after), place_move(earlier, after)].filter_map(move => move)
   if moves.is_empty() { return ["{summary}."] }
   ["{summary},", "       moving {moves.join(", and ")}."]
 }
 
-fn move(from: Str?, to: Str?) -> Text? {
-  match (from, to) {
-    (some(left), some(reached)) => if left == reached { none } else { "from {left} to {reached}" }
-    (some(left), none) => "away from {left}"
-    (none, some(reached)) => "to {reached}"
+fn season_move(earlier: Stanza, after: Stanza) -> Text? {
+  match (earlier.season(), after.season()) {
+    (some(from), some(to)) => if from == to { none } else { "from {from.name} to {to.name}" }
+    (some(from), none) => "out of {from.name}"
+    (none, some(to)) => "into {to.name}"
     (none, none) => none
   }
+}
+
+fn place_move(earlier: Stanza, after: Stanza) -> Text? {
+  from = try earlier.place()
+  to = try after.place()
+  if from == to { none } else { "from {from.phrase} to {to.phrase}" }
 }
 
 fn quoted_words(stanza: Stanza, images: [Image]) -> Text {

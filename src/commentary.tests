@@ -39,13 +39,12 @@ test "the finished chain has every stanza, and a note on every link and shift" {
 
       4  Mine: no season · letter, drizzle (rain)
          Link: “letter” answers “geese” through word from afar.
-         Shift: leaves behind “bell” and “lake” in stanza 2,
-                moving away from the waterside.
+         Shift: leaves behind “bell” and “lake” in stanza 2.
 
       5  Yours: no season · the town · traffic (city)
          Link: a leap, by a thread that my word list doesn't have.
          Shift: circles back to “street” in stanza 3,
-                moving away from autumn.
+                moving out of autumn.
     """
 }
 

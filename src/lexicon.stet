@@ -27,7 +27,7 @@ pub table Association | phrase: Str {
   fleeting            | "things that don't last"
   flow                | "moving water"
   hidden              | "something hidden"
-  home                | "home"
+  home                | "belonging"
   journey             | "a journey"
   light               | "light"
   longing             | "longing"
@@ -51,6 +51,7 @@ pub table Association | phrase: Str {
 }
 
 // An image is named by its own name, by the other words in its row, and by their regular plurals.
+// Its foremost association comes first.
 // `rest` is the number of stanzas that it stays out for after each use. A stanza can be handed back
 // over an image that rests, so give those only words that can't mean much else.
 pub table Image | season: Season? | place: Place? | rest: Size | associations: [Association]

@@ -63,8 +63,15 @@ fn best_closeness(earlier: Image, after: [Image]) -> Int {
 pub fn closeness(earlier: Image, later: Image) -> Int {
   claim (result > 0) == any each in earlier.associations { later.associations.has(each) }
 
-  in_common = earlier.associations.count(each => later.associations.has(each))
-  if earlier == later { min(in_common, 1) } else { 2 * in_common }
+  in_common = earlier.associations.filter(each => later.associations.has(each))
+  if in_common.is_empty() { return 0 }
+  if earlier == later { return 1 }
+  2 * in_common.size + foremost_bonus(in_common, earlier) + foremost_bonus(in_common, later)
+}
+
+// A link is easier to feel if it goes by the first thing that an image calls to mind.
+fn foremost_bonus(in_common: [Association], image: Image) -> Int {
+  if image.associations.first() is some(foremost) and in_common.has(foremost) { 1 } else { 0 }
 }
 
 const small_words: Str = embed "small_words.txt"

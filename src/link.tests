@@ -10,6 +10,11 @@ test "the closest pair of different images is the one pointed out" {
     == :paired(Pairing { earlier: :train, later: :boat, association: :journey })
 }
 
+test "a link by what the images first call to mind is preferred" {
+  expect find_link(verse("a frog"), verse("a cat under the bell"))
+    is :paired(Pairing { later: :bell, .. })
+}
+
 test "a repeated image is a link if there's no other" {
   expect find_link(verse("rain"), verse("drizzle")) is :paired(Pairing { later: :rain, .. })
 }

@@ -37,7 +37,7 @@ fn linking_openings(before: Stanza) -> List<Stanza> {
 }
 
 // Merit is counted in points, and chance adds fewer than this many to each line.
-const whim = 7
+const whim = 9
 
 // What a line loses for a plain blunder, such as snow in a summer stanza. It outweighs any link.
 const blunder = 40
@@ -71,7 +71,10 @@ fn Partner.staleness(self, line: Stanza) -> Int {
 fn affinity(stanza: Stanza, line: Stanza) -> Int {
   if line.images.any(image => stanza.images.has(image)) { return -10 }
   main_image = line.images.first() else return 0
-  min(stanza.images.sum(image => closeness(image, main_image)), 6)
+
+  // One close tie is worth more than several loose ones.
+  ties = stanza.images.map(image => closeness(image, main_image))
+  (ties.max() else 0) + if ties.count(tie => tie > 0) > 1 { 1 } else { 0 }
 }
 
 // How well two lines make one scene.
@@ -82,7 +85,7 @@ fn fit(opening: Stanza, closing: Stanza) -> Int {
     differ(hour(opening), hour(closing)),
     opening.words.any(word => is_catchword(word, closing) and closing.words.has(word)),
   ]
-  min(affinity(opening, closing), 4) - blunder * clashes.count(clash => clash)
+  2 * affinity(opening, closing) - blunder * clashes.count(clash => clash)
 }
 
 // A season holds for this many stanzas, and then the partner lets it go.
