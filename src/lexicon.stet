@@ -180,6 +180,15 @@ pub table Image | season: Season? | place: Place? | rest: Size | associations: [
   tree      | none    | none    | 0 | [:endurance, :age]              | "oak birch elm branch bough root"
   water     | none    | none    | 0 | [:flow, :mirror]                | "puddle ripple splash"
   wine      | none    | none    | 0 | [:feast, :play, :color]         | "beer cider bottle"
+
+  chill     | none    | none    | 0 | [:cold, :solitude]              | "cold chilly shiver shivering"
+  glow      | none    | none    | 0 | [:light, :warmth]               | "light glowing gleam glimmer shining"
+  hand      | none    | none    | 0 | [:work, :warmth]                | "finger palm thumb"
+  laundry   | none    | none    | 0 | [:work, :white, :home]          | "washing clothesline linen broom"
+  memory    | none    | none    | 0 | [:longing, :age]                | "remember remembered remembering"
+  school    | none    | :town   | 0 | [:bustle, :beginning, :play]    | "classroom teacher playground"
+  solitude  | none    | none    | 0 | [:solitude, :stillness]         | "alone lonely loneliness"
+  voice     | none    | none    | 0 | [:sound, :news]                 | "whisper laughter echo echoes shout"
 }
 
 // Whether the image is one of the four seasons themselves.

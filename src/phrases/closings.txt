@@ -121,3 +121,11 @@ she blames the onions for her tears
 the birch puts on one more ring
 a puddle holds it a while
 we pour the wine, and say less
+the cold comes up through the floor
+the light stays a little longer
+your hand finds mine without looking
+the washing waves us goodbye
+we each remember it wrong
+the teacher wipes the board clean
+I am good at being alone
+an echo has second thoughts

@@ -5,4 +5,4 @@ I turn “*” over and over
 trying “*” on my tongue
 all day long, that one word, “*”
 “*,” called from far away
-“*,” in a faded hand
+“*,” in faded pencil

@@ -27,7 +27,7 @@ autumn in the empty school
 windfall apples in the grass
 a cricket behind the jars
 a deer calling from the ridge
-dew along the washing line
+dew beading along a wire
 wild geese, very far and high
 the last of the barley in
 maples reddening by turns
@@ -121,3 +121,11 @@ after the goodbyes are said
 an oak older than the church
 well water, cold on the wrists
 the last inch of the good wine
+a chill in the unused room
+a line of light under the door
+hands that know the knot by feel
+laundry cracking in the breeze
+a tune I half remember
+the playground, just after three
+alone with the dripping tap
+voices from the other bank
