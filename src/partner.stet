@@ -19,15 +19,15 @@ pub fn Partner.reply(edit self, poem: Poem) -> Stanza {
 
   before = poem.stanzas[poem.stanzas.size - 1]
   opening = @choose(linking_openings(before), poem, line => 3 * affinity(before, line))
-  closing = @choose(phrasebook.closings, poem, line => affinity(before, line) + fit(opening, line))
+  closing =
+    @choose(phrasebook.closings(), poem, line => affinity(before, line) + fit(opening, line))
   Stanza(["{opening.lines[0]} —", closing.lines[0]])
 }
 
 fn linking_openings(before: Stanza) -> List<Stanza> {
   if not before.images.is_empty() {
-    return phrasebook.openings.filter(
-      line => closest_pairing(before.images, line.images) is not none
-    )
+    return phrasebook.openings()
+      .filter(line => closest_pairing(before.images, line.images) is not none)
   }
 
   // The longest word is the likeliest to be what the stanza is about.

@@ -7,12 +7,12 @@ const closing_text: Str = embed "phrases/closings.txt"
 const echo_text: Str = embed "phrases/echoes.txt"
 
 // Each of these sets a scene, and has no main verb.
-pub const openings: List<Stanza> = opening_text.lines().map(line => Stanza(["{line}"]))
+pub fn openings() -> List<Stanza> { read_lines(opening_text) }
 
 // Each of these is a whole sentence.
-pub const closings: List<Stanza> = closing_text.lines().map(line => Stanza(["{line}"]))
+pub fn closings() -> List<Stanza> { read_lines(closing_text) }
 
 // Openings that quote a word. It's only ever quoted, since its part of speech isn't known.
-pub fn echoes(word: Str) -> List<Stanza> {
-  echo_text.lines().map(line => Stanza([line.replace("*", word)]))
-}
+pub fn echoes(word: Str) -> List<Stanza> { read_lines(echo_text.replace("*", word)) }
+
+fn read_lines(text: Str) -> List<Stanza> { text.lines().map(line => Stanza(["{line}"])) }

@@ -4,7 +4,7 @@ import ./link { closest_pairing }
 const max_images_in_line = 3
 
 test "every line has a few images, and at most one season" {
-  for line in openings + closings {
+  for line in openings() + closings() {
     expect 1 <= line.images.size <= max_images_in_line
     expect line.images.all(image => image.season is none or image.season == line.season())
   }
@@ -12,8 +12,8 @@ test "every line has a few images, and at most one season" {
 
 test "every image has an opening and a closing" {
   image = each(Image.all)
-  expect openings.any(line => line.images.has(image))
-  expect closings.any(line => line.images.has(image))
+  expect openings().any(line => line.images.has(image))
+  expect closings().any(line => line.images.has(image))
 }
 
 test "an echo has its word, and no image" {
@@ -37,9 +37,9 @@ fn count_independent(lines: [Stanza]) -> Int {
 // the lines that are counted here.
 test "whatever is ruled out, a closing and a linking opening are left" {
   image = each(Image.all)
-  linking = openings.filter(line => closest_pairing([image], line.images) is not none)
-  expect count_independent(linking) > most_images(openings) + most_images(closings)
-  expect count_independent(closings) > most_images(openings) + most_images(closings)
+  linking = openings().filter(line => closest_pairing([image], line.images) is not none)
+  expect count_independent(linking) > most_images(openings()) + most_images(closings())
+  expect count_independent(closings()) > most_images(openings()) + most_images(closings())
 }
 
 fn most_images(lines: [Stanza]) -> Int { lines.map(line => line.images.size).max() else 0 }
