@@ -1,6 +1,7 @@
 // The conversation: it takes the human's lines one at a time, and returns the lines to print.
 import unicode
 import ./commentary
+import ./hints
 import ./lexicon { Image }
 import ./partner { Partner }
 import ./poem { Poem }
@@ -53,6 +54,8 @@ fn Game.obey(edit self, command: Str) -> List<Text> {
       @was_ended = true
       []
     }
+    "/hint" => hints.suggestions(@poem)
+    "/words" => hints.word_list()
     "/help" => [help]
     else => ["I don't have that command. /help lists the ones that I do."]
   }

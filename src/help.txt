@@ -2,5 +2,7 @@ Type a short stanza, three lines or so, and then an empty line. I answer in two.
 Try to touch the last stanza, and to turn away from the one before it.
 Strong images, such as the moon, have to rest for a few stanzas after each use.
 
+  /hint   suggest images that would link and shift
+  /words  show my word list
   /end    finish early, and see the chain
   /help   show this again

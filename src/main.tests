@@ -55,6 +55,14 @@ test "no words make no poem" with scenarios {
   })
 }
 
+test "asking for help leaves the stanza that's being typed alone" with scenarios {
+  with_tool(() => {
+    (during, chain) = play("", "rain\n/hint\n/WORDS\n/help\non the roof\n")
+    expect during.contains("Begin anywhere") and during.contains("goose, geese")
+    expect chain.contains("  1  rain\n     on the roof\n")
+  })
+}
+
 test "any bytes at all can be typed" (input: List<u8>) with scenarios {
   with_tool(() => {
     expect play("", concat(["rain\n\n", input])).1.contains("  2  Mine: ")

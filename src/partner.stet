@@ -43,7 +43,7 @@ const whim = 9
 const blunder = 40
 
 fn Partner.choose(edit self, lines: [Stanza], poem: Poem, merit: fn(Stanza) -> Int) -> Stanza {
-  ruled_out = Set.of(Image.all.filter(image => is_ruled_out(image, poem)))
+  ruled_out = Set.of(Image.all.filter(image => not poem.is_fresh(image)))
   var scored = List<(Int, Int)>()
   for at, line in lines {
     if line.images.any(image => ruled_out.has(image)) { continue }
@@ -56,10 +56,6 @@ fn Partner.choose(edit self, lines: [Stanza], poem: Poem, merit: fn(Stanza) -> I
   @line_uses.increment(lines[best].lines[0])
   for image in lines[best].images { @image_uses.increment(image) }
   lines[best]
-}
-
-fn is_ruled_out(image: Image, poem: Poem) -> Bool {
-  poem.rest_left(image) > 0 or poem.last_but_one() is some(stanza) and stanza.images.has(image)
 }
 
 fn Partner.staleness(self, line: Stanza) -> Int {

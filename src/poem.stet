@@ -52,6 +52,12 @@ pub fn Poem.rest_left(self, image: Image) -> Size {
   0
 }
 
+// Whether the next stanza could use the image, and still keep the rests and make a clean shift.
+pub fn Poem.is_fresh(self, image: Image) -> Bool {
+  looks_back = @last_but_one() is some(stanza) and stanza.images.has(image)
+  @rest_left(image) == 0 and not looks_back
+}
+
 pub type Fault =
   | resting(Image)
   | no_link            // Only the partner is held to this.
