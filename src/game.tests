@@ -1,0 +1,65 @@
+// Plays generated games, and judges what's printed by a plain model of the rules.
+import ./lexicon { image_named }
+
+// A small vocabulary, so that images often come back while they're still resting.
+table Word  | text: Str {
+  moon      | "Moonlight"
+  snow      | "snow,"
+  frog      | "frogs"
+  rain      | "rain"
+  road      | "road's"
+  unknown   | "zeppelin"
+  near_miss | "honeymoon"
+  small     | "the"
+}
+
+type Few = List<Word> where 1 <= it.size <= 3
+type Turns = List<Few> where it.size <= 16
+
+fn plain_words(text: Str) -> List<Text> {
+  letters = text.lower_ascii().replace("'s", "").bytes.map(b => if b.is_letter() { b } else { ' ' })
+  letters.utf8_lossy().words().map(word => "{word}")
+}
+
+fn images_in(text: Str) -> List<Image> { plain_words(text).filter_map(word => image_named(word)) }
+
+fn breaks_a_rest(chain: [Text], text: Str) -> Bool {
+  images_in(text).any(image => chain.last_items(image.rest).any(past => images_in(past).has(image)))
+}
+
+fn touches(before: Str, after: Str) -> Bool {
+  if images_in(before).is_empty() {
+    return plain_words(before).any(word => after.contains("“{word}"))
+  }
+
+  called_up = images_in(before).flat_map(image => copy image.associations)
+  images_in(after).any(image => image.associations.any(each => called_up.has(each)))
+}
+
+test "whole games keep the rules, and the chain is what was played" (turns: Turns, seed: Int) {
+  var game = Game(100, seed), chain = List<Text>(), shown = List<Text>()
+  for words in turns {
+    typed = words.map(word => word.text).join(" ")
+    expect game.hear(typed).is_empty()
+    response = game.hear("")
+    expect response[0].starts_with("Not yet") == breaks_a_rest(chain, typed)
+    expect not response.any(line => line.starts_with("Not yet: zeppelin"))
+    if breaks_a_rest(chain, typed) { continue }
+
+    chain.push(typed)
+    reply = "{response[2][9..]} {response[3][9..]}"
+    expect touches(typed, reply) and not breaks_a_rest(chain, reply)
+    if chain.get(chain.size - 2) is some(left_behind) {
+      expect not images_in(reply).any(image => images_in(left_behind).has(image))
+    }
+
+    shown.append(["", "{"{chain.size}".pad_start(3)}  {typed}", "", response[2], response[3]])
+    chain.push(reply)
+  }
+
+  if chain.is_empty() { return }
+  printed = game.finish()
+  expect printed[2..2 + shown.size] == shown
+  expect printed.count(line => line.starts_with("     Link: ")) == chain.size - 1
+  expect printed.count(line => line.starts_with("     Shift: ")) == chain.size - 1
+}

@@ -1,0 +1,30 @@
+#!/bin/sh
+set -e
+# Plays the built program, $PROGRAM, through a long game and through very large stanzas.
+
+expect_count() {
+  found=$(grep -c -- "$1" out || true)
+  [ "$found" = "$2" ] || { echo "expected $2 lines with '$1', but found $found"; exit 1; }
+}
+
+awk 'BEGIN {
+  n = split("rain road zeppelin bread winter crow the market", words)
+  for (i = 0; i < 5000; i++) print words[i % n + 1] "\n"
+}' > in
+"$PROGRAM" --rounds 5000 --seed 1 < in > out
+expect_count ' Mine: ' 5000
+expect_count '^ *Link: ' 9999
+if grep -A2 ' Mine: ' out | grep -E 'a leap|circles back'; then
+  echo "the partner failed to link or to shift"
+  exit 1
+fi
+
+# One stanza has 100,000 lines, and the next has as many words on a single line.
+awk 'BEGIN {
+  for (i = 0; i < 100000; i++) print "word" i " rain"
+  print ""
+  for (i = 0; i < 100000; i++) printf "other%d ", i
+}' > in
+"$PROGRAM" --seed 1 < in > out
+expect_count ' Mine: ' 2
+expect_count 'word99999 rain' 1
