@@ -15,3 +15,20 @@
 5. Every stanza that has a word in it, and no resting image, gets an answer.
 6. The finished chain has every stanza that was played, in order, and its notes tell the truth
    about every link and shift.
+
+## Other rules
+- The human opens, and the partner has the last stanza.
+- An image that rests for N stanzas is out of the N that follow its use. Most images don't rest.
+- A stanza that's handed back doesn't count towards any rest, or towards the rounds.
+- A stanza with no letters or digits is handed back too, since there's nothing in it to link to.
+- Words match whole, in any case, with regular plurals and possessives. A hyphen separates words.
+  Senses aren't told apart, so "she leaves" has a leaf in it.
+- A stanza's season is the first that it names outright. Failing that, its season, like its place,
+  is the commonest among its images, and a tie goes to the first.
+- Repeating a small word, such as "the", is a link only to a stanza that has no image.
+- Where it can, the partner keeps the human's season until that has run for three stanzas, and
+  avoids the human's own images and any line that it has used. These are tastes, and not rules.
+- A line that begins with a slash is a command, even in the middle of a stanza.
+- A stanza that's being typed when the game ends is played as it stands.
+- Control characters and bytes that aren't UTF-8 are shown as U+FFFD.
+- If the input can't be read, the chain so far is printed, and the exit code is 1.
