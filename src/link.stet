@@ -83,5 +83,7 @@ pub fn is_small(word: Str) -> Bool { small_word_set.has(word) }
 // Whether repeating one of a stanza's words makes a link to it. A small word counts only if the
 // stanza has no image, so that even "and so it is" can be answered.
 pub fn is_catchword(word: Str, stanza: Stanza) -> Bool {
+  claim if result { image_named(word) is none }
+
   image_named(word) is none and (stanza.images.is_empty() or not is_small(word))
 }
