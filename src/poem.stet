@@ -1,7 +1,7 @@
 // The chain of stanzas, and the rules for adding to it. Stanzas are counted from 0 here.
 import ./lexicon { Image, image_named }
 import ./link { find_link, is_linked }
-import ./stanza { Stanza }
+import ./stanza { Stanza, split_words }
 
 pub type Poet = human | partner
 
@@ -75,6 +75,13 @@ pub fn Poem.fault(self, stanza: Stanza) -> Fault? {
     fault is :resting(image)
       and @is_resting(image)
       and any word in stanza.words { image_named(word) == image }
+  }
+
+  // A resting image doesn't get in, whoever writes it, and whichever line it's on.
+  claim every line in stanza.lines {
+    every word in split_words(line) {
+      if image_named(word) is some(image) and @is_resting(image) { result is some(:resting(_)) }
+    }
   }
 
   if stanza.images.first_where(image => @rest_left(image) > 0) is some(image) {

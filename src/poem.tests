@@ -41,3 +41,8 @@ test "unknown words aren't faults, however often they come" {
   poem = poem_of(["moon honeymoon zeppelin", "zeppelin"])
   expect poem.fault(verse("honeymoon zeppelin mooon")) is none
 }
+
+test "a resting image is found on any line of a long stanza" {
+  text = "hmm/".repeat(each(0, 3, 40)) + "the moon" + "/hmm".repeat(each(0, 1))
+  expect poem_of(["the moon", "a lamp"]).fault(verse(text)) == :resting(:moon)
+}

@@ -7,6 +7,8 @@ pub type Stanza {
   pub readonly words: List<Text>,
   pub readonly images: List<Image>,  // Each comes once, in the order of its first mention.
 }
+  // What's printed is `lines`, so every one of them counts, and nothing else does.
+  claim @words == @lines.flat_map(line => split_words(line))
   // The rules of the game look at `images`, so it has to be just what the words name.
   claim every word in @words {
     if image_named(word) is some(image) { @images.has(image) }
@@ -14,6 +16,7 @@ pub type Stanza {
   claim every image in @images {
     any word in @words { image_named(word) == image }
   }
+  claim @images.all_distinct(image => image)
 
 pub fn Stanza.new(lines: [Text]) -> Stanza {
   claim result.lines == lines
@@ -41,7 +44,7 @@ fn bare_word(token: Str) -> Str {
   word
 }
 
-fn split_words(line: Str) -> List<Text> {
+pub fn split_words(line: Str) -> List<Text> {
   plain = unicode.lower(line).replace("’", "'")
   var words = List<Text>()
   for token in unicode.split_where(plain, c => not is_word_char(c)) {
