@@ -21,8 +21,8 @@
 - An image that rests for N stanzas is out of the N that follow its use. Most images don't rest.
 - A stanza that's handed back doesn't count towards any rest, or towards the rounds.
 - A stanza with no letters or digits is handed back too, since there's nothing in it to link to.
-- Words match whole, in any case, with regular plurals and possessives. A hyphen separates words.
-  Senses aren't told apart, so "she leaves" has a leaf in it.
+- Words match whole, in any case, with regular plurals and possessives. A hyphen or an emoji
+  separates words. Senses aren't told apart, so "she leaves" has a leaf in it.
 - A stanza's season is the first that it names outright. Failing that, its season, like its place,
   is the commonest among its images, and a tie goes to the first.
 - Repeating a small word, such as "the", is a link only to a stanza that has no image.

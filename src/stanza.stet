@@ -30,18 +30,29 @@ pub fn Stanza.new(lines: [Text]) -> Stanza {
   Stanza { lines, words, images }
 }
 
-fn is_word_char(c: Char) -> Bool {
-  unicode.is_letter(c)
-    or unicode.is_digit(c)
-    or unicode.category(c) is :nonspacing_mark | :spacing_mark
-    or c == '\''
+fn is_letter_or_digit(c: Char) -> Bool { unicode.is_letter(c) or unicode.is_digit(c) }
+
+// An accent or a vowel sign. The invisible mark that ends an emoji such as "☀️" isn't one.
+fn is_visible_mark(c: Char) -> Bool {
+  unicode.category(c) is :nonspacing_mark | :spacing_mark and not unicode.is_default_ignorable(c)
 }
 
-// Quotation marks and a possessive ending aren't part of a word, but the apostrophe in "don't" is.
+fn is_word_char(c: Char) -> Bool { is_letter_or_digit(c) or is_visible_mark(c) or c == '\'' }
+
+// A word begins at a letter or a digit. Quotation marks and a possessive ending aren't part of it,
+// but the apostrophe in "don't" is.
 fn bare_word(token: Str) -> Str {
-  var word = token.trim_chars("'")
+  var word = from_first_letter(token).trim_chars("'")
   while word.strip_suffix("'s") is some(owner) { word = owner.trim_chars("'") }
   word
+}
+
+fn from_first_letter(token: Str) -> Str {
+  for (at, c) in unicode.char_indices(token) {
+    if is_letter_or_digit(c) { return token[at..] }
+  }
+
+  ""
 }
 
 pub fn split_words(line: Str) -> List<Text> {

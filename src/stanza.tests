@@ -35,3 +35,51 @@ test "a named season wins, then the commonest, then the first" {
 test "a word reads back as itself" (text: Text) {
   for word in verse("{text} moon's's İ ΟΔΟΣ.α it''s").words { expect verse(word).words == [word] }
 }
+
+test "an emoji isn't a word, and doesn't hide the word beside it" {
+  expect verse("❤️").words.is_empty()
+  expect verse("☀️moon snow\u{fe0f}").images == [:moon, :snow]
+}
+
+test "accents and vowel signs stay in their word" {
+  expect verse("cafe\u{301} चाँद").words == ["cafe\u{301}", "चाँद"]
+}
+
+test "only a letter or a digit can begin a word" {
+  for code in 0..=0xe01ef {
+    c = Char.of(u32(code)) else continue
+    if unicode.category(c) is :unassigned | :private_use { continue }
+    if unicode.is_letter(c) or unicode.is_digit(c) {
+      expect split_words("{c}").size == 1
+    } else {
+      expect split_words("{c} {c}moon") == ["moon"]
+    }
+  }
+}
+
+table Written | text: Str    | word: Str {
+  plain       | "moon"       | "moon"
+  capitals    | "ÉTÉ"        | "été"
+  possessive  | "Frog’s"     | "frog"
+  plural      | "crows'"     | "crows"
+  quoted      | "'snow'"     | "snow"
+  contraction | "don’t"      | "don't"
+  number      | "42"         | "42"
+  long        | "honeymoons" | "honeymoons"
+}
+
+table Gap  | text: Str {
+  space    | " "
+  tab      | "\t"
+  comma    | ", "
+  hyphen   | "-"
+  dash     | "—"
+  quotes   | "” ‘"
+  emoji    | "❄️"
+  new_line | "/"
+}
+
+test "a stanza's words are those that were written, in order" (parts: List<(Written, Gap)>) {
+  text = parts.map(((written, gap)) => "{written.text}{gap.text}").join("")
+  expect verse(text).words == parts.map(((written, _)) => "{written.word}")
+}
