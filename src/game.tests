@@ -1,4 +1,5 @@
 // Plays generated games, and judges what's printed by a plain model of the rules.
+import ./helpers { promised_rest }
 import ./lexicon { image_named }
 
 // A small vocabulary, so that images often come back while they're still resting.
@@ -24,7 +25,9 @@ fn plain_words(text: Str) -> List<Text> {
 fn images_in(text: Str) -> List<Image> { plain_words(text).filter_map(word => image_named(word)) }
 
 fn breaks_a_rest(chain: [Text], text: Str) -> Bool {
-  images_in(text).any(image => chain.last_items(image.rest).any(past => images_in(past).has(image)))
+  images_in(text).any(
+    image => chain.last_items(promised_rest(image.name)).any(past => images_in(past).has(image))
+  )
 }
 
 fn touches(before: Str, after: Str) -> Bool {

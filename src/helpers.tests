@@ -9,3 +9,18 @@ pub fn poem_of(texts: [Str]) -> Poem {
   for text in texts { poem.add(verse(text)) }
   poem
 }
+
+// Every word that rests, and for how long. These are written out, and not read from the word list,
+// so that a slip there is noticed.
+pub const resting_words: [(Int, Str)] = [
+  (7, "blossom blossoming blossomed sakura dream dreaming dreamed dreamt"),
+  (7, "moon moonlight moonlit moonrise"),
+  (5, "butterfly firefly goose geese rainbow snow snowy snowing snowfall snowflake willow"),
+  (3, "bell cicada deer stag doe dew dewdrop frog tadpole toad frost frosty hoarfrost"),
+  (3, "thunder lightning thunderstorm"),
+]
+
+pub fn promised_rest(word: Str) -> Size {
+  (rest, _) = resting_words.first_where(((_, words)) => words.words().has(word)) else return 0
+  rest
+}

@@ -191,6 +191,17 @@ pub table Image | season: Season? | place: Place? | rest: Size | associations: [
   voice     | none    | none    | 0 | [:sound, :news]                 | "whisper laughter echo echoes shout"
 }
 
+// The rests that NOTES.md gives. Every other claim takes them from the table, so they're said again
+// here, where a slip in the table won't change them.
+pub proof fn rests_are_as_promised(image: Image) {
+  claim image.rest == match image {
+    :blossom | :dream | :moon => 7
+    :butterfly | :firefly | :goose | :rainbow | :snow | :willow => 5
+    :bell | :cicada | :deer | :dew | :frog | :frost | :thunder => 3
+    else => 0
+  }
+}
+
 // Whether the image is one of the four seasons themselves.
 pub fn Image.names_season(self) -> Bool { self is :spring | :summer | :autumn | :winter }
 
@@ -237,6 +248,18 @@ test "an image is found by its name, its other words and their plurals" {
   expect image_named("fireflies") == :firefly
   expect image_named("branches") == :tree
   expect image_named("valleys") == :mountain
+}
+
+test "every word on the list names its own image, and so does its plural" {
+  for image in Image.all {
+    for word in image.words() {
+      expect image_named(word) == image
+      expect image_named(plural(word)) == if word == "doe" { none } else { image }
+    }
+  }
+
+  // That leaves no room for any other word.
+  expect images_by_word.size == 2 * Image.all.sum(image => image.words().size) - 1
 }
 
 test "a word that only looks like one on the list is unknown" {

@@ -1,4 +1,4 @@
-import ./helpers { poem_of, verse }
+import ./helpers { poem_of, promised_rest, resting_words, verse }
 
 test "the partner has to link, and the human doesn't" {
   var poem = poem_of(["a pond"])
@@ -26,6 +26,14 @@ test "an image stays out for its whole rest, and no longer" {
 
   poem.add(verse("hmm{image.rest} {image.name}"))
   expect poem.rest_left(image) == image.rest
+}
+
+test "the words that rest are the promised ones, for the promised counts" {
+  promised = resting_words.flat_map(((_, words)) => words.words().map(word => "{word}"))
+  for word in promised + Image.all.flat_map(image => image.words()) {
+    [image] = verse(word).images else panic("{word} isn't read as an image")
+    expect poem_of([word]).rest_left(image) == promised_rest(word)
+  }
 }
 
 fn partner_for(image: Image) -> Image {
