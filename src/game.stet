@@ -66,12 +66,9 @@ fn Game.invitation(self) -> List<Text> {
   turn = "Stanza {@poem.stanzas.size + 1} is yours{if is_last { ", and your last" } else { "" }}."
   rests = Image.all
     .filter(image => @poem.rest_left(image) > 0)
-    .map(image => "{image.name} (back in stanza {@back_at(image)})")
+    .map(image => "{image.name} (back in stanza {@poem.back_at(image)})")
   if rests.is_empty() { [turn] } else { [turn, "Resting: {rests.join(", ")}."] }
 }
-
-// The number of the first stanza that may use the image again.
-fn Game.back_at(self, image: Image) -> Int { @poem.stanzas.size + 1 + @poem.rest_left(image) }
 
 fn Game.play_draft(edit self) -> List<Text> {
   stanza = Stanza(replace(edit @draft, []))
@@ -92,6 +89,6 @@ fn Game.play_draft(edit self) -> List<Text> {
 // Names every resting image at once, so that one more try is enough.
 fn Game.handed_back(self, stanza: Stanza) -> List<Text> {
   stanza.images.filter(image => @poem.rest_left(image) > 0).map(image => {
-    "Not yet: {commentary.mention(stanza, image)} is resting, and comes back in stanza {@back_at(image)}."
+    "Not yet: {commentary.mention(stanza, image)} is resting, and comes back in stanza {@poem.back_at(image)}."
   }) + ["Take the stanza back, and toss me another."]
 }

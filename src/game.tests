@@ -7,6 +7,7 @@ table Word  | text: Str {
   moon      | "Moonlight"
   snow      | "snow,"
   frog      | "frogs"
+  dream     | "dreaming"
   rain      | "rain"
   road      | "road's"
   unknown   | "zeppelin"
@@ -30,6 +31,34 @@ fn breaks_a_rest(chain: [Text], text: Str) -> Bool {
   )
 }
 
+// Finds when a word may come back by trying it, after more and more blank stanzas.
+fn first_allowed(chain: [Text], word: Str) -> Int {
+  var longer = copy chain
+  while breaks_a_rest(longer, word) { longer.push("") }
+  longer.size + 1
+}
+
+// What's said after a stanza has been answered or handed back.
+fn invitation_after(chain: [Text]) -> List<Text> {
+  turn = "Stanza {chain.size + 1} is yours."
+  rests = Image.all
+    .filter(image => breaks_a_rest(chain, image.name))
+    .map(image => "{image.name} (back in stanza {first_allowed(chain, image.name)})")
+  if rests.is_empty() { ["", turn] } else { ["", turn, "Resting: {rests.join(", ")}."] }
+}
+
+// Each resting image is named once, and nothing else is.
+fn refusal_of(chain: [Text], text: Str) -> List<Text> {
+  var lines = List<Text>()
+  for word in plain_words(text).filter(word => breaks_a_rest(chain, word)) {
+    lines.push_unique(
+      "Not yet: {word} is resting, and comes back in stanza {first_allowed(chain, word)}."
+    )
+  }
+
+  lines + ["Take the stanza back, and toss me another."]
+}
+
 fn touches(before: Str, after: Str) -> Bool {
   if images_in(before).is_empty() {
     return plain_words(before).any(word => after.contains("“{word}"))
@@ -47,7 +76,10 @@ test "whole games keep the rules, and the chain is what was played" (turns: Turn
     response = game.hear("")
     expect response[0].starts_with("Not yet") == breaks_a_rest(chain, typed)
     expect not response.any(line => line.starts_with("Not yet: zeppelin"))
-    if breaks_a_rest(chain, typed) { continue }
+    if breaks_a_rest(chain, typed) {
+      expect response == refusal_of(chain, typed) + invitation_after(chain)
+      continue
+    }
 
     chain.push(typed)
     reply = "{response[2][9..]} {response[3][9..]}"
@@ -58,6 +90,7 @@ test "whole games keep the rules, and the chain is what was played" (turns: Turn
 
     shown.append(["", "{"{chain.size}".pad_start(3)}  {typed}", "", response[2], response[3]])
     chain.push(reply)
+    expect response[6..] == invitation_after(chain)
   }
 
   if chain.is_empty() { return }

@@ -35,21 +35,34 @@ pub fn Poem.new() -> Poem { Poem { stanzas: [] } }
 // The stanza that the next one has to turn away from.
 pub fn Poem.last_but_one(self) -> read Stanza? { @stanzas.get(@stanzas.size - 2) }
 
-spec fn Poem.is_resting(self, image: Image) -> Bool {
-  any at in 0..@stanzas.size {
-    @stanzas[at].images.has(image) and @stanzas.size - at <= image.rest
-  }
+// Whether the stanzas so far keep the image out of a later one, at this position.
+spec fn Poem.keeps_out(self, image: Image, later: Int) -> Bool {
+  any at in 0..@stanzas.size { @stanzas[at].images.has(image) and later - at <= image.rest }
 }
+
+pub spec fn Poem.is_resting(self, image: Image) -> Bool { @keeps_out(image, @stanzas.size) }
 
 // How many more stanzas the image has to stay out of.
 pub fn Poem.rest_left(self, image: Image) -> Size {
   claim (result > 0) == @is_resting(image)
+  claim every ahead: Size { @keeps_out(image, @stanzas.size + ahead) == (ahead < result) }
 
   for gap in 0..min(image.rest, @stanzas.size) {
     if @stanzas[@stanzas.size - 1 - gap].images.has(image) { return image.rest - gap }
   }
 
   0
+}
+
+// The number of the first stanza that may use the image again, as readers count, from 1.
+pub fn Poem.back_at(self, image: Image) -> Int {
+  // The image is out of every coming stanza before that one, and of none from that one on.
+  claim result > @stanzas.size
+  claim every number: Int {
+    if number > @stanzas.size { @keeps_out(image, number - 1) == (number < result) }
+  }
+
+  @stanzas.size + 1 + @rest_left(image)
 }
 
 // Whether the next stanza could use the image, and still keep the rests and make a clean shift.
