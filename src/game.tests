@@ -68,6 +68,21 @@ fn touches(before: Str, after: Str) -> Bool {
   images_in(after).any(image => image.associations.any(each => called_up.has(each)))
 }
 
+fn check_hint(chain: [Text], hint: [Text]) {
+  for line in hint[1..] {
+    (phrase, some(names)) = line.trim().cut_text(": ") else panic("not a hint: {line}")
+    expect calls_up(chain[chain.size - 1], phrase)
+    for name in names.split_text(", ") {
+      expect calls_up(name, phrase) and not breaks_a_rest(chain, name)
+      expect not chain.last_items(2).any(past => images_in(past).has(images_in(name)[0]))
+    }
+  }
+}
+
+fn calls_up(text: Str, phrase: Str) -> Bool {
+  images_in(text).any(image => image.associations.any(each => each.phrase == phrase))
+}
+
 test "whole games keep the rules, and the chain is what was played" (turns: Turns, seed: Int) {
   var game = Game(100, seed), chain = List<Text>(), shown = List<Text>()
   for words in turns {
@@ -91,6 +106,7 @@ test "whole games keep the rules, and the chain is what was played" (turns: Turn
     shown.append(["", "{"{chain.size}".pad_start(3)}  {typed}", "", response[2], response[3]])
     chain.push(reply)
     expect response[6..] == invitation_after(chain)
+    check_hint(chain, game.hear("/hint"))
   }
 
   if chain.is_empty() { return }

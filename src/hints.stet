@@ -1,30 +1,55 @@
 // Help for a human who is looking for the next stanza.
-import ./lexicon { Association, Image }
+import ./lexicon { Association, Image, every_image_is_listed }
 import ./poem { Poem }
+import ./stanza { Stanza }
 
 const images_per_hint = 6
 
 // For each thing that the last stanza calls to mind, some images that would link to it and shift.
 pub fn suggestions(poem: Poem) -> List<Text> {
-  last = poem.stanzas.last() else return ["Begin anywhere: the season outside, or a thing nearby."]
+  if poem.stanzas.is_empty() {
+    return ["Begin anywhere: the season outside, or a thing nearby."]
+  }
+
   var lines: List<Text> = ["You might answer me through"]
   for association in Association.all {
-    if not last.images.any(image => image.associations.has(association)) { continue }
-    names = answers(poem, association)
-      .filter(image => not last.images.has(image))
-      .first_items(images_per_hint)
-      .map(image => image.name)
+    names = offers(poem, association).map(image => image.name)
     if not names.is_empty() { lines.push("  {association.phrase}: {names.join(", ")}") }
   }
 
   lines
 }
 
+// Whether the image would link to the last stanza through the association without repeating it,
+// turn away from the stanza before that, and keep the rests.
+spec fn is_good_hint(poem: Poem, association: Association, image: Image) -> Bool {
+  last = poem.stanzas.last() else return false
+  last.images.any(earlier => earlier.associations.has(association))
+    and image.associations.has(association)
+    and not last.images.has(image)
+    and not (poem.stanzas.size >= 2 and poem.stanzas[poem.stanzas.size - 2].images.has(image))
+    and not poem.is_resting(image)
+}
+
 // Those that are closest to the association come first.
-fn answers(poem: Poem, association: Association) -> List<Image> {
-  Image.all
-    .filter(image => image.associations.has(association) and poem.is_fresh(image))
-    .sorted_by(image => image.associations[0] != association)
+fn offers(poem: Poem, association: Association) -> List<Image> {
+  claim every image in result { is_good_hint(poem, association, image) }
+  claim result.is_empty() == not any image: Image { is_good_hint(poem, association, image) }
+
+  // Whoever takes up the hint won't have their stanza handed back for it.
+  claim every stanza: Stanza {
+    if stanza.images.all(image => result.has(image)) { poem.fault(stanza) is not some(:resting(_)) }
+  }
+
+  last = poem.stanzas.last() else return []
+  if not last.images.any(image => image.associations.has(association)) { return [] }
+  good = Image.all.filter(image => {
+    image.associations.has(association) and not last.images.has(image) and poem.is_fresh(image)
+  })
+
+  proof every_image_is_listed()
+  prove every image: Image { good.has(image) == is_good_hint(poem, association, image) }
+  good.sorted_by(image => image.associations[0] != association).first_items(images_per_hint)
 }
 
 pub fn word_list() -> List<Text> {

@@ -202,6 +202,10 @@ pub proof fn rests_are_as_promised(image: Image) {
   }
 }
 
+pub proof fn every_image_is_listed() {
+  claim every image: Image { Image.all.has(image) } by { prove Image.all[Int(image)] == image }
+}
+
 // Whether the image is one of the four seasons themselves.
 pub fn Image.names_season(self) -> Bool { self is :spring | :summer | :autumn | :winter }
 

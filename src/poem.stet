@@ -67,6 +67,10 @@ pub fn Poem.back_at(self, image: Image) -> Int {
 
 // Whether the next stanza could use the image, and still keep the rests and make a clean shift.
 pub fn Poem.is_fresh(self, image: Image) -> Bool {
+  claim result
+    == (not @is_resting(image)
+      and not (@stanzas.size >= 2 and @stanzas[@stanzas.size - 2].images.has(image)))
+
   looks_back = @last_but_one() is some(stanza) and stanza.images.has(image)
   @rest_left(image) == 0 and not looks_back
 }
