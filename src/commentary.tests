@@ -1,4 +1,5 @@
 import ./helpers { poem_of, verse }
+import ./notes_model { check_link, reading_of, shift_of }
 
 test "the finished chain has every stanza, and a note on every link and shift" {
   poem = poem_of([
@@ -46,6 +47,23 @@ test "the finished chain has every stanza, and a note on every link and shift" {
          Shift: circles back to “street” in stanza 3,
                 moving out of autumn.
     """
+}
+
+test "a shift says which way the season moves" {
+  expect shift_note(verse("rain"), 1, verse("a lark"))[1].trim() == "moving into spring."
+  expect shift_note(verse("a lark"), 1, verse("rain"))[1].trim() == "moving out of spring."
+  expect shift_note(verse("ice"), 1, verse("a lark"))[1].trim() == "moving from winter to spring."
+  expect shift_note(verse("a nest"), 1, verse("a lark")).size == 1
+}
+
+type Images = List<Image> where it.size <= 6
+
+test "the notes are true of any images at all" (first: Images, second: Images, both: Images) {
+  before = (first + both).map(image => image.words().last() else "").join(" ")
+  after = (both + second).map(image => image.name).join(" ")
+  expect reading(verse(before)) == reading_of(before)
+  check_link(before, after, link_note(verse(before), verse(after)))
+  expect shift_note(verse(before), 1, verse(after)) == shift_of([before, "", after], 2)
 }
 
 test "a repeated word is explained as one, on the list or not" {

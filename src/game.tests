@@ -1,6 +1,6 @@
 // Plays generated games, and judges what's printed by a plain model of the rules.
 import ./helpers { promised_rest }
-import ./lexicon { image_named }
+import ./notes_model { check_link, images_in, plain_words, reading_of, shift_of }
 
 // A small vocabulary, so that images often come back while they're still resting.
 table Word  | text: Str {
@@ -10,20 +10,17 @@ table Word  | text: Str {
   dream     | "dreaming"
   rain      | "rain"
   road      | "road's"
+  spring    | "April"
+  ice       | "icicles"
+  pond      | "lake"
+  drizzle   | "drizzle"
   unknown   | "zeppelin"
   near_miss | "honeymoon"
   small     | "the"
 }
 
-type Few = List<Word> where 1 <= it.size <= 3
+type Few = List<Word> where 1 <= it.size <= 5
 type Turns = List<Few> where it.size <= 16
-
-fn plain_words(text: Str) -> List<Text> {
-  letters = text.lower_ascii().replace("'s", "").bytes.map(b => if b.is_letter() { b } else { ' ' })
-  letters.utf8_lossy().words().map(word => "{word}")
-}
-
-fn images_in(text: Str) -> List<Image> { plain_words(text).filter_map(word => image_named(word)) }
 
 fn breaks_a_rest(chain: [Text], text: Str) -> Bool {
   images_in(text).any(
@@ -83,14 +80,42 @@ fn calls_up(text: Str, phrase: Str) -> Bool {
   images_in(text).any(image => image.associations.any(each => each.phrase == phrase))
 }
 
-test "whole games keep the rules, and the chain is what was played" (turns: Turns, seed: Int) {
+// The lines of a stanza or a note, under its number.
+fn numbered(number: Int, lines: [Text]) -> List<Text> {
+  ["", "{"{number}".pad_start(3)}  {lines[0]}"] + lines[1..].map(line => "     {line}")
+}
+
+// `printed` is all that follows the notes' heading.
+fn check_notes(chain: [Text], printed: [Text]) {
+  var expected = List<Text>()
+  for at, text in chain {
+    var note: List<Text> = ["{if at % 2 == 0 { "Yours" } else { "Mine" }}: {reading_of(text)}"]
+    if at == 0 {
+      note.push("It sets the verse aloft.")
+    } else {
+      link = printed[expected.size + 2].trim()
+      check_link(chain[at - 1], text, link)
+      note.push(link)
+      note.append(shift_of(chain, at))
+    }
+
+    expected.append(numbered(at + 1, note))
+  }
+
+  expect printed == expected
+}
+
+test "whole games keep the rules, and the chain and its notes are true" (
+  turns: Turns,
+  is_word_a_line: Bool,
+  seed: Int,
+) {
   var game = Game(100, seed), chain = List<Text>(), shown = List<Text>()
   for words in turns {
-    typed = words.map(word => word.text).join(" ")
-    expect game.hear(typed).is_empty()
+    typed = words.map(word => word.text).join(if is_word_a_line { "\n" } else { " " })
+    lines = typed.lines().map(line => "{line}")
+    for line in lines { expect game.hear(line).is_empty() }
     response = game.hear("")
-    expect response[0].starts_with("Not yet") == breaks_a_rest(chain, typed)
-    expect not response.any(line => line.starts_with("Not yet: zeppelin"))
     if breaks_a_rest(chain, typed) {
       expect response == refusal_of(chain, typed) + invitation_after(chain)
       continue
@@ -103,7 +128,9 @@ test "whole games keep the rules, and the chain is what was played" (turns: Turn
       expect not images_in(reply).any(image => images_in(left_behind).has(image))
     }
 
-    shown.append(["", "{"{chain.size}".pad_start(3)}  {typed}", "", response[2], response[3]])
+    expect response[0] == "     ({reading_of(typed)})"
+    check_link(typed, reply, response[5].trim_prefix("     (").trim_suffix(")"))
+    shown.append(numbered(chain.size, lines) + ["", response[2], response[3]])
     chain.push(reply)
     expect response[6..] == invitation_after(chain)
     check_hint(chain, game.hear("/hint"))
@@ -111,7 +138,7 @@ test "whole games keep the rules, and the chain is what was played" (turns: Turn
 
   if chain.is_empty() { return }
   printed = game.finish()
-  expect printed[2..2 + shown.size] == shown
-  expect printed.count(line => line.starts_with("     Link: ")) == chain.size - 1
-  expect printed.count(line => line.starts_with("     Shift: ")) == chain.size - 1
+  top = ["", "~ The finished chain ~"] + shown + ["", "~ Links and shifts ~"]
+  expect printed[..top.size] == top
+  check_notes(chain, printed[top.size..])
 }
