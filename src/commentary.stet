@@ -1,7 +1,7 @@
 // Puts into words what a stanza holds, how it links and how it shifts. Readers count from 1.
 import printf
 import ./lexicon { Image }
-import ./link { find_link }
+import ./link { find_link, is_linked }
 import ./poem { Poem, poet_of }
 import ./stanza { Stanza }
 
@@ -64,6 +64,8 @@ fn notes(poem: Poem, at: Size) -> List<Text> {
 }
 
 pub fn link_note(before: Stanza, after: Stanza) -> Text {
+  claim result.starts_with("Link: a leap") == not is_linked(before, after)
+
   match find_link(before, after) {
     some(:paired(pairing)) => {
       earlier = before.word_for(pairing.earlier)
@@ -78,18 +80,25 @@ pub fn link_note(before: Stanza, after: Stanza) -> Text {
 
 // How `after` turns from the stanza two before it, which has this number.
 fn shift_note(earlier: Stanza, number: Int, after: Stanza) -> List<Text> {
+  summary = shift_summary(earlier, number, after)
+  moves = [season_move(earlier, after), place_move(earlier, after)].filter_map(move => move)
+  if moves.is_empty() { return ["{summary}."] }
+  ["{summary},", "       moving {moves.join(", and ")}."]
+}
+
+fn shift_summary(earlier: Stanza, number: Int, after: Stanza) -> Text {
+  spec shares_image = any image in earlier.images { after.images.has(image) }
+  claim result.starts_with("Shift: circles") == shares_image
+  claim result.starts_with("Shift: leaves") == (not shares_image and earlier.images.size > 0)
+
   kept = earlier.images.filter(image => after.images.has(image))
-  summary = if earlier.images.is_empty() {
+  if earlier.images.is_empty() {
     "Shift: stanza {number} has no tagged image to leave behind"
   } else if kept.is_empty() {
     "Shift: leaves behind {quoted_words(earlier, earlier.images)} in stanza {number}"
   } else {
     "Shift: circles back to {quoted_words(earlier, kept)} in stanza {number}"
   }
-
-  moves = [season_move(earlier, after), place_move(earlier, after)].filter_map(move => move)
-  if moves.is_empty() { return ["{summary}."] }
-  ["{summary},", "       moving {moves.join(", and ")}."]
 }
 
 fn season_move(earlier: Stanza, after: Stanza) -> Text? {

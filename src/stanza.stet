@@ -69,17 +69,26 @@ pub fn split_words(line: Str) -> List<Text> {
 // The first word that the stanza uses for one of its images.
 pub fn Stanza.word_for(self, image: Image) -> Text {
   require @images.has(image)
+  claim @words.has(result) and image_named(result) == image
 
   @words.first_where(word => image_named(word) == image) else panic("every image has a word")
 }
 
 // A season that's named outright wins, so that "snow in spring" is a spring stanza.
 pub fn Stanza.season(self) -> Season? {
+  claim (result is none) == @images.all(image => image.season is none)
+  claim if result is not none { @images.any(image => image.season == result) }
+
   if @images.first_where(image => image.names_season()) is some(named) { return named.season }
   commonest(@images.filter_map(image => image.season))
 }
 
-pub fn Stanza.place(self) -> Place? { commonest(@images.filter_map(image => image.place)) }
+pub fn Stanza.place(self) -> Place? {
+  claim (result is none) == @images.all(image => image.place is none)
+  claim if result is not none { @images.any(image => image.place == result) }
+
+  commonest(@images.filter_map(image => image.place))
+}
 
 // A tie goes to the one that comes first.
 fn commonest<T: Equal + Copy>(tags: [T]) -> T? {
