@@ -4,6 +4,7 @@ import ./commentary
 import ./hints
 import ./lexicon { Image }
 import ./partner { Partner }
+import ./phrasebook { Phrasebook }
 import ./poem { Poem }
 import ./stanza { Stanza }
 
@@ -13,6 +14,7 @@ pub type Rounds = Int where it >= 1, "has to be at least 1"
 pub type Game {
   poem: Poem,
   partner: Partner,
+  book: Phrasebook,
   rounds: Rounds,
   draft: List<Text> = [],  // The lines of the stanza that's being typed.
   was_ended: Bool = false,
@@ -21,7 +23,7 @@ pub type Game {
 const help: Str = embed "help.txt"
 
 pub fn Game.new(rounds: Rounds, seed: Int) -> Game {
-  Game { poem: Poem(), partner: Partner(seed), rounds }
+  Game { poem: Poem(), partner: Partner(seed), book: Phrasebook(), rounds }
 }
 
 pub fn Game.greeting(self) -> List<Text> { ["~ Keep the Verse Aloft ~", "", help] + @invitation() }
@@ -78,7 +80,7 @@ fn Game.play_draft(edit self) -> List<Text> {
     return @handed_back(stanza)
   }
 
-  reply = @partner.reply(@poem)
+  reply = @partner.reply(@book, @poem)
   @poem.add(reply) catch fault { panic("the partner's reply broke a rule: {fault}") }
 
   ["     ({commentary.reading(stanza)})", ""]

@@ -15,7 +15,7 @@ pub spec fn is_linked(before: Stanza, after: Stanza) -> Bool {
     or any word in before.words { is_catchword(word, before) and after.words.has(word) }
 }
 
-spec fn share_association(before: [Image], after: [Image]) -> Bool {
+pub spec fn share_association(before: [Image], after: [Image]) -> Bool {
   any earlier in before {
     any later in after {
       any association in earlier.associations { later.associations.has(association) }

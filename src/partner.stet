@@ -3,7 +3,7 @@
 import random
 import ./lexicon { Image }
 import ./link { closeness, closest_pairing, is_catchword, is_small }
-import ./phrasebook
+import ./phrasebook { Phrasebook, echoes }
 import ./poem { Poem, poet_of }
 import ./stanza { Stanza }
 
@@ -14,26 +14,24 @@ pub fn Partner.new(seed: Int) -> Partner {
 }
 
 // The reply is only a proposal, which `Poem.add` checks against the rules.
-pub fn Partner.reply(edit self, poem: Poem) -> Stanza {
+pub fn Partner.reply(edit self, book: Phrasebook, poem: Poem) -> Stanza {
   require poet_of(poem.stanzas.size) == :partner
 
   before = poem.stanzas[poem.stanzas.size - 1]
-  opening = @choose(linking_openings(before), poem, line => 3 * affinity(before, line))
-  closing =
-    @choose(phrasebook.closings(), poem, line => affinity(before, line) + fit(opening, line))
-  Stanza(["{opening.lines[0]} —", closing.lines[0]])
+  opening = @choose(linking_openings(book, before), poem, line => 3 * affinity(before, line))
+  closing = @choose(book.closings, poem, line => affinity(before, line) + fit(opening, line))
+  Stanza(opening.lines + closing.lines)
 }
 
-fn linking_openings(before: Stanza) -> List<Stanza> {
+fn linking_openings(book: Phrasebook, before: Stanza) -> List<Stanza> {
   if not before.images.is_empty() {
-    return phrasebook.openings()
-      .filter(line => closest_pairing(before.images, line.images) is not none)
+    return book.openings.filter(line => closest_pairing(before.images, line.images) is not none)
   }
 
   // The longest word is the likeliest to be what the stanza is about.
   word = before.words.max_by(word => (not is_small(word), word.char_count()))
     else panic("a stanza without words isn't played")
-  phrasebook.echoes(word)
+  echoes(word)
 }
 
 // Merit is counted in points, and chance adds fewer than this many to each line.

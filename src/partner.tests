@@ -2,9 +2,10 @@ import ./helpers { poem_of, verse }
 import ./link { find_link }
 
 test "every image gets a reply that links by a different image, in a season that agrees" {
+  book = Phrasebook()
   for image in Image.all {
     var poem = poem_of([image.name]), partner = Partner(Int(image))
-    reply = partner.reply(poem)
+    reply = partner.reply(book, poem)
     expect not reply.images.has(image) and not differ(reply.season(), image.season)
     expect find_link(poem.stanzas[0], reply) is :paired(_)
     poem.add(reply)
@@ -15,7 +16,7 @@ test "a stanza of unknown words has its most telling word quoted" {
   (text, word) =
     each(("the Zeppelin, everything", "zeppelin"), ("and so it is", "and"), ("古池", "古池"))
   var poem = poem_of([text]), partner = Partner(1)
-  reply = partner.reply(poem)
+  reply = partner.reply(Phrasebook(), poem)
   expect reply.lines[0].contains("“{word}")
   poem.add(reply)
 }
@@ -23,34 +24,36 @@ test "a stanza of unknown words has its most telling word quoted" {
 test "any text with a word in it gets a reply" (text: Text, seed: Int) {
   if verse(text).words.is_empty() { return }
   var poem = poem_of([text]), partner = Partner(seed)
-  expect poem.fault(partner.reply(poem)) is none
+  expect poem.fault(partner.reply(Phrasebook(), poem)) is none
 }
 
 test "there's a reply while every image that can rest is resting" {
+  book = Phrasebook()
   all_resting = Image.all.filter(image => image.rest > 0).map(image => image.name).join(" ")
   for image in Image.all.filter(image => image.rest == 0) {
     var poem = poem_of([all_resting]), partner = Partner(Int(image))
-    poem.add(partner.reply(poem))
+    poem.add(partner.reply(book, poem))
     poem.add(verse(image.name))
-    expect poem.fault(partner.reply(poem)) is none
+    expect poem.fault(partner.reply(book, poem)) is none
   }
 }
 
 test "a stanza that has every image gets a reply" {
   var poem = poem_of([Image.all.map(image => image.name).join(" ")]), partner = Partner(1)
-  expect poem.fault(partner.reply(poem)) is none
+  expect poem.fault(partner.reply(Phrasebook(), poem)) is none
 }
 
 test "a season is let go after three stanzas" (seed: Int) {
   var partner = Partner(seed)
-  expect partner.reply(poem_of(["ice", "winter", "a scarf"])).season() is none
+  expect partner.reply(Phrasebook(), poem_of(["ice", "winter", "a scarf"])).season() is none
 }
 
 test "a human who keeps saying the same thing hears no line twice" (seed: u8) {
+  book = Phrasebook()
   var poem = Poem(), partner = Partner(seed), lines = Set<Text>()
   for _ in 0..6 {
     poem.add(verse("rain"))
-    reply = partner.reply(poem)
+    reply = partner.reply(book, poem)
     lines.extend(reply.lines)
     poem.add(reply)
   }
