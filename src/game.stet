@@ -4,7 +4,7 @@ import ./commentary
 import ./hints
 import ./lexicon { Image }
 import ./partner { Partner }
-import ./phrasebook { Phrasebook }
+import ./phrasebook { Phrasebook, max_images_in_reply }
 import ./poem { Poem }
 import ./stanza { Stanza }
 
@@ -19,6 +19,9 @@ pub type Game {
   draft: List<Text> = [],  // The lines of the stanza that's being typed.
   was_ended: Bool = false,
 }
+  // Every stanza that the human has played has been answered.
+  claim @poem.stanzas.size % 2 == 0
+  claim if @poem.stanzas.last() is some(reply) { reply.images.size <= max_images_in_reply }
 
 const help: Str = embed "help.txt"
 

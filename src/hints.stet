@@ -27,7 +27,7 @@ spec fn is_good_hint(poem: Poem, association: Association, image: Image) -> Bool
   last.images.any(earlier => earlier.associations.has(association))
     and image.associations.has(association)
     and not last.images.has(image)
-    and not (poem.stanzas.size >= 2 and poem.stanzas[poem.stanzas.size - 2].images.has(image))
+    and not poem.left_behind().has(image)
     and not poem.is_resting(image)
 }
 
@@ -49,7 +49,16 @@ fn offers(poem: Poem, association: Association) -> List<Image> {
 
   proof every_image_is_listed()
   prove every image: Image { good.has(image) == is_good_hint(poem, association, image) }
-  good.sorted_by(image => image.associations[0] != association).first_items(images_per_hint)
+  spec example = good.first()
+  best = good.sorted_by(image => image.associations[0] != association).first_items(images_per_hint)
+
+  // Taking the two cases apart makes the proof much quicker.
+  prove match example {
+    some(image) => best.size > 0 and is_good_hint(poem, association, image)
+    none => best.size == 0 and every image: Image { not is_good_hint(poem, association, image) }
+  }
+
+  best
 }
 
 pub fn word_list() -> List<Text> {

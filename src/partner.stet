@@ -1,37 +1,75 @@
 // Composes the partner's stanzas: an opening that links to the human's stanza, and a closing that
 // carries the poem on. The rules decide which lines can be used, and taste chooses among those.
 import random
-import ./lexicon { Image }
-import ./link { closeness, closest_pairing, is_catchword, is_small }
-import ./phrasebook { Phrasebook, echoes }
+import ./lexicon { Image, every_image_is_listed }
+import ./link { closeness, closest_pairing, is_catchword, is_linked, is_small }
+import ./phrasebook {
+  Phrasebook, echoes, is_spare, linking_to, max_images_in_line, max_images_in_reply, never_runs_out,
+}
 import ./poem { Poem, poet_of }
 import ./stanza { Stanza }
 
-pub type Partner { rng: random.Rng, line_uses: Map<Text, Int>, image_uses: Map<Image, Int> }
+pub type Partner { rng: random.Rng, line_uses: Map<List<Text>, Int>, image_uses: Map<Image, Int> }
 
 pub fn Partner.new(seed: Int) -> Partner {
   Partner { rng: random.new(seed), line_uses: Map(), image_uses: Map() }
 }
 
-// The reply is only a proposal, which `Poem.add` checks against the rules.
+// It's the partner's turn, there's a word to catch, and what's to be left behind is no more than
+// one of its own replies could hold.
+pub spec fn can_be_answered(poem: Poem) -> Bool {
+  poem.stanzas.size % 2 == 1
+    and poem.stanzas[poem.stanzas.size - 1].words.size > 0
+    and poem.left_behind().size <= max_images_in_reply
+}
+
 pub fn Partner.reply(edit self, book: Phrasebook, poem: Poem) -> Stanza {
   require poet_of(poem.stanzas.size) == :partner
+  proved require can_be_answered(poem)
+  claim poem.fault(result) is none
+  claim result.images.size <= max_images_in_reply
 
   before = poem.stanzas[poem.stanzas.size - 1]
   opening = @choose(linking_openings(book, before), poem, line => 3 * affinity(before, line))
   closing = @choose(book.closings, poem, line => affinity(before, line) + fit(opening, line))
-  Stanza(opening.lines + closing.lines)
+  reply = opening.followed_by(closing)
+  prove is_linked(before, opening)
+  prove is_linked(before, reply)
+  prove poem.has_room_for(reply)
+  reply
 }
 
 fn linking_openings(book: Phrasebook, before: Stanza) -> List<Stanza> {
-  if not before.images.is_empty() {
-    return book.openings.filter(line => closest_pairing(before.images, line.images) is not none)
+  proved require before.words.size > 0
+  claim every line in result {
+    is_linked(before, line) and line.images.size <= max_images_in_line
   }
 
-  // The longest word is the likeliest to be what the stanza is about.
-  word = before.words.max_by(word => (not is_small(word), word.char_count()))
-    else panic("a stanza without words isn't played")
-  echoes(word)
+  claim never_runs_out(result)
+
+  if before.images.is_empty() {
+    // The longest word is the likeliest to be what the stanza is about.
+    word = before.words.max_by(word => (not is_small(word), word.char_count()))
+      else panic("a stanza without words isn't played")
+    return checked_echoes(before, word, echoes(word))
+  }
+
+  lines = book.openings.filter(line => closest_pairing(before.images, line.images) is not none)
+  prove never_runs_out(linking_to(before.images[0], book.openings))
+  prove every line in linking_to(before.images[0], book.openings) { lines.has(line) }
+  lines
+}
+
+// That a quoted word reads back as itself is only tested, so it's checked here. If it ever didn't,
+// repeating the whole stanza would still be a link.
+fn checked_echoes(before: Stanza, word: Text, lines: [Stanza]) -> List<Stanza> {
+  claim result.size > 0
+  claim if before.images.is_empty() and before.words.has(word) {
+    every line in result { is_linked(before, line) and line.images.is_empty() }
+  }
+
+  quoting = lines.filter(line => line.words.has(word) and line.images.is_empty())
+  if quoting.is_empty() { [before] } else { quoting }
 }
 
 // Merit is counted in points, and chance adds fewer than this many to each line.
@@ -41,23 +79,40 @@ const whim = 9
 const blunder = 40
 
 fn Partner.choose(edit self, lines: [Stanza], poem: Poem, merit: fn(Stanza) -> Int) -> Stanza {
+  proved require can_be_answered(poem) and never_runs_out(lines)
+  claim lines.has(result) and poem.has_room_for(result)
+
   ruled_out = Set.of(Image.all.filter(image => not poem.is_fresh(image)))
+  proof every_image_is_listed()
+  prove every image: Image {
+    ruled_out.has(image) == (poem.is_resting(image) or poem.left_behind().has(image))
+  }
+
+  prove any line in lines { is_spare(line, poem.left_behind()) }
+  prove any line in lines { poem.has_room_for(line) }
   var scored = List<(Int, Int)>()
   for at, line in lines {
+    invariant every entry in scored {
+      0 <= entry.0 < lines.size and poem.has_room_for(lines[entry.0])
+    }
+
+    invariant scored.size > 0 or every i in 0..at { not poem.has_room_for(lines[i]) }
+
     if line.images.any(image => ruled_out.has(image)) { continue }
     score = merit(line) + movement(poem, line) - @staleness(line) + @rng.below(whim)
     scored.push((at, score))
   }
 
+  prove scored.size > 0
   (best, _) =
     scored.max_by(((_, score)) => score) else panic("the phrasebook always has a line left")
-  @line_uses.increment(lines[best].lines[0])
+  @line_uses.increment(lines[best].lines)
   for image in lines[best].images { @image_uses.increment(image) }
   lines[best]
 }
 
 fn Partner.staleness(self, line: Stanza) -> Int {
-  blunder * (@line_uses.get(line.lines[0]) else 0)
+  blunder * (@line_uses.get(line.lines) else 0)
     + 8 * line.images.count(image => @image_uses.has(image))
 }
 

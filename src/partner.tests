@@ -60,3 +60,17 @@ test "a human who keeps saying the same thing hears no line twice" (seed: u8) {
 
   expect lines.size == 12
 }
+
+test "an echo that loses its word or gains an image isn't used" {
+  before = verse("zeppelin")
+  good = verse("“zeppelin,” you say")
+  bad = [verse("zeppelins"), verse("zeppelin moon")]
+  expect checked_echoes(before, "zeppelin", bad + [good]) == [good]
+  expect checked_echoes(before, "zeppelin", bad) == [before]
+}
+
+test "every echo of any word passes the check" (text: Text) {
+  for word in verse(text).words.filter(word => verse(word).images.is_empty()) {
+    expect checked_echoes(verse(word), word, echoes(word)) == echoes(word)
+  }
+}

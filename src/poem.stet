@@ -67,12 +67,20 @@ pub fn Poem.back_at(self, image: Image) -> Int {
 
 // Whether the next stanza could use the image, and still keep the rests and make a clean shift.
 pub fn Poem.is_fresh(self, image: Image) -> Bool {
-  claim result
-    == (not @is_resting(image)
-      and not (@stanzas.size >= 2 and @stanzas[@stanzas.size - 2].images.has(image)))
+  claim result == (not @is_resting(image) and not @left_behind().has(image))
 
   looks_back = @last_but_one() is some(stanza) and stanza.images.has(image)
   @rest_left(image) == 0 and not looks_back
+}
+
+// Whether every one of the stanza's images is fresh.
+pub spec fn Poem.has_room_for(self, stanza: Stanza) -> Bool {
+  every image in stanza.images { not @is_resting(image) and not @left_behind().has(image) }
+}
+
+// The images that the next stanza has to turn away from.
+pub spec fn Poem.left_behind(self) -> [Image] {
+  if @stanzas.size >= 2 { @stanzas[@stanzas.size - 2].images } else { [] }
 }
 
 pub type Fault =
@@ -92,6 +100,11 @@ pub fn Poem.fault(self, stanza: Stanza) -> Fault? {
     fault is :resting(image)
       and @is_resting(image)
       and any word in stanza.words { image_named(word) == image }
+  }
+
+  // The partner's is faulted exactly when it has one, or doesn't link, or doesn't shift.
+  claim if @stanzas.size % 2 == 1 {
+    (result is none) == (is_linked(@stanzas[@stanzas.size - 1], stanza) and @has_room_for(stanza))
   }
 
   // A resting image doesn't get in, whoever writes it, and whichever line it's on.

@@ -30,6 +30,22 @@ pub fn Stanza.new(lines: [Text]) -> Stanza {
   Stanza { lines, words, images }
 }
 
+// This stanza's lines, and then the other's.
+pub fn Stanza.followed_by(self, other: Stanza) -> Stanza {
+  claim result.lines == @lines + other.lines and result.words == @words + other.words
+  claim every image: Image {
+    result.images.has(image) == (@images + other.images).has(image)
+  }
+
+  claim result.images.size <= @images.size + other.images.size
+
+  both = Stanza(@lines + other.lines)
+  proof flat_map_join(@lines, other.lines, line => split_words(line))
+  prove both.words == @words + other.words
+  proof pigeonhole(both.images, image => image, @images + other.images)
+  both
+}
+
 fn is_letter_or_digit(c: Char) -> Bool { unicode.is_letter(c) or unicode.is_digit(c) }
 
 // An accent or a vowel sign. The invisible mark that ends an emoji such as "☀️" isn't one.
