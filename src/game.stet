@@ -2,11 +2,11 @@
 import unicode
 import ./commentary
 import ./hints
-import ./lexicon { Image }
+import ./lexicon { Image, image_named }
 import ./partner { Partner }
 import ./phrasebook { Phrasebook, max_images_in_reply }
 import ./poem { Poem }
-import ./stanza { Stanza }
+import ./stanza { Stanza, split_words }
 
 // In a round, each poet writes one stanza.
 pub type Rounds = Int where it >= 1, "has to be at least 1"
@@ -34,6 +34,8 @@ pub fn Game.greeting(self) -> List<Text> { ["~ Keep the Verse Aloft ~", "", help
 pub fn Game.is_over(self) -> Bool { @was_ended or @poem.stanzas.size / 2 >= @rounds }
 
 pub fn Game.hear(edit self, typed: Str) -> List<Text> {
+  claim never panics
+
   line = unicode.trim(typed)
   if line.starts_with("/") { return @obey(line) }
   if not line.is_empty() {
@@ -48,6 +50,8 @@ pub fn Game.hear(edit self, typed: Str) -> List<Text> {
 
 // A stanza that's still being typed is played as it stands.
 pub fn Game.finish(edit self) -> List<Text> {
+  claim never panics
+
   response = if @draft.is_empty() { List<Text>() } else { @play_draft() }
   if @poem.stanzas.is_empty() { return response + ["No verse today. The page will keep."] }
   response + commentary.finished_chain(@poem)
@@ -76,6 +80,24 @@ fn Game.invitation(self) -> List<Text> {
 }
 
 fn Game.play_draft(edit self) -> List<Text> {
+  claim never panics
+  claim @draft.is_empty()
+
+  // A stanza is played just as it was typed, and answered, exactly when it has a word and no
+  // resting image. Whatever words it has besides make no difference. Otherwise the poem stays as it
+  // was.
+  spec played = old @poem
+  spec words = (old @draft).flat_map(line => split_words(line))
+  claim if words.size > 0 and every word in words {
+    not (image_named(word) is some(image) and played.is_resting(image))
+  } {
+    @poem.stanzas.size == played.stanzas.size + 2
+      and played.stanzas.is_prefix_of(@poem.stanzas)
+      and @poem.stanzas[played.stanzas.size].lines == old @draft
+  } else {
+    @poem == played
+  }
+
   stanza = Stanza(replace(edit @draft, []))
   if stanza.words.is_empty() { return ["I need a word to catch. Any word will do."] }
   @poem.add(stanza) catch fault {

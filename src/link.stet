@@ -62,6 +62,7 @@ fn best_closeness(earlier: Image, after: [Image]) -> Int {
 // Two images are closer the more they have in common. Merely repeating one is the weakest link.
 pub fn closeness(earlier: Image, later: Image) -> Int {
   claim (result > 0) == any each in earlier.associations { later.associations.has(each) }
+  claim 0 <= result <= 100
 
   in_common = earlier.associations.filter(each => later.associations.has(each))
   if in_common.is_empty() { return 0 }

@@ -90,7 +90,7 @@ fn Partner.choose(edit self, lines: [Stanza], poem: Poem, merit: fn(Stanza) -> I
 
   prove any line in lines { is_spare(line, poem.left_behind()) }
   prove any line in lines { poem.has_room_for(line) }
-  var scored = List<(Int, Int)>()
+  var scored = List<(Int, i128)>()
   for at, line in lines {
     invariant every entry in scored {
       0 <= entry.0 < lines.size and poem.has_room_for(lines[entry.0])
@@ -111,13 +111,16 @@ fn Partner.choose(edit self, lines: [Stanza], poem: Poem, merit: fn(Stanza) -> I
   lines[best]
 }
 
-fn Partner.staleness(self, line: Stanza) -> Int {
-  blunder * (@line_uses.get(line.lines) else 0)
+// An i128 has room for this, however often the line has been used.
+fn Partner.staleness(self, line: Stanza) -> i128 {
+  blunder * i128(@line_uses.get(line.lines) else 0)
     + 8 * line.images.count(image => @image_uses.has(image))
 }
 
 // How close a line's main image, its first, is to a stanza. Parroting the stanza counts against it.
 fn affinity(stanza: Stanza, line: Stanza) -> Int {
+  claim -10 <= result <= 101
+
   if line.images.any(image => stanza.images.has(image)) { return -10 }
   main_image = line.images.first() else return 0
 
@@ -128,6 +131,8 @@ fn affinity(stanza: Stanza, line: Stanza) -> Int {
 
 // How well two lines make one scene.
 fn fit(opening: Stanza, closing: Stanza) -> Int {
+  claim -1000 <= result <= 1000
+
   clashes = [
     differ(opening.season(), closing.season()),
     differ(opening.place(), closing.place()),
@@ -142,6 +147,9 @@ const season_run = 3
 
 // How well a line keeps the season of the last stanza, while it turns from the one before.
 fn movement(poem: Poem, line: Stanza) -> Int {
+  require poem.stanzas.size > 0
+  claim -1000 <= result <= 1000
+
   before = poem.stanzas[poem.stanzas.size - 1]
   var points = 0
   if differ(before.season(), line.season()) { points -= blunder }

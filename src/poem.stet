@@ -126,6 +126,7 @@ pub fn Poem.fault(self, stanza: Stanza) -> Fault? {
 
 pub fn Poem.add(edit self, take stanza: Stanza) {
   claim succeeds == ((old self).fault(old stanza) is none)
+  claim if fails and (old @stanzas).size % 2 == 0 { fails :resting(_) }
   claim @stanzas == if succeeds { old @stanzas + [old stanza] } else { old @stanzas }
 
   if @fault(stanza) is some(fault) { fail fault }
