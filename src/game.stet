@@ -33,8 +33,32 @@ pub fn Game.greeting(self) -> List<Text> { ["~ Keep the Verse Aloft ~", "", help
 
 pub fn Game.is_over(self) -> Bool { @was_ended or @poem.stanzas.size / 2 >= @rounds }
 
+// A draft is played as it stands, and answered, exactly when it has a word and no resting image.
+// Its other words make no difference. Either way, the stanzas before it stay as they were.
+spec fn is_outcome(before: Poem, draft: [Text], after: Poem) -> Bool {
+  words = draft.flat_map(line => split_words(line))
+  breaks_a_rest = any word in words {
+    image_named(word) is some(image) and before.is_resting(image)
+  }
+
+  if words.size == 0 or breaks_a_rest { return after == before }
+
+  after.stanzas.size == before.stanzas.size + 2
+    and before.stanzas.is_prefix_of(after.stanzas)
+    and after.stanzas[before.stanzas.size].lines == draft
+}
+
 pub fn Game.hear(edit self, typed: Str) -> List<Text> {
   claim never panics
+
+  // A line of verse joins the draft, a command leaves it alone, and an empty line plays it.
+  spec text = unicode.trim(typed)
+  claim if text.is_empty() {
+    @draft.is_empty() and is_outcome(old @poem, old @draft, @poem)
+  } else {
+    @poem == old @poem
+      and @draft == if text.starts_with("/") { old @draft } else { old @draft + ["{text}"] }
+  }
 
   line = unicode.trim(typed)
   if line.starts_with("/") { return @obey(line) }
@@ -51,6 +75,7 @@ pub fn Game.hear(edit self, typed: Str) -> List<Text> {
 // A stanza that's still being typed is played as it stands.
 pub fn Game.finish(edit self) -> List<Text> {
   claim never panics
+  claim is_outcome(old @poem, old @draft, @poem)
 
   response = if @draft.is_empty() { List<Text>() } else { @play_draft() }
   if @poem.stanzas.is_empty() { return response + ["No verse today. The page will keep."] }
@@ -81,22 +106,7 @@ fn Game.invitation(self) -> List<Text> {
 
 fn Game.play_draft(edit self) -> List<Text> {
   claim never panics
-  claim @draft.is_empty()
-
-  // A stanza is played just as it was typed, and answered, exactly when it has a word and no
-  // resting image. Whatever words it has besides make no difference. Otherwise the poem stays as it
-  // was.
-  spec played = old @poem
-  spec words = (old @draft).flat_map(line => split_words(line))
-  claim if words.size > 0 and every word in words {
-    not (image_named(word) is some(image) and played.is_resting(image))
-  } {
-    @poem.stanzas.size == played.stanzas.size + 2
-      and played.stanzas.is_prefix_of(@poem.stanzas)
-      and @poem.stanzas[played.stanzas.size].lines == old @draft
-  } else {
-    @poem == played
-  }
+  claim @draft.is_empty() and is_outcome(old @poem, old @draft, @poem)
 
   stanza = Stanza(replace(edit @draft, []))
   if stanza.words.is_empty() { return ["I need a word to catch. Any word will do."] }

@@ -1,6 +1,7 @@
 import cli
 import io
 import ./game { Game, Rounds }
+import ./phrasebook { Phrasebook }
 
 // Plays a game of linked verse: you type a stanza, and it answers.
 data Options {
@@ -15,6 +16,9 @@ fn say(lines: [Text]) {
 }
 
 fn main() -> u8 {
+  // The phrasebook is checked before the greeting, and nothing that's typed can stop the program.
+  claim never panics except [Phrasebook.new]
+
   options = cli.read<Options>("aloft") catch e { return cli.report(e) }
   var game = Game(options.rounds, options.seed else Random.below(Int.max_value()))
   var input = io.stdin(), exit_code: u8 = 0
