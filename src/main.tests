@@ -1,4 +1,5 @@
 // These tests run the real main on a simulated machine.
+import system { FakeEnv }
 import server/scenarios { becomes_true, run_command, start_command }
 
 fn with_tool(scene: fn()) { scenarios.run(main, autostart: false, scene) }
@@ -79,4 +80,45 @@ test "the seed decides the replies" with scenarios {
 
 test "a game has at least one round" with scenarios {
   with_tool(() => { expect run_command("--rounds 0").exit_code == 2 })
+}
+
+test "a stanza that's handed back doesn't use up a round" with scenarios {
+  with_tool(() => {
+    (_, chain) = play("--rounds 2", "moon\n\nmoon\n\n☀️moon\n\n❤️\n\nrain\n\nbread\n")
+    expect chain.contains("  3  rain\n\n  4  ") and not chain.contains("  5  ")
+  })
+}
+
+test "control characters and stray bytes are shown as U+FFFD" with scenarios {
+  with_tool(() => {
+    (during, chain) = play("", concat(["rain\u{1b}c", [0xff], "x\n"]))
+    expect chain.contains("  1  rain\u{fffd}c\u{fffd}x\n")
+    expect not during.has('\u{1b}') and not chain.has('\u{1b}')
+  })
+}
+
+// It gives its text, and then fails.
+type BrokenInput { text: Text }
+
+BrokenInput is Stdin {
+  fn read(edit self, _max_bytes: Int) -> Stdin.read {
+    if @text.is_empty() { :failed(:denied) } else { :ok(replace(edit @text, "").into_bytes()) }
+  }
+
+  fn read_into(edit self, edit into: [u8]) -> Stdin.read_into {
+    text = replace(edit @text, "")
+    if text.is_empty() { return :failed(:denied) }
+    for at, byte in text.bytes { into[at] = byte }
+    :ok(text.size)
+  }
+
+  fn open_file(edit self) -> Stdin.open_file { :stream }
+  fn stat_file(self) -> Stdin.stat_file { :stream }
+}
+
+test "the chain is still printed if the input can't be read"
+    with Stdin = BrokenInput { text: "rain\n\nbread\n" }, Env = FakeEnv {} {
+  expect main() == 1
+  printed = Console.print.calls.map(call => "{call.args.t}")
+  expect printed.has("  1  rain") and printed.has("  3  bread")
 }
