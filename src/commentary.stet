@@ -7,19 +7,33 @@ import ./stanza { Stanza }
 
 // The whole poem by itself, and then a note on each stanza.
 pub fn finished_chain(poem: Poem) -> List<Text> {
+  // Under the heading come all the stanzas, in order, with nothing but blank lines between them.
+  claim result.size >= 2 and printed_stanzas(poem, poem.stanzas.size).is_prefix_of(result[2..])
+
   var lines: List<Text> = ["", "~ The finished chain ~"]
   for at, stanza in poem.stanzas {
+    invariant lines.size >= 2 and lines[2..] == printed_stanzas(poem, at)
+
     lines.push("")
     lines.append(labeled(at, poet_of(at) == :partner, stanza.lines))
   }
 
+  spec top = lines
   lines.append(["", "~ Links and shifts ~"])
   for at, stanza in poem.stanzas {
+    invariant top.is_prefix_of(lines)
+
     lines.push("")
     lines.append(labeled(at, false, ["{owner(at)}: {reading(stanza)}"] + notes(poem, at)))
   }
 
   lines
+}
+
+spec fn printed_stanzas(poem: Poem, count: Int) -> [Text] {
+  if count <= 0 or count > poem.stanzas.size { return [] }
+  at = count - 1
+  printed_stanzas(poem, at) + [""] + labeled(at, at % 2 == 1, poem.stanzas[at].lines)
 }
 
 fn owner(at: Int) -> Str {
@@ -28,10 +42,16 @@ fn owner(at: Int) -> Str {
 
 // Puts the stanza's number in the margin, and makes the human's text safe for a terminal.
 pub fn labeled(at: Int, is_indented: Bool, lines: [Text]) -> List<Text> {
+  claim result.size == lines.size
+  claim every i, line in lines { result[i].ends_with(printf.replace_control_chars(line)) }
+
   number = "{at + 1}".pad_start(3)
   indent = if is_indented { "      " } else { "  " }
   var shown = List<Text>()
-  for line in lines {
+  for row, line in lines {
+    invariant shown.size == row
+    invariant every i in 0..row { shown[i].ends_with(printf.replace_control_chars(lines[i])) }
+
     margin = if shown.is_empty() { number } else { " ".repeat(number.size) }
     shown.push("{margin}{indent}{printf.replace_control_chars(line)}")
   }

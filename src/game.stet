@@ -76,6 +76,9 @@ pub fn Game.hear(edit self, typed: Str) -> List<Text> {
 pub fn Game.finish(edit self) -> List<Text> {
   claim never panics
   claim is_outcome(old @poem, old @draft, @poem)
+  claim if @poem.stanzas.size > 0 {
+    result.last_items(commentary.finished_chain(@poem).size) == commentary.finished_chain(@poem)
+  }
 
   response = if @draft.is_empty() { List<Text>() } else { @play_draft() }
   if @poem.stanzas.is_empty() { return response + ["No verse today. The page will keep."] }
