@@ -67,18 +67,38 @@ The word list is in src/lexicon.stet, and the partner's lines are in src/phrases
 
 ## What's proved, and what's tested
 
-These are proved of every poem that the program can hold:
+These are proved of every game, however long, and whatever is typed:
 - Each of the partner's stanzas links to the one just before it, by an association that two of
   their images share, or by repeating a word that isn't on the list.
 - None of the partner's stanzas shares a tagged image with the one before that.
-- A rested image stays out for its full count of stanzas, whoever is writing.
+- A rested image stays out for its full count of stanzas, whoever is writing, and whichever line
+  it's on. The counts are those in NOTES.md.
+- Your stanza is played and answered exactly when it has a word and no resting image, so an unknown
+  word is never a fault. If it's handed back, the poem stays as it was.
+- The partner always has a reply that keeps the rules, and no turn can panic.
+- The finished chain has every line of every stanza that was played, in order.
+- The N that's worked out for "back in stanza N" is exactly the first stanza that the image isn't
+  kept out of.
+- An image that's picked for a hint links, shifts and isn't resting. If there's such an image,
+  besides those in the last stanza, one is picked.
+- A note on two stanzas says "a leap" exactly when they have no link, and "circles back" exactly
+  when they share an image. A link that's found is one that they have, and a stanza's season and
+  place are those of one of its images.
 
-They hold because each stanza is checked on every turn, before it's added or shown. That the
-partner always finds a reply that passes is only tested. If it didn't, the program would stop.
+**Checked as it runs.** The phrasebook is checked before the greeting, and the program won't start
+unless it has enough lines to spare. The proof of a reply starts from that check, and a test shows
+that the real phrasebook passes it. A line that quotes your word is checked before it's used. If
+none passed, the partner would repeat your stanza, but no test has found a word that needs that.
 
-It's also proved that the rules fault your stanza exactly when it has a resting image, and that the
-fault is always a word on the list, never an unknown one. A stanza's images are proved to be just
-those that its words name, and the link that's found for a note to be one that the stanzas have.
+**Where the proofs stop.** They take as given how a line is split into words, which image a word
+names, which words are too small to link by, and the word list's seasons, places and associations.
+They don't cover running out of memory, or output that can't be written.
 
-Only tested: splitting lines into words, looking words up, reading the season and place, the
-wording of notes and hints, the conversation, and that the printed chain is what was played.
+**Only tested:**
+- Splitting lines into words, looking words up, and which words rest.
+- Which season or place wins, when a stanza has several.
+- The rest of what the notes say, that each is beside the right stanzas, and the printing of
+  replies, hints, rests and refusals. Generated games check these against a plain model.
+- The partner's taste, the commands, counting the rounds, and reading the input.
+
+Whether the word list's tags are apt is a matter of taste, and only a few of them are tested.
