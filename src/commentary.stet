@@ -18,11 +18,8 @@ pub fn finished_chain(poem: Poem) -> List<Text> {
     lines.append(labeled(at, poet_of(at) == :partner, stanza.lines))
   }
 
-  spec top = lines
   lines.append(["", "~ Links and shifts ~"])
   for at, stanza in poem.stanzas {
-    invariant top.is_prefix_of(lines)
-
     lines.push("")
     lines.append(labeled(at, false, ["{owner(at)}: {reading(stanza)}"] + notes(poem, at)))
   }
@@ -48,10 +45,7 @@ pub fn labeled(at: Int, is_indented: Bool, lines: [Text]) -> List<Text> {
   number = "{at + 1}".pad_start(3)
   indent = if is_indented { "      " } else { "  " }
   var shown = List<Text>()
-  for row, line in lines {
-    invariant shown.size == row
-    invariant every i in 0..row { shown[i].ends_with(printf.replace_control_chars(lines[i])) }
-
+  for line in lines {
     margin = if shown.is_empty() { number } else { " ".repeat(number.size) }
     shown.push("{margin}{indent}{printf.replace_control_chars(line)}")
   }

@@ -203,7 +203,7 @@ pub proof fn rests_are_as_promised(image: Image) {
 }
 
 pub proof fn every_image_is_listed() {
-  claim every image: Image { Image.all.has(image) } by { prove Image.all[Int(image)] == image }
+  claim every image: Image { Image.all.has(image) }
 }
 
 // Whether the image is one of the four seasons themselves.

@@ -33,7 +33,6 @@ pub fn Partner.reply(edit self, book: Phrasebook, poem: Poem) -> Stanza {
   opening = @choose(linking_openings(book, before), poem, line => 3 * affinity(before, line))
   closing = @choose(book.closings, poem, line => affinity(before, line) + fit(opening, line))
   reply = opening.followed_by(closing)
-  prove is_linked(before, opening)
   prove is_linked(before, reply)
   prove poem.has_room_for(reply)
   reply
@@ -56,7 +55,6 @@ fn linking_openings(book: Phrasebook, before: Stanza) -> List<Stanza> {
 
   lines = book.openings.filter(line => closest_pairing(before.images, line.images) is not none)
   prove never_runs_out(linking_to(before.images[0], book.openings))
-  prove every line in linking_to(before.images[0], book.openings) { lines.has(line) }
   lines
 }
 

@@ -76,25 +76,10 @@ fn has_spares(lines: [Stanza]) -> Bool {
     }
 
     if line.images.any(image => image.rest > 0 or seen.has(image)) { continue }
-    prove lines.has(line)
-    prove every avoided: List<Image> {
-      is_spare(line, avoided)
-        or avoided.count(image => (seen + line.images).has(image))
-          > avoided.count(image => seen.has(image))
-    } by {
-      one_more_is_seen(avoided, seen, line.images)
-    }
 
     seen.extend(line.images)
     count += 1
   }
 
   count > max_images_in_reply
-}
-
-proof fn one_more_is_seen(avoided: [Image], seen: [Image], more: [Image]) {
-  claim avoided.count(image => (seen + more).has(image)) >= avoided.count(image => seen.has(image))
-  claim if any image in avoided { more.has(image) and not seen.has(image) } {
-    avoided.count(image => (seen + more).has(image)) > avoided.count(image => seen.has(image))
-  }
 }

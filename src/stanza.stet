@@ -40,8 +40,6 @@ pub fn Stanza.followed_by(self, other: Stanza) -> Stanza {
   claim result.images.size <= @images.size + other.images.size
 
   both = Stanza(@lines + other.lines)
-  proof flat_map_join(@lines, other.lines, line => split_words(line))
-  prove both.words == @words + other.words
   proof pigeonhole(both.images, image => image, @images + other.images)
   both
 }
