@@ -19,8 +19,8 @@
 ## Other rules
 - The human opens, and the partner has the last stanza.
 - An image that rests for N stanzas is out of the N that follow its use. Most images don't rest.
-  Blossom, dream and moon rest for 7. Butterfly, firefly, goose, rainbow, snow and willow rest for 5.
-  Bell, cicada, deer, dew, frog, frost and thunder rest for 3.
+  Blossom, dream and moon rest for 7. Butterfly, firefly, goose, rainbow, snow and willow
+  rest for 5. Bell, cicada, deer, dew, frog, frost and thunder rest for 3.
 - A stanza that's handed back doesn't count towards any rest, or towards the rounds.
 - A stanza with no letters or digits is handed back too, since there's nothing in it to link to.
 - Words match whole, in any case, with regular plurals and possessives. A hyphen or an emoji
