@@ -5,8 +5,8 @@ import server/scenarios { becomes_true, run_command, start_command }
 fn with_tool(scene: fn()) { scenarios.run(main, autostart: false, scene) }
 
 // What a game prints while it's played, and its finished chain.
-fn play(arguments: Str, input: [u8]) -> (Text, Text) {
-  result = run_command("--seed 1 {arguments}", input: input)
+fn play(arguments: Str, input: [u8], seed: Int = 1) -> (Text, Text) {
+  result = run_command("--seed {seed} {arguments}", input: input)
   expect result.exit_code == 0 and result.stderr == ""
   (during, chain) = result.stdout.cut_text("~ The finished chain ~")
   (during, chain else "")
@@ -94,6 +94,65 @@ test "control characters and stray bytes are shown as U+FFFD" with scenarios {
     (during, chain) = play("", concat(["rain\u{1b}c", [0xff], "x\n"]))
     expect chain.contains("  1  rain\u{fffd}c\u{fffd}x\n")
     expect not during.has('\u{1b}') and not chain.has('\u{1b}')
+  })
+}
+
+const daffodils = "the daffodils\nnodding in a row\nby the garage\n\n"
+
+const pond_and_funeral = "an old pond\na frog jumps in\nthe sound of water\n\n"
+  + "after the funeral\nwe divide up\nthe good spoons\n\n"
+
+fn link_notes(chain: Str) -> List<Text> {
+  chain.lines().map(line => "{line.trim()}").filter(line => line.starts_with("Link: "))
+}
+
+// The game's last reply is this one, and its note names the word in both places.
+fn check_quotation(game: (Text, Text), reply: Str, word: Str) {
+  (during, chain) = game
+  note = "Link: “{word}” is caught and carried on."
+  expect during.contains("{reply.replace("/", "\n         ")}\n\n     ({note})\n")
+  expect link_notes(chain).last() == note
+}
+
+test "the note on a reply that quotes a word names that word" with scenarios {
+  with_tool(() => {
+    check_quotation(
+      play("--rounds 1", daffodils),
+      "“daffodils,” you say, and I look up —/blossoms settle in the soup",
+      "daffodils",
+    )
+    check_quotation(
+      play("--rounds 1", "chemo day\nshe ties the headscarf\nlike a pirate\n", seed: 23),
+      "all day long, that one word, “headscarf” —/even the mule smells the spring",
+      "headscarf",
+    )
+    check_quotation(
+      play("--rounds 1", "the one between us\n"),
+      "“between,” you say, and I look up —/blossoms settle in the soup",
+      "between",
+    )
+    check_quotation(
+      play("--rounds 2", pond_and_funeral, seed: 2),
+      "“funeral,” in faded pencil —/the woods close up behind us",
+      "funeral",
+    )
+  })
+}
+
+test "a quotation makes no difference to the notes on other links" with scenarios {
+  with_tool(() => {
+    expect link_notes(play("--rounds 2", pond_and_funeral, seed: 2).1)[..2] == [
+      "Link: “heron” answers “pond” through stillness.",
+      "Link: a leap, by a thread that my word list doesn't have.",
+    ]
+    expect link_notes(play("--rounds 2", daffodils + "the soup again\n").1)[1..] == [
+      "Link: “soup” is caught and carried on.",
+      "Link: “apples” answers “soup” through food and drink.",
+    ]
+
+    // Of the words that the human repeats, the note names the reply's first, and not its longest.
+    expect link_notes(play("--rounds 2", daffodils + "settle down, I say\n").1)[1]
+      == "Link: “say” is caught and carried on."
   })
 }
 
