@@ -1,7 +1,7 @@
 // Puts into words what a stanza holds, how it links and how it shifts. Readers count from 1.
 import printf
 import ./lexicon { Image }
-import ./link { find_link, is_linked }
+import ./link { find_link, is_linked, word_to_quote }
 import ./poem { Poem, poet_of }
 import ./stanza { Stanza }
 
@@ -79,6 +79,11 @@ fn notes(poem: Poem, at: Size) -> List<Text> {
 
 pub fn link_note(before: Stanza, after: Stanza) -> Text {
   claim result.starts_with("Link: a leap") == not is_linked(before, after)
+
+  // A reply that quotes a word is credited with that word, whatever else the stanzas share.
+  claim if word_to_quote(before) is some(word) and after.words.has(word) {
+    result == "Link: “{word}” is caught and carried on."
+  }
 
   match find_link(before, after) {
     some(:paired(pairing)) => {

@@ -1,6 +1,7 @@
 // Plays generated games, and judges what's printed by a plain model of the rules.
 import ./helpers { promised_rest }
-import ./notes_model { check_link, images_in, plain_words, reading_of, shift_of }
+import ./notes_model { check_link, images_in, plain_words, quoted_in, reading_of, shift_of }
+import ./phrasebook { echoes }
 
 // A small vocabulary, so that images often come back while they're still resting.
 table Word  | text: Str {
@@ -105,12 +106,22 @@ fn check_notes(chain: [Text], printed: [Text]) {
   expect printed == expected
 }
 
+// What the finished chain says of each of the partner's links.
+fn notes_on_replies(printed: [Text]) -> List<Text> {
+  var notes = List<Text>()
+  for at, line in printed {
+    if line.contains("  Mine: ") { notes.push(printed[at + 1].trim()) }
+  }
+
+  notes
+}
+
 test "whole games keep the rules, and the chain and its notes are true" (
   turns: Turns,
   is_word_a_line: Bool,
   seed: Int,
 ) {
-  var game = Game(100, seed), chain = List<Text>(), shown = List<Text>()
+  var game = Game(100, seed), chain = List<Text>(), shown = List<Text>(), notes = List<Text>()
   for words in turns {
     typed = words.map(word => word.text).join(if is_word_a_line { "\n" } else { " " })
     lines = typed.lines().map(line => "{line}")
@@ -129,7 +140,9 @@ test "whole games keep the rules, and the chain and its notes are true" (
     }
 
     expect response[0] == "     ({reading_of(typed)})"
-    check_link(typed, reply, response[5].trim_prefix("     (").trim_suffix(")"))
+    note = response[5].trim_prefix("     (").trim_suffix(")")
+    check_link(typed, reply, note)
+    notes.push(note)
     shown.append(numbered(chain.size, lines) + ["", response[2], response[3]])
     chain.push(reply)
     expect response[6..] == invitation_after(chain)
@@ -141,4 +154,29 @@ test "whole games keep the rules, and the chain and its notes are true" (
   top = ["", "~ The finished chain ~"] + shown + ["", "~ Links and shifts ~"]
   expect printed[..top.size] == top
   check_notes(chain, printed[top.size..])
+  expect notes_on_replies(printed) == notes
+}
+
+// Stanzas with no image, made of the partner's own words, so that a reply shares more with them
+// than the word that it quotes. Any text at all may come after those.
+test "a reply's note names the word that it quotes, whatever else the stanzas share" (
+  stanzas: List<(List<u16>, Text)>,
+  seed: Int,
+) {
+  var game = Game(100, seed), notes = List<Text>()
+  own_words = (echoes("zeppelin") + game.book.closings).flat_map(line => copy line.words)
+  for (picks, extra) in stanzas.first_items(4) {
+    words = picks.map(pick => own_words[pick % own_words.size]) + split_words(extra)
+    unknown = words.filter(word => image_named(word) is none)
+    if unknown.is_empty() { continue }
+
+    expect game.hear(unknown.join(" ")).is_empty()
+    response = game.hear("")
+    word = quoted_in(response[2]) else panic("nothing is quoted in {response[2]}")
+    note = "Link: “{word}” is caught and carried on."
+    expect unknown.has(word) and response[5] == "     ({note})"
+    notes.push(note)
+  }
+
+  expect notes_on_replies(game.finish()) == notes
 }

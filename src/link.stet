@@ -79,7 +79,7 @@ const small_words: Str = embed "small_words.txt"
 const small_word_set: Set<Text> = Set.of(small_words.words().map(word => "{word}"))
 
 // Whether a word, such as "the", says too little for two stanzas to be linked by it.
-pub fn is_small(word: Str) -> Bool { small_word_set.has(word) }
+fn is_small(word: Str) -> Bool { small_word_set.has(word) }
 
 // Whether repeating one of a stanza's words makes a link to it. A small word counts only if the
 // stanza has no image, so that even "and so it is" can be answered.
@@ -87,4 +87,14 @@ pub fn is_catchword(word: Str, stanza: Stanza) -> Bool {
   claim if result { image_named(word) is none }
 
   image_named(word) is none and (stanza.images.is_empty() or not is_small(word))
+}
+
+// The word that the partner quotes, if the stanza has no image to answer. The longest is the
+// likeliest to be what the stanza is about.
+pub fn word_to_quote(stanza: Stanza) -> Text? {
+  claim (result is not none) == (stanza.images.is_empty() and stanza.words.size > 0)
+  claim if result is some(word) { stanza.words.has(word) }
+
+  if not stanza.images.is_empty() { return none }
+  stanza.words.max_by(word => (not is_small(word), word.char_count()))
 }

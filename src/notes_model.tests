@@ -56,8 +56,20 @@ pub fn reading_of(text: Str) -> Text {
   "{season_of(text) else "no season"}{place} · {mentions.join(", ")}"
 }
 
-// The note may point out any link that's there. It may call it a leap only if there's none.
+// The word that a reply puts in quotation marks, if it has one.
+pub fn quoted_in(reply: Str) -> Text? {
+  quotation = (try reply.cut_text("“").1).cut_text("”").0
+  "{quotation.trim_suffix(",")}"
+}
+
+// The note on a reply that quotes a word has to name that word. Any other note may point out any
+// link that's there, and may call it a leap only if there's none.
 pub fn check_link(before: Str, after: Str, note: Str) {
+  if quoted_in(after) is some(word) {
+    expect plain_words(before).has(word) and note == "Link: “{word}” is caught and carried on."
+    return
+  }
+
   var truths = List<Text>()
   for earlier, earlier_word in first_words(before) {
     for later, later_word in first_words(after) {

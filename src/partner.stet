@@ -2,7 +2,7 @@
 // carries the poem on. The rules decide which lines can be used, and taste chooses among those.
 import random
 import ./lexicon { Image, every_image_is_listed }
-import ./link { closeness, closest_pairing, is_catchword, is_linked, is_small }
+import ./link { closeness, closest_pairing, is_catchword, is_linked, word_to_quote }
 import ./phrasebook {
   Phrasebook, echoes, is_spare, linking_to, max_images_in_line, max_images_in_reply, never_runs_out,
 }
@@ -28,6 +28,9 @@ pub fn Partner.reply(edit self, book: Phrasebook, poem: Poem) -> Stanza {
   proved require can_be_answered(poem)
   claim poem.fault(result) is none
   claim result.images.size <= max_images_in_reply
+  claim if word_to_quote(poem.stanzas[poem.stanzas.size - 1]) is some(word) {
+    result.words.has(word)
+  }
 
   before = poem.stanzas[poem.stanzas.size - 1]
   opening = @choose(linking_openings(book, before), poem, line => 3 * affinity(before, line))
@@ -44,14 +47,13 @@ fn linking_openings(book: Phrasebook, before: Stanza) -> List<Stanza> {
     is_linked(before, line) and line.images.size <= max_images_in_line
   }
 
+  claim if word_to_quote(before) is some(word) {
+    every line in result { line.words.has(word) }
+  }
+
   claim never_runs_out(result)
 
-  if before.images.is_empty() {
-    // The longest word is the likeliest to be what the stanza is about.
-    word = before.words.max_by(word => (not is_small(word), word.char_count()))
-      else panic("a stanza without words isn't played")
-    return checked_echoes(before, word, echoes(word))
-  }
+  if word_to_quote(before) is some(word) { return checked_echoes(before, word, echoes(word)) }
 
   lines = book.openings.filter(line => closest_pairing(before.images, line.images) is not none)
   prove never_runs_out(linking_to(before.images[0], book.openings))
@@ -63,7 +65,9 @@ fn linking_openings(book: Phrasebook, before: Stanza) -> List<Stanza> {
 fn checked_echoes(before: Stanza, word: Text, lines: [Stanza]) -> List<Stanza> {
   claim result.size > 0
   claim if before.images.is_empty() and before.words.has(word) {
-    every line in result { is_linked(before, line) and line.images.is_empty() }
+    every line in result {
+      line.words.has(word) and is_linked(before, line) and line.images.is_empty()
+    }
   }
 
   quoting = lines.filter(line => line.words.has(word) and line.images.is_empty())
