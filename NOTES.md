@@ -15,6 +15,9 @@
 5. Every stanza that has a word in it, and no resting image, gets an answer.
 6. The finished chain has every stanza that was played, in order, and its notes tell the truth
    about every link and shift.
+7. When the partner quotes the human's word, its note on the link names that word, whatever other
+   words the two stanzas share.
+8. The note under a reply is the same as the finished chain's note on that link.
 
 ## Other rules
 - The human opens, and the partner has the last stanza.

@@ -84,6 +84,8 @@ These are proved of every game, however long, and whatever is typed:
 - A note on two stanzas says "a leap" exactly when they have no link, and "circles back" exactly
   when they share an image. A link that's found is one that they have, and a stanza's season and
   place are those of one of its images.
+- If your stanza has no image, the reply has the word that was picked for quoting, and the note on
+  those two stanzas names that word, whatever others they share.
 
 **Checked as it runs.** The phrasebook is checked before the greeting, and the program won't start
 unless it has enough lines to spare. The proof of a reply starts from that check, and a test shows
@@ -97,6 +99,8 @@ They don't cover running out of memory, or output that can't be written.
 **Only tested:**
 - Splitting lines into words, looking words up, and which words rest.
 - Which season or place wins, when a stanza has several.
+- That the picked word is the one in the reply's quotation marks, and that the note under a reply is
+  the same as the one in the finished chain.
 - The rest of what the notes say, that each is beside the right stanzas, and the printing of
   replies, hints, rests and refusals. Generated games check these against a plain model.
 - The partner's taste, the commands, counting the rounds, and reading the input.
