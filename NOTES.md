@@ -1,12 +1,5 @@
 # Notes
 
-## Open questions
-- Do rests bind the human too? SPEC.md says that rested images stay out, without saying whose, so
-  they bind both poets: a stanza that names a resting image is handed back for another try.
-- Must the human link and shift? SPEC.md asks that only of the partner. The human's links and
-  shifts are described in the notes, and never enforced.
-- What links to a stanza in which no word is on the list? The partner quotes one of its words.
-
 ## Rules that must always hold
 1. Each of the partner's stanzas links to the one just before it.
 2. None of the partner's stanzas shares a tagged image with the one before that.
@@ -21,6 +14,9 @@
 
 ## Other rules
 - The human opens, and the partner has the last stanza.
+- Rests bind both poets: a stanza that names a resting image is handed back for another try.
+- The human's links and shifts are described in the notes, and never enforced.
+- A stanza with no word on the list is answered by quoting one of its words.
 - An image that rests for N stanzas is out of the N that follow its use. Most images don't rest.
   Blossom, dream and moon rest for 7. Butterfly, firefly, goose, rainbow, snow and willow
   rest for 5. Bell, cicada, deer, dew, frog, frost and thunder rest for 3.
