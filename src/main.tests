@@ -97,6 +97,22 @@ test "control characters and stray bytes are shown as U+FFFD" with scenarios {
   })
 }
 
+test "a character that can't be seen doesn't split a word" with scenarios {
+  with_tool(() => {
+    expect play("", "moon\n\nhoney\u{ad}moon\n").1.contains("  3  honey\u{ad}moon\n")
+    expect play("", "firefly\n\nfire\u{ad}fly\n").0.contains("Not yet: firefly is resting")
+    expect link_notes(play("", "daf\u{ad}fo\u{ad}dils\n").1)
+      == ["Link: “daffodils” is caught and carried on."]
+  })
+}
+
+test "a letter that can't be seen isn't a word, and doesn't hide one" with scenarios {
+  with_tool(() => {
+    expect play("", "\u{3164}\n").0.contains("I need a word")
+    expect play("", "moon\n\nmoon\u{3164}\n").0.contains("Not yet: moon is resting")
+  })
+}
+
 const daffodils = "the daffodils\nnodding in a row\nby the garage\n\n"
 
 const pond_and_funeral = "an old pond\na frog jumps in\nthe sound of water\n\n"
