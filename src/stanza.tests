@@ -45,16 +45,40 @@ test "accents and vowel signs stay in their word" {
   expect verse("cafe\u{301} चाँद").words == ["cafe\u{301}", "चाँद"]
 }
 
-test "only a letter or a digit can begin a word" {
+fn assigned_chars() -> List<Char> {
+  var chars = List<Char>()
   for code in 0..=0xe01ef {
     c = Char.of(u32(code)) else continue
     if unicode.category(c) is :unassigned | :private_use { continue }
-    if unicode.is_letter(c) or unicode.is_digit(c) {
+    chars.push(c)
+  }
+
+  chars
+}
+
+test "only a visible letter or digit can begin a word" {
+  for c in assigned_chars() {
+    if (unicode.is_letter(c) or unicode.is_digit(c)) and not unicode.is_default_ignorable(c) {
       expect split_words("{c}").size == 1
     } else {
       expect split_words("{c} {c}moon") == ["moon"]
     }
   }
+}
+
+test "no invisible character changes a line's words, wherever it is" {
+  line = "Honeymoon, the firefly’s 42 don't"
+  for c in assigned_chars().filter(c => unicode.is_default_ignorable(c) and c != '\u{fe0f}') {
+    for (at, _) in unicode.char_indices(line) {
+      expect split_words("{line[..at]}{c}{line[at..]}{c}")
+        == ["honeymoon", "the", "firefly", "42", "don't"]
+    }
+  }
+}
+
+// This is why the test above leaves out U+FE0F.
+test "an emoji that's made from a letter or a digit doesn't hide the word after it" {
+  expect verse(each("ℹ\u{fe0f}moon", "1\u{fe0f}\u{20e3}moon")).images == [:moon]
 }
 
 table Written | text: Str    | word: Str {
