@@ -24,6 +24,8 @@
 - A stanza with no letters or digits is handed back too, since there's nothing in it to link to.
 - Words match whole, in any case, with regular plurals and possessives. A hyphen or an emoji
   separates words. Senses aren't told apart, so "she leaves" has a leaf in it.
+- Characters that can't be seen, such as soft hyphens and zero-width spaces, are left out of words,
+  and don't separate them.
 - A stanza's season is the first that it names outright. Failing that, its season, like its place,
   is the commonest among its images, and a tie goes to the first.
 - Repeating a small word, such as "the", is a link only to a stanza that has no image.

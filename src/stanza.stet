@@ -46,12 +46,10 @@ pub fn Stanza.followed_by(self, other: Stanza) -> Stanza {
 
 fn is_letter_or_digit(c: Char) -> Bool { unicode.is_letter(c) or unicode.is_digit(c) }
 
-// An accent or a vowel sign. The invisible mark that ends an emoji such as "☀️" isn't one.
-fn is_visible_mark(c: Char) -> Bool {
-  unicode.category(c) is :nonspacing_mark | :spacing_mark and not unicode.is_default_ignorable(c)
-}
+// An accent or a vowel sign.
+fn is_mark(c: Char) -> Bool { unicode.category(c) is :nonspacing_mark | :spacing_mark }
 
-fn is_word_char(c: Char) -> Bool { is_letter_or_digit(c) or is_visible_mark(c) or c == '\'' }
+fn is_word_char(c: Char) -> Bool { is_letter_or_digit(c) or is_mark(c) or c == '\'' }
 
 // A word begins at a letter or a digit. Quotation marks and a possessive ending aren't part of it,
 // but the apostrophe in "don't" is.
@@ -69,8 +67,25 @@ fn from_first_letter(token: Str) -> Str {
   ""
 }
 
+// This ends an emoji, such as "ℹ️", which would otherwise be a letter of the next word.
+const emoji_mark: Char = '\u{fe0f}'
+
+// What can't be seen, such as a soft hyphen, is neither part of a word nor a gap between two.
+fn as_seen(line: Str) -> Text {
+  var seen = ""
+  for c in line.chars {
+    if c == emoji_mark {
+      seen.push(' ')
+    } else if not unicode.is_default_ignorable(c) {
+      seen.push_char(c)
+    }
+  }
+
+  seen
+}
+
 pub fn split_words(line: Str) -> List<Text> {
-  plain = unicode.lower(line).replace("’", "'")
+  plain = unicode.lower(as_seen(line)).replace("’", "'")
   var words = List<Text>()
   for token in unicode.split_where(plain, c => not is_word_char(c)) {
     word = bare_word(token)
