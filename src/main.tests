@@ -113,6 +113,15 @@ test "a letter that can't be seen isn't a word, and doesn't hide one" with scena
   })
 }
 
+test "a resting image doesn't get in by a contraction, or in other lettering" with scenarios {
+  with_tool(() => {
+    for text in ["the moon'll rise", "I dream’d", "the moonʼs edge", "a ﬁreﬂy", "ＭＯＯＮ"] {
+      (during, chain) = play("", "moon, dream, firefly\n\n{text}\n")
+      expect during.contains("Not yet: ") and not chain.contains("  3  ")
+    }
+  })
+}
+
 const daffodils = "the daffodils\nnodding in a row\nby the garage\n\n"
 
 const pond_and_funeral = "an old pond\na frog jumps in\nthe sound of water\n\n"
