@@ -107,3 +107,41 @@ test "a stanza's words are those that were written, in order" (parts: List<(Writ
   text = parts.map(((written, gap)) => "{written.text}{gap.text}").join("")
   expect verse(text).words == parts.map(((written, _)) => "{written.word}")
 }
+
+type Lettering = plain | capitals | ligatures | wide | wide_capitals | bold | bold_capitals
+
+// The word in an alphabet whose A has this code.
+fn in_alphabet(word: Str, code_of_a: Int) -> Text {
+  var text = ""
+  for letter in word.bytes {
+    text.push_char(Char.of(u32(code_of_a + (letter - 'a'))) else panic("not an alphabet"))
+  }
+
+  text
+}
+
+fn lettered(word: Str, lettering: Lettering) -> Text {
+  match lettering {
+    :plain => word
+    :capitals => word.upper_ascii()
+    :ligatures => word.replace("fi", "ﬁ").replace("fl", "ﬂ").replace("st", "ﬆ")
+    :wide => in_alphabet(word, 0xff41)
+    :wide_capitals => in_alphabet(word, 0xff21)
+    :bold => in_alphabet(word, 0x1d41a)
+    :bold_capitals => in_alphabet(word, 0x1d400)
+  }
+}
+
+test "every listed word is read in any lettering and with any ending, but only when it's whole" {
+  lettering = each(Lettering.all)
+  ending = each("", "'", "'s", "'d", "'ll", "'re", "'ve", "'d've").replace("'", each("'", "’", "ʼ"))
+  for word in Image.all.flat_map(image => image.words()) {
+    expect split_words(lettered(word, lettering) + ending) == [word]
+    expect verse(lettered("{word}q", lettering) + ending).images.is_empty()
+  }
+}
+
+test "a word that isn't on the list keeps its lettering and its contraction" {
+  word = each("we'll", "i'd", "o'clock", "doesn't", "ﬁg", "ｚｅｎ", "пʼять")
+  expect split_words(word) == [word]
+}
