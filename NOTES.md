@@ -22,8 +22,9 @@
   rest for 5. Bell, cicada, deer, dew, frog, frost and thunder rest for 3.
 - A stanza that's handed back doesn't count towards any rest, or towards the rounds.
 - A stanza with no letters or digits is handed back too, since there's nothing in it to link to.
-- Words match whole, in any case, with regular plurals and possessives. A hyphen or an emoji
-  separates words. Senses aren't told apart, so "she leaves" has a leaf in it.
+- Words match whole, in any case or lettering (ligatures, wide or bold letters), with regular
+  plurals, possessives and the contractions 'd, 'll, 're and 've. A hyphen or an emoji separates
+  words. Senses aren't told apart, so "she leaves" has a leaf in it.
 - Characters that can't be seen, such as soft hyphens and zero-width spaces, are left out of words,
   and don't separate them.
 - A stanza's season is the first that it names outright. Failing that, its season, like its place,

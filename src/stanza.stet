@@ -84,12 +84,25 @@ fn as_seen(line: Str) -> Text {
   seen
 }
 
+// What can follow an apostrophe, as in "moon'll" or "dream'd", and leave the word what it was.
+const endings = ["s", "d", "ll", "re", "ve"]
+
+// The list's spelling of a word that differs from it only by its lettering, as "ﬁreﬂy" does, or by
+// such endings.
+fn listed_spelling(word: Str) -> Text? {
+  plain = unicode.lower(unicode.nfkc(word)).replace("ʼ", "'")
+  (stem, rest) = bare_word(plain).cut('\'')
+  if image_named(stem) is none { return none }
+  if rest is some(tail) and not tail.split('\'').all(part => endings.has(part)) { return none }
+  stem
+}
+
 pub fn split_words(line: Str) -> List<Text> {
   plain = unicode.lower(as_seen(line)).replace("’", "'")
   var words = List<Text>()
   for token in unicode.split_where(plain, c => not is_word_char(c)) {
     word = bare_word(token)
-    if not word.is_empty() { words.push(word) }
+    if not word.is_empty() { words.push(listed_spelling(word) else word) }
   }
 
   words
