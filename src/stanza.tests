@@ -31,6 +31,11 @@ test "a named season wins, then the commonest, then the first" {
   expect verse("from the city, a boat to the sea").place() == :shore
 }
 
+test "a season that's named outright wins over a month before it" {
+  expect verse("February, the first day of spring").season() == :spring
+  expect verse("October, and already winter").season() == :winter
+}
+
 // The partner relies on this when it quotes a word.
 test "a word reads back as itself" (text: Text) {
   for word in verse("{text} moon's's İ ΟΔΟΣ.α it''s").words { expect verse(word).words == [word] }
