@@ -66,6 +66,14 @@ test "the notes are true of any images at all" (first: Images, second: Images, b
   expect shift_note(verse(before), 1, verse(after)) == shift_of([before, "", after], 2)
 }
 
+test "the season is right for any mix of seasons, months and their images" (picks: List<u8>) {
+  seasons = Image.all.filter(image => image.season?.name == image.name)
+  words =
+    seasons.flat_map(image => image.words()) + ["winters", "lark", "bee", "moon", "ice", "owl"]
+  text = picks.first_items(5).map(pick => words[pick % words.size]).join(" ")
+  expect reading(verse(text)) == reading_of(text)
+}
+
 test "a repeated word is explained as one, on the list or not" {
   word = each("rain", "zeppelin")
   expect link_note(verse(word), verse(word)) == "Link: “{word}” is caught and carried on."

@@ -34,10 +34,17 @@ fn most_often(tags: [Text]) -> Text? {
   best
 }
 
+const seasons = ["spring", "summer", "autumn", "winter"]
+
 fn season_of(text: Str) -> Text? {
+  for word in plain_words(text).filter(word => image_named(word) is not none) {
+    if seasons.first_where(season => word.contains(season)) is some(season) { return "{season}" }
+  }
+
+  // A month is listed as one of its season's words.
   images = first_words(text).keys()
   for image in images {
-    if ["spring", "summer", "autumn", "winter"].has(image.name) { return "{image.name}" }
+    if seasons.has(image.name) { return "{image.name}" }
   }
 
   most_often(images.filter_map(image => image.season.map(season => "{season.name}")))
