@@ -27,8 +27,9 @@
   words. Senses aren't told apart, so "she leaves" has a leaf in it.
 - Characters that can't be seen, such as soft hyphens and zero-width spaces, are left out of words,
   and don't separate them.
-- A stanza's season is the first that it names outright. Failing that, its season, like its place,
-  is the commonest among its images, and a tie goes to the first.
+- A stanza's season is the first that it names outright. Failing that, it's that of its first
+  month on the list. Otherwise its season, like its place, is the commonest among its images, and a
+  tie goes to the first.
 - Repeating a small word, such as "the", is a link only to a stanza that has no image.
 - Where it can, the partner keeps the human's season until that has run for three stanzas, and
   avoids the human's own images and any line that it has used. These are tastes, and not rules.

@@ -246,6 +246,14 @@ const images_by_word: Map<Text, Image> = index_words()
 // The word has to be in lower case.
 pub fn image_named(word: Str) -> Image? { images_by_word.get(word) }
 
+// The season that a word names outright, as "midwinter" does and "december" doesn't.
+pub fn season_named(word: Str) -> Season? {
+  claim if result is not none { image_named(word) is some(image) and image.season == result }
+
+  image = try image_named(word)
+  if image.names_season() and word.contains(image.name) { image.season } else { none }
+}
+
 test "an image is found by its name, its other words and their plurals" {
   expect image_named("moon") == :moon
   expect image_named("geese") == :goose

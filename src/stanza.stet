@@ -1,11 +1,12 @@
 // Reads a stanza's words, and from those its images, season and place.
 import unicode
-import ./lexicon { Image, Place, Season, image_named }
+import ./lexicon { Image, Place, Season, image_named, season_named }
 
 pub type Stanza {
   pub readonly lines: List<Text>,
   pub readonly words: List<Text>,
   pub readonly images: List<Image>,  // Each comes once, in the order of its first mention.
+  named_season: Season?,             // The first that it names outright.
 }
   // What's printed is `lines`, so every one of them counts, and nothing else does.
   claim @words == @lines.flat_map(line => split_words(line))
@@ -17,6 +18,7 @@ pub type Stanza {
     any word in @words { image_named(word) == image }
   }
   claim @images.all_distinct(image => image)
+  claim if @named_season is not none { @images.any(image => image.season == @named_season) }
 
 pub fn Stanza.new(lines: [Text]) -> Stanza {
   claim result.lines == lines
@@ -27,7 +29,8 @@ pub fn Stanza.new(lines: [Text]) -> Stanza {
     if image_named(word) is some(image) { images.push_unique(image) }
   }
 
-  Stanza { lines, words, images }
+  named_season = words.filter_map(word => season_named(word)).first()
+  Stanza { lines, words, images, named_season }
 }
 
 // This stanza's lines, and then the other's.
@@ -116,12 +119,14 @@ pub fn Stanza.word_for(self, image: Image) -> Text {
   @words.first_where(word => image_named(word) == image) else panic("every image has a word")
 }
 
-// A season that's named outright wins, so that "snow in spring" is a spring stanza.
+// A season that's named outright wins, so that "snow in spring" is a spring stanza. A month comes
+// next.
 pub fn Stanza.season(self) -> Season? {
   claim (result is none) == @images.all(image => image.season is none)
   claim if result is not none { @images.any(image => image.season == result) }
 
-  if @images.first_where(image => image.names_season()) is some(named) { return named.season }
+  if @named_season is not none { return @named_season }
+  if @images.first_where(image => image.names_season()) is some(month) { return month.season }
   commonest(@images.filter_map(image => image.season))
 }
 
