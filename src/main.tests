@@ -1,6 +1,7 @@
 // These tests run the real main on a simulated machine.
 import system { FakeEnv }
 import server/scenarios { becomes_true, run_command, start_command }
+import ./lexicon { Image }
 
 fn with_tool(scene: fn()) { scenarios.run(main, autostart: false, scene) }
 
@@ -61,6 +62,14 @@ test "asking for help leaves the stanza that's being typed alone" with scenarios
     (during, chain) = play("", "rain\n/hint\n/WORDS\n/help\non the roof\n")
     expect during.contains("Begin anywhere") and during.contains("goose, geese")
     expect chain.contains("  1  rain\n     on the roof\n")
+  })
+}
+
+test "a hint says so when it has no image to offer" with scenarios {
+  with_tool(() => {
+    everything = Image.all.map(image => image.name).join(" ")
+    (during, _) = play("", "{everything}\n\n/hint\n")
+    expect during.contains("I have no image to suggest") and not during.contains("You might answer")
   })
 }
 
