@@ -4,14 +4,18 @@ import ./poem { Poem }
 import ./stanza { Stanza }
 
 const images_per_hint = 6
+const lead_in = "You might answer me through"
 
 // For each thing that the last stanza calls to mind, some images that would link to it and shift.
 pub fn suggestions(poem: Poem) -> List<Text> {
+  // A hint always says something, and doesn't break off after its first words.
+  claim result.last() is some(line) and line != lead_in
+
   if poem.stanzas.is_empty() {
     return ["Begin anywhere: the season outside, or a thing nearby."]
   }
 
-  var lines: List<Text> = ["You might answer me through"]
+  var lines: List<Text> = [lead_in]
   for association in Association.all {
     names = offers(poem, association).map(image => image.name)
     if not names.is_empty() { lines.push("  {association.phrase}: {names.join(", ")}") }
