@@ -21,6 +21,7 @@ pub fn suggestions(poem: Poem) -> List<Text> {
     if not names.is_empty() { lines.push("  {association.phrase}: {names.join(", ")}") }
   }
 
+  if lines.size == 1 { return ["I have no image to suggest. Take a leap."] }
   lines
 }
 
