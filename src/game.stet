@@ -21,7 +21,10 @@ pub type Game {
 }
   // Every stanza that the human has played has been answered.
   claim @poem.stanzas.size % 2 == 0
-  claim if @poem.stanzas.last() is some(reply) { reply.images.size <= max_images_in_reply }
+  // Every reply has an image, so the human is never credited with a link by a small word.
+  claim every at, stanza in @poem.stanzas {
+    if at % 2 == 1 { 1 <= stanza.images.size <= max_images_in_reply }
+  }
 
 const help: Str = embed "help.txt"
 

@@ -36,6 +36,11 @@ pub fn find_link(before: Stanza, after: Stanza) -> Link? {
   claim if result is some(:paired(pairing)) { is_pairing_of(pairing, before.images, after.images) }
   claim if result is some(:echoed(word)) { before.words.has(word) and after.words.has(word) }
 
+  // A stanza that has an image is never said to be linked by a word such as "the".
+  claim if result is some(:echoed(word)) {
+    image_named(word) is none and (before.images.is_empty() or not is_small(word))
+  }
+
   if word_to_quote(before) is some(word) and after.words.has(word) { return :echoed(word) }
   if closest_pairing(before.images, after.images) is some(pairing) { return :paired(pairing) }
 

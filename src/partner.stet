@@ -27,7 +27,7 @@ pub fn Partner.reply(edit self, book: Phrasebook, poem: Poem) -> Stanza {
   require poet_of(poem.stanzas.size) == :partner
   proved require can_be_answered(poem)
   claim poem.fault(result) is none
-  claim result.images.size <= max_images_in_reply
+  claim 1 <= result.images.size <= max_images_in_reply
   claim if word_to_quote(poem.stanzas[poem.stanzas.size - 1]) is some(word) {
     result.words.has(word)
   }
@@ -36,6 +36,7 @@ pub fn Partner.reply(edit self, book: Phrasebook, poem: Poem) -> Stanza {
   opening = @choose(linking_openings(book, before), poem, line => 3 * affinity(before, line))
   closing = @choose(book.closings, poem, line => affinity(before, line) + fit(opening, line))
   reply = opening.followed_by(closing)
+  prove reply.images.has(closing.images[0])
   prove is_linked(before, reply)
   prove poem.has_room_for(reply)
   reply

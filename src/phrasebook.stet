@@ -16,7 +16,7 @@ pub type Phrasebook {
   pub readonly closings: List<Stanza>,  // Each of these is a whole sentence.
 }
   claim every line in @openings { line.images.size <= max_images_in_line }
-  claim every line in @closings { line.images.size <= max_images_in_line }
+  claim every line in @closings { 1 <= line.images.size <= max_images_in_line }
   // This is why the partner is never stuck. At worst, every image that can rest is resting, and the
   // stanza to be left behind is one of its own replies.
   claim never_runs_out(@closings)
@@ -31,10 +31,19 @@ pub fn Phrasebook.new() -> Phrasebook {
 fn Phrasebook.of(take openings: List<Stanza>, take closings: List<Stanza>) -> Phrasebook? {
   if openings.any(line => line.images.size > max_images_in_line) { return none }
   if closings.any(line => line.images.size > max_images_in_line) { return none }
+  if closings.any(line => line.images.is_empty()) { return none }
   if not has_spares(closings) { return none }
-  if not Image.all.all(image => has_spares(linking_to(image, openings))) { return none }
-  proof every_image_is_listed()
+  if not answers_every_image(openings) { return none }
   Phrasebook { openings, closings }
+}
+
+fn answers_every_image(openings: [Stanza]) -> Bool {
+  claim if result {
+    every image: Image { never_runs_out(linking_to(image, openings)) }
+  }
+
+  proof every_image_is_listed()
+  Image.all.all(image => has_spares(linking_to(image, openings)))
 }
 
 // Openings that quote a word. It's only ever quoted, since its part of speech isn't known.

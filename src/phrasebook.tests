@@ -35,3 +35,8 @@ test "a phrasebook that could run out is refused" {
   expect Phrasebook.of(book.openings + crowded, book.closings) is none
   expect Phrasebook.of(book.openings, book.closings + crowded) is none
 }
+
+test "a closing with no image is refused" {
+  book = Phrasebook()
+  expect Phrasebook.of(book.openings, book.closings + read_lines("and so it is")) is none
+}
