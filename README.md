@@ -76,7 +76,10 @@ These are proved of every game, however long, and whatever is typed:
 - Your stanza is played and answered exactly when it has a word and no resting image, so an unknown
   word is never a fault. If it's handed back, the poem stays as it was.
 - The partner always has a reply that keeps the rules, and no turn can panic.
-- The finished chain has every line of every stanza that was played, in order.
+- The finished chain has every line of every stanza that was played, in order, and then a note on
+  each. A note's link is to the stanza just before, and its shift is from the one before that.
+- The reply that's shown on a turn is the one in the poem, and the note under it is the one that's
+  worked out for the finished chain.
 - The N that's worked out for "back in stanza N" is exactly the first stanza that the image isn't
   kept out of.
 - An image that's picked for a hint links, shifts and isn't resting. If there's such an image,
@@ -85,12 +88,14 @@ These are proved of every game, however long, and whatever is typed:
   when they share an image. A link that's found is one that they have, and a stanza's season and
   place are those of one of its images.
 - If your stanza has no image, the reply has the word that was picked for quoting, and the note on
-  those two stanzas names that word, whatever others they share.
+  those two stanzas names that word, whatever others they share. Every reply has an image, and no
+  link to a stanza with an image is put down to a small word, such as "the".
 
 **Checked as it runs.** The phrasebook is checked before the greeting, and the program won't start
-unless it has enough lines to spare. The proof of a reply starts from that check, and a test shows
-that the real phrasebook passes it. A line that quotes your word is checked before it's used. If
-none passed, the partner would repeat your stanza, but no test has found a word that needs that.
+unless it has enough lines to spare, and an image in every closing line. The proof of a reply starts
+from that check, and a test shows that the real phrasebook passes it. A line that quotes your word
+is checked before it's used. If none passed, the partner would repeat your stanza, but no test has
+found a word that needs that.
 
 **Where the proofs stop.** They take as given how a line is split into words, which image a word
 names, which words are too small to link by, and the word list's seasons, places and associations.
@@ -99,10 +104,10 @@ They don't cover running out of memory, or output that can't be written.
 **Only tested:**
 - Splitting lines into words, looking words up, and which words rest.
 - Which season or place wins, when a stanza has several.
-- That the picked word is the one in the reply's quotation marks, and that the note under a reply is
-  the same as the one in the finished chain.
-- The rest of what the notes say, that each is beside the right stanzas, and the printing of
-  replies, hints, rests and refusals. Generated games check these against a plain model.
-- The partner's taste, the commands, counting the rounds, and reading the input.
+- That the picked word is the one in the reply's quotation marks.
+- The rest of what the notes say, and the wording of hints, rests and refusals. Generated games
+  check these against a plain model.
+- The partner's taste, the commands, counting the rounds, reading the input, and that the lines
+  which the game works out are the ones that reach the terminal.
 
 Whether the word list's tags are apt is a matter of taste, and only a few of them are tested.

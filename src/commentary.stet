@@ -10,6 +10,9 @@ pub fn finished_chain(poem: Poem) -> List<Text> {
   // Under the heading come all the stanzas, in order, with nothing but blank lines between them.
   claim result.size >= 2 and printed_stanzas(poem, poem.stanzas.size).is_prefix_of(result[2..])
 
+  // It ends with the notes.
+  claim result.last_items(all_notes(poem).size) == all_notes(poem)
+
   var lines: List<Text> = ["", "~ The finished chain ~"]
   for at, stanza in poem.stanzas {
     invariant lines.size >= 2 and lines[2..] == printed_stanzas(poem, at)
@@ -18,13 +21,7 @@ pub fn finished_chain(poem: Poem) -> List<Text> {
     lines.append(labeled(at, poet_of(at) == :partner, stanza.lines))
   }
 
-  lines.append(["", "~ Links and shifts ~"])
-  for at, stanza in poem.stanzas {
-    lines.push("")
-    lines.append(labeled(at, false, ["{owner(at)}: {reading(stanza)}"] + notes(poem, at)))
-  }
-
-  lines
+  lines + ["", "~ Links and shifts ~"] + all_notes(poem)
 }
 
 spec fn printed_stanzas(poem: Poem, count: Int) -> [Text] {
@@ -32,6 +29,46 @@ spec fn printed_stanzas(poem: Poem, count: Int) -> [Text] {
   at = count - 1
   printed_stanzas(poem, at) + [""] + labeled(at, at % 2 == 1, poem.stanzas[at].lines)
 }
+
+fn all_notes(poem: Poem) -> List<Text> {
+  // Every stanza has its own note, under its own number, and in order.
+  claim result == printed_notes(poem, poem.stanzas.size)
+
+  var lines = List<Text>()
+  for at in 0..poem.stanzas.size {
+    invariant lines == printed_notes(poem, at)
+
+    lines.push("")
+    lines.append(labeled(at, false, note_on(poem, at)))
+  }
+
+  lines
+}
+
+spec fn printed_notes(poem: Poem, count: Int) -> [Text] {
+  if count <= 0 or count > poem.stanzas.size { return [] }
+  at = count - 1
+  printed_notes(poem, at) + [""] + labeled(at, false, note_on(poem, at))
+}
+
+// What's shown when the partner has just replied.
+pub fn latest_reply(poem: Poem) -> List<Text> {
+  require poem.stanzas.size >= 2
+
+  // After the reading come the reply that's in the poem, and the note on its link.
+  spec last = poem.stanzas.size - 1
+  claim result.size >= 2 and labeled(last, true, poem.stanzas[last].lines).is_prefix_of(result[2..])
+  claim result.last() == aside(link_note(poem.stanzas[last - 1], poem.stanzas[last]))
+
+  at = poem.stanzas.size - 1
+  before = poem.stanzas[at - 1]
+  reply = poem.stanzas[at]
+  [aside(reading(before)), ""]
+    + labeled(at, true, reply.lines)
+    + ["", aside(link_note(before, reply))]
+}
+
+fn aside(text: Str) -> Text { "     ({text})" }
 
 fn owner(at: Int) -> Str {
   if poet_of(at) == :human { "Yours" } else { "Mine" }
@@ -69,12 +106,28 @@ pub fn mention(stanza: Stanza, image: Image) -> Text {
   if word.starts_with(image.name) { word } else { "{word} ({image.name})" }
 }
 
-fn notes(poem: Poem, at: Size) -> List<Text> {
-  if at == 0 { return ["It sets the verse aloft."] }
+fn note_on(poem: Poem, at: Size) -> List<Text> {
+  require at < poem.stanzas.size
+
+  // The link is to the stanza just before, and the shift is from the one before that.
+  claim if at >= 1 {
+    result.size >= 3 and result[1] == link_note(poem.stanzas[at - 1], poem.stanzas[at])
+  }
+
+  claim if at >= 2 {
+    result.size >= 3
+      and result[2].starts_with(shift_summary(poem.stanzas[at - 2], at - 1, poem.stanzas[at]))
+  }
+
+  heading = "{owner(at)}: {reading(poem.stanzas[at])}"
+  if at == 0 { return [heading, "It sets the verse aloft."] }
 
   link = link_note(poem.stanzas[at - 1], poem.stanzas[at])
-  if at == 1 { return [link, "Shift: there's nothing to leave behind yet."] }
-  [link] + shift_note(poem.stanzas[at - 2], at - 1, poem.stanzas[at])
+  if at == 1 {
+    return [heading, link, "Shift: there's nothing to leave behind yet."]
+  }
+
+  [heading, link] + shift_note(poem.stanzas[at - 2], at - 1, poem.stanzas[at])
 }
 
 pub fn link_note(before: Stanza, after: Stanza) -> Text {

@@ -63,6 +63,11 @@ pub fn Game.hear(edit self, typed: Str) -> List<Text> {
       and @draft == if text.starts_with("/") { old @draft } else { old @draft + ["{text}"] }
   }
 
+  // A reply is shown as soon as it's made.
+  claim if @poem.stanzas.size > (old @poem).stanzas.size {
+    commentary.latest_reply(@poem).is_prefix_of(result)
+  }
+
   line = unicode.trim(typed)
   if line.starts_with("/") { return @obey(line) }
   if not line.is_empty() {
@@ -81,6 +86,10 @@ pub fn Game.finish(edit self) -> List<Text> {
   claim is_outcome(old @poem, old @draft, @poem)
   claim if @poem.stanzas.size > 0 {
     result.last_items(commentary.finished_chain(@poem).size) == commentary.finished_chain(@poem)
+  }
+
+  claim if @poem.stanzas.size > (old @poem).stanzas.size {
+    commentary.latest_reply(@poem).is_prefix_of(result)
   }
 
   response = if @draft.is_empty() { List<Text>() } else { @play_draft() }
@@ -113,6 +122,9 @@ fn Game.invitation(self) -> List<Text> {
 fn Game.play_draft(edit self) -> List<Text> {
   claim never panics
   claim @draft.is_empty() and is_outcome(old @poem, old @draft, @poem)
+  claim if @poem.stanzas.size > (old @poem).stanzas.size {
+    result == commentary.latest_reply(@poem)
+  }
 
   stanza = Stanza(replace(edit @draft, []))
   if stanza.words.is_empty() { return ["I need a word to catch. Any word will do."] }
@@ -123,10 +135,7 @@ fn Game.play_draft(edit self) -> List<Text> {
 
   reply = @partner.reply(@book, @poem)
   @poem.add(reply) catch fault { panic("the partner's reply broke a rule: {fault}") }
-
-  ["     ({commentary.reading(stanza)})", ""]
-    + commentary.labeled(@poem.stanzas.size - 1, true, reply.lines)
-    + ["", "     ({commentary.link_note(stanza, reply)})"]
+  commentary.latest_reply(@poem)
 }
 
 // Names every resting image at once, so that one more try is enough.
