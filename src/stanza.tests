@@ -71,6 +71,13 @@ test "only a visible letter or digit can begin a word" {
   }
 }
 
+test "a quoted word reads back as itself, whatever character is in it" {
+  set_time_limit(120s)
+  for c in assigned_chars() {
+    for word in split_words("{c}q{c}") { expect split_words("“{word},”") == [word] }
+  }
+}
+
 test "no invisible character changes a line's words, wherever it is" {
   line = "Honeymoon, the firefly’s 42 don't"
   for c in assigned_chars().filter(c => unicode.is_default_ignorable(c) and c != '\u{fe0f}') {
