@@ -1,5 +1,17 @@
 # Notes
 
+## Open questions
+- Should Ctrl-C print the chain so far? Today it ends the program at once, and only `/end` and
+  Ctrl-D print it.
+- Should a resting word in another sense be handed back? Today "John Doe", "bell-bottoms" and
+  "Frosties" are, while "snowed" and "moonbeam" aren't on the list, and get in. Changing the list
+  would change the replies to such stanzas.
+- Should a tab inside a line, or a mark of writing direction, be kept? Today it's shown as U+FFFD.
+- Should a word be quoted just as it was typed? Today "I" is quoted as "i", "let's" as "let" and
+  "1,000" as "000".
+- Should the partner keep the human's season whenever it has a line for it? Today about a third of
+  its replies to a stanza with a season have none, even before that has run for three stanzas.
+
 ## Rules that must always hold
 1. Each of the partner's stanzas links to the one just before it.
 2. None of the partner's stanzas shares a tagged image with the one before that.
@@ -31,7 +43,7 @@
   month on the list. Otherwise its season, like its place, is the commonest among its images, and a
   tie goes to the first.
 - Repeating a small word, such as "the", is a link only to a stanza that has no image.
-- Where it can, the partner keeps the human's season until that has run for three stanzas, and
+- The partner tends to keep the human's season until that has run for three stanzas, and
   avoids the human's own images and any line that it has used. These are tastes, and not rules.
 - A line that begins with a slash is a command, even in the middle of a stanza.
 - A stanza that's being typed when the game ends is played as it stands.
