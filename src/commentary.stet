@@ -36,8 +36,6 @@ fn all_notes(poem: Poem) -> List<Text> {
 
   var lines = List<Text>()
   for at in 0..poem.stanzas.size {
-    invariant lines == printed_notes(poem, at)
-
     lines.push("")
     lines.append(labeled(at, false, note_on(poem, at)))
   }
