@@ -1,6 +1,6 @@
 // These tests run the real main on a simulated machine.
 import system { FakeEnv }
-import server/scenarios { becomes_true, run_command, start_command }
+import server/scenarios { HostProcess, becomes_true, run_command, start_command }
 import ./lexicon { Image }
 
 fn with_tool(scene: fn()) { scenarios.run(main, autostart: false, scene) }
@@ -33,6 +33,36 @@ test "ending early plays the stanza that's being typed" with scenarios {
       (_, chain) = play("", input)
       expect chain.contains("  1  rain\n\n  2  ") and not chain.contains("  3  ")
     }
+  })
+}
+
+fn wait_for_text(process: HostProcess, text: Str) {
+  expect becomes_true(1s, () => process.stdout().contains(text))
+}
+
+test "Ctrl-C plays the lines that were entered, and prints what /end would" with scenarios {
+  with_tool(() => {
+    input = "an old pond\na frog jumps in\n\nhalf a thought\n"
+    process = start_command("--seed 2")
+    process.type_text(input)
+    wait_for_text(process, "Stanza 3 is yours.")
+    process.signal(:int)
+    expect process.wait_for_exit(1s) == 130 and process.stderr() == ""
+    expect process.stdout() == run_command("--seed 2", input: "{input}/end\n").stdout
+    expect process.stdout().contains(
+      "  4      I turn “thought” over and over —\n         the clouds go on without us\n\n~ Links"
+    )
+  })
+}
+
+test "Ctrl-C straight after the greeting, which mentions it, makes no poem" with scenarios {
+  with_tool(() => {
+    process = start_command("")
+    wait_for_text(process, "Stanza 1 is yours.")
+    process.signal(:int)
+    expect process.wait_for_exit(1s) == 130
+    expect process.stdout().contains("Ctrl-C")
+    expect process.stdout().ends_with("is yours.\nNo verse today. The page will keep.\n")
   })
 }
 
