@@ -1,5 +1,6 @@
 // These tests run the real main on a simulated machine.
 import system { FakeEnv }
+import tasks
 import server/scenarios { HostProcess, becomes_true, run_command, start_command }
 import ./lexicon { Image }
 
@@ -63,6 +64,52 @@ test "Ctrl-C straight after the greeting, which mentions it, makes no poem" with
     expect process.wait_for_exit(1s) == 130
     expect process.stdout().contains("Ctrl-C")
     expect process.stdout().ends_with("is yours.\nNo verse today. The page will keep.\n")
+  })
+}
+
+table Entry | text: Str {
+  image     | "rain\n"
+  resting   | "the moon\n"
+  unknown   | "zeppelin\n"
+  wordless  | "...\n"
+  empty     | "\n"
+  stanza    | "a frog\n\n"
+  command   | "/hint\n"
+}
+
+type Entries = List<Entry> where it.size <= 10
+type Stop = end_command | ctrl_d | ctrl_c
+
+// The last `hurried` entries are made along with the stop, before the game has had time to read.
+fn stopped_game(entries: Entries, hurried: Size, stop: Stop) -> Text {
+  process = start_command("--seed 1 --rounds 20")
+  wait_for_text(process, "Stanza 1 is yours.")
+  for at, entry in entries {
+    process.type_text(entry.text)
+    if at < entries.size - hurried { _ = tasks.sleep(1s) }
+  }
+
+  match stop {
+    :end_command => process.type_text("/end\n")
+    :ctrl_d => process.close_input()
+    :ctrl_c => process.signal(:int)
+  }
+
+  expect process.wait_for_exit(1s) == if stop == :ctrl_c { 130 } else { 0 }
+  expect process.stderr() == ""
+  process.stdout()
+}
+
+test "/end, Ctrl-D and Ctrl-C print the same, wherever a game is stopped" (
+  entries: Entries,
+  hurried: Size,
+) with scenarios {
+  set_time_limit(120s)
+  with_tool(() => {
+    ended = stopped_game(entries, hurried, :end_command)
+    expect ended.count("~ The finished chain ~") + ended.count("No verse today") == 1
+    expect stopped_game(entries, hurried, :ctrl_d) == ended
+    expect stopped_game(entries, hurried, :ctrl_c) == ended
   })
 }
 
