@@ -1,8 +1,6 @@
 # Notes
 
 ## Open questions
-- Should Ctrl-C print the chain so far? Today it ends the program at once, and only `/end` and
-  Ctrl-D print it.
 - Should a resting word in another sense be handed back? Today "John Doe", "bell-bottoms" and
   "Frosties" are, while "snowed" and "moonbeam" aren't on the list, and get in. Changing the list
   would change the replies to such stanzas.
@@ -23,6 +21,7 @@
 7. When the partner quotes the human's word, its note on the link names that word, whatever other
    words the two stanzas share.
 8. The note under a reply is the same as the finished chain's note on that link.
+9. Whether the human stops by `/end`, Ctrl-D or one Ctrl-C, the finished chain is the same.
 
 ## Other rules
 - The human opens, and the partner has the last stanza.
@@ -46,6 +45,7 @@
 - The partner tends to keep the human's season until that has run for three stanzas, and
   avoids the human's own images and any line that it has used. These are tastes, and not rules.
 - A line that begins with a slash is a command, even in the middle of a stanza.
-- A stanza that's being typed when the game ends is played as it stands.
+- A stanza that's being typed when the game ends is played as it stands. After Ctrl-C, that's
+  the lines that were entered, without one that was only begun.
 - Control characters and bytes that aren't UTF-8 are shown as U+FFFD.
 - If the input can't be read, the chain so far is printed, and the exit code is 1.

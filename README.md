@@ -12,9 +12,11 @@ from the one before. At the end it prints the chain, with a note on every link a
 Type a stanza, and then an empty line. Strong images, such as the moon, rest for 3, 5 or 7 stanzas
 after each use, and a stanza that names one too soon is handed back. Any other words are welcome.
 
-`/hint` suggests images, `/words` shows the word list, `/help` repeats the instructions, and `/end`
-or Ctrl-D finishes early. A game has six rounds, unless you give `--rounds N`, and `--seed N` makes
-the replies repeatable:
+`/hint` suggests images, `/words` shows the word list, `/help` repeats the instructions, and `/end`,
+Ctrl-D or Ctrl-C finishes early, with the same chain. After Ctrl-C the shell shows status 130, and a
+second Ctrl-C stops the program at once.
+
+A game has six rounds, unless you give `--rounds N`, and `--seed N` makes the replies repeatable:
 
     tmp/main --rounds 2 --seed 2 <<END
     an old pond
@@ -109,5 +111,6 @@ They don't cover running out of memory, or output that can't be written.
   check these against a plain model.
 - The partner's taste, the commands, counting the rounds, reading the input, and that the lines
   which the game works out are the ones that reach the terminal.
+- That `/end`, Ctrl-D and Ctrl-C give the same chain.
 
 Whether the word list's tags are apt is a matter of taste, and only a few of them are tested.

@@ -4,5 +4,5 @@ Strong images, such as the moon, have to rest for a few stanzas after each use.
 
   /hint   suggest images that would link and shift
   /words  show my word list
-  /end    finish early, and see the chain
+  /end    finish early, and see the chain, as Ctrl-C and Ctrl-D do too
   /help   show this again

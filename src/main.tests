@@ -1,4 +1,5 @@
 // These tests run the real main on a simulated machine.
+import sockets { FakeSignals }
 import system { FakeEnv }
 import tasks
 import server/scenarios { HostProcess, becomes_true, run_command, start_command }
@@ -287,7 +288,9 @@ BrokenInput is Stdin {
 }
 
 test "the chain is still printed if the input can't be read"
-    with Stdin = BrokenInput { text: "rain\n\nbread\n" }, Env = FakeEnv {} {
+    with Stdin = BrokenInput { text: "rain\n\nbread\n" },
+      Env = FakeEnv {},
+      Signals = FakeSignals {} {
   expect main() == 1
   printed = Console.print.calls.map(call => "{call.args.t}")
   expect printed.has("  1  rain") and printed.has("  3  bread")

@@ -7,8 +7,8 @@ import time
 
 COMMAND = [os.environ["PROGRAM"], "--seed", "1", "--rounds", "100000"]
 HEADING = b"~ The finished chain ~"
-# Its chain is far more than a pipe holds.
-LONG_STANZA = b"rain on the roof\n" * 50000
+# Its chain is a little more than a pipe holds, so the end waits in the program's own buffer.
+LONG_STANZA = b"rain on the roof\n" * 4500
 
 signal.alarm(120)
 
@@ -58,7 +58,9 @@ def lines_that_arrive_with_the_signal_are_played():
 def start_printing_a_long_chain():
     game = start()
     enter(game, LONG_STANZA + b"/end\n")
-    return game, read_through(game, HEADING)
+    printed = read_through(game, HEADING)
+    time.sleep(1)
+    return game, printed
 
 
 def a_chain_that_is_being_printed_waits_for_a_slow_reader():
