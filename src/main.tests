@@ -4,6 +4,7 @@ import system { FakeEnv }
 import tasks
 import server/scenarios { HostProcess, becomes_true, run_command, start_command }
 import ./lexicon { Image }
+import ./notes_model { quoted_in }
 
 fn with_tool(scene: fn()) { scenarios.run(main, autostart: false, scene) }
 
@@ -248,6 +249,46 @@ test "the note on a reply that quotes a word names that word" with scenarios {
       "“funeral,” in faded pencil —/the woods close up behind us",
       "funeral",
     )
+  })
+}
+
+// As a first stanza, the text has this word quoted in the reply, and named in both notes.
+fn check_first_quotation(text: Str, word: Str) {
+  (during, chain) = play("", text)
+  note = "Link: “{word}” is caught and carried on."
+  expect quoted_in(during) == word and quoted_in(chain) == word
+  expect during.contains("({note})") and link_notes(chain) == [note]
+}
+
+test "a word is quoted as it was first typed" with scenarios {
+  with_tool(() => {
+    check_first_quotation("I", "I")
+    check_first_quotation("let's go", "let's")
+    check_first_quotation("(McDonald’s) again", "McDonald’s")
+    check_first_quotation("Zeppelin, zeppelin", "Zeppelin")
+    check_first_quotation("‘Daf\u{ad}fodils’", "Daffodils")
+
+    // An ending 's doesn't count towards which word is the longest.
+    check_first_quotation("Bob's Anna", "Anna")
+  })
+}
+
+test "only the note on a quotation keeps its capitals" with scenarios {
+  with_tool(() => {
+    game = play("--rounds 2", "Margaret\nare you grieving\n\nMARGARET again\n")
+    expect game.1.contains(
+      "  2      “Margaret,” you say, and I look up —\n         blossoms settle in the soup\n"
+    )
+    check_quotation(
+      game,
+      "I turn “MARGARET” over and over —/the lake takes it all in stride",
+      "MARGARET",
+    )
+    expect link_notes(game.1) == [
+      "Link: “Margaret” is caught and carried on.",
+      "Link: “margaret” is caught and carried on.",
+      "Link: “MARGARET” is caught and carried on.",
+    ]
   })
 }
 
