@@ -180,3 +180,65 @@ test "a reply's note names the word that it quotes, whatever else the stanzas sh
 
   expect notes_on_replies(game.finish()) == notes
 }
+
+// Ways to type a word that isn't on the list, with how it's quoted and how it's compared.
+table Typed | text: Str              | quoted: Str | word: Str {
+  lower     | "let"                  | "let"       | "let"
+  capital   | "Let"                  | "Let"       | "let"
+  straight  | "let's"                | "let's"     | "let"
+  curled    | "LET’S"                | "LET’S"     | "let"
+  twice     | "'Bob's's'"            | "Bob's's"   | "bob"
+  plural    | "Joneses’"             | "Joneses"   | "joneses"
+  inner     | "O’Hara"               | "O’Hara"    | "o'hara"
+  invisible | "o'Ha\u{ad}ra\u{200e}" | "o'Hara"    | "o'hara"
+  small     | "I"                    | "I"         | "i"
+  dotted    | "İZ"                   | "İZ"        | "i\u{307}z"
+  sigma     | "ΟΔΟΣ's"               | "ΟΔΟΣ's"    | "οδος"
+  wide      | "Ｚｅｎ"               | "Ｚｅｎ"    | "ｚｅｎ"
+}
+
+table Between | text: Str {
+  space       | " "
+  comma       | ", "
+  brackets    | ") ("
+  quotes      | "’ ‘"
+  new_line    | "\n"
+}
+
+type TypedStanza = List<(Typed, Between)> where 1 <= it.size <= 4
+type TypedStanzas = List<TypedStanza> where it.size <= 6
+
+fn answer_to(edit game: Game, text: Str) -> List<Text> {
+  for line in text.lines() { expect game.hear(line).is_empty() }
+  game.hear("")
+}
+
+test "a quotation and its note spell the word as it was first typed, and nothing else changes" (
+  stanzas: TypedStanzas,
+  seed: Int,
+) {
+  var game = Game(100, seed), plain_game = Game(100, seed), notes = List<Text>()
+  for parts in stanzas {
+    picked = parts.map(((typed, _)) => typed).max_by(typed => typed.word.char_count())
+      else panic("a stanza has a word")
+    text = parts.map(((typed, between)) => "{typed.text}{between.text}").join("")
+    response = answer_to(edit game, text)
+    note = "Link: “{picked.quoted}” is caught and carried on."
+    expect quoted_in(response[2]) == picked.quoted and response[5] == "     ({note})"
+    notes.push(note)
+
+    plain = answer_to(edit plain_game, parts.map(((typed, _)) => typed.word).join(" "))
+    expect response == plain.map(line => line.replace("“{picked.word}", "“{picked.quoted}"))
+  }
+
+  expect notes_on_replies(game.finish()) == notes
+}
+
+test "whatever is typed, a quotation is a piece of it" (text: Text, seed: Int) {
+  var game = Game(100, seed)
+  line = "Q{text.replace("\n", " ")}"
+  if not Stanza([line]).images.is_empty() { return }
+  word = quoted_in(answer_to(edit game, line)[2]) else panic("nothing is quoted")
+  visible = unicode.split_where(line, c => unicode.is_default_ignorable(c)).join("")
+  expect visible.contains(word)
+}
