@@ -5,8 +5,7 @@
   "Frosties" are, while "snowed" and "moonbeam" aren't on the list, and get in. Changing the list
   would change the replies to such stanzas.
 - Should a tab inside a line, or a mark of writing direction, be kept? Today it's shown as U+FFFD.
-- Should a word be quoted just as it was typed? Today "I" is quoted as "i", "let's" as "let" and
-  "1,000" as "000".
+- Should a number be quoted whole? Today "1,000" is quoted as "000".
 - Should the partner keep the human's season whenever it has a line for it? Today about a third of
   its replies to a stanza with a season have none, even before that has run for three stanzas.
 
@@ -22,12 +21,18 @@
    words the two stanzas share.
 8. The note under a reply is the same as the finished chain's note on that link.
 9. Whether the human stops by `/end`, Ctrl-D or one Ctrl-C, the finished chain is the same.
+10. The word that the partner puts in quotation marks is one that the human typed, spelled as they
+    typed it, and its note spells it the same way.
 
 ## Other rules
 - The human opens, and the partner has the last stanza.
 - Rests bind both poets: a stanza that names a resting image is handed back for another try.
 - The human's links and shifts are described in the notes, and never enforced.
-- A stanza with no word on the list is answered by quoting one of its words.
+- A stanza with no word on the list is answered by quoting one of its words. That's spelled as it
+  was first typed in the stanza, with its capitals, its kind of apostrophe and any ending 's, but
+  without the punctuation around it. Every other note has its words in lower case.
+- Capitals and an ending 's make no difference to which word is quoted, or to whether two stanzas
+  share a word.
 - An image that rests for N stanzas is out of the N that follow its use. Most images don't rest.
   Blossom, dream and moon rest for 7. Butterfly, firefly, goose, rainbow, snow and willow
   rest for 5. Bell, cicada, deer, dew, frog, frost and thunder rest for 3.

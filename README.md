@@ -90,8 +90,10 @@ These are proved of every game, however long, and whatever is typed:
   when they share an image. A link that's found is one that they have, and a stanza's season and
   place are those of one of its images.
 - If your stanza has no image, the reply has the word that was picked for quoting, and the note on
-  those two stanzas names that word, whatever others they share. Every reply has an image, and no
-  link to a stanza with an image is put down to a small word, such as "the".
+  those two stanzas names that word, whatever others they share. Both spell it as it first comes
+  among your stanza's words.
+- Every reply has an image, and no link to a stanza with an image is put down to a small word, such
+  as "the".
 
 **Checked as it runs.** The phrasebook is checked before the greeting, and the program won't start
 unless it has enough lines to spare, and an image in every closing line. The proof of a reply starts
@@ -104,7 +106,7 @@ names, which words are too small to link by, and the word list's seasons, places
 They don't cover running out of memory, or output that can't be written.
 
 **Only tested:**
-- Splitting lines into words, looking words up, and which words rest.
+- Splitting lines into words that keep their spelling, looking words up, and which words rest.
 - Which season or place wins, when a stanza has several.
 - That the picked word is the one in the reply's quotation marks.
 - The rest of what the notes say, and the wording of hints, rests and refusals. Generated games

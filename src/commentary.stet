@@ -131,9 +131,10 @@ fn note_on(poem: Poem, at: Size) -> List<Text> {
 pub fn link_note(before: Stanza, after: Stanza) -> Text {
   claim result.starts_with("Link: a leap") == not is_linked(before, after)
 
-  // A reply that quotes a word is credited with that word, whatever else the stanzas share.
+  // A reply that quotes a word is credited with that word, as it was typed, whatever else the
+  // stanzas share.
   claim if word_to_quote(before) is some(word) and after.words.has(word) {
-    result == "Link: “{word}” is caught and carried on."
+    result == "Link: “{before.spelling_of(word)}” is caught and carried on."
   }
 
   match find_link(before, after) {
@@ -143,7 +144,10 @@ pub fn link_note(before: Stanza, after: Stanza) -> Text {
       if earlier == later { return "Link: “{later}” is caught and carried on." }
       "Link: “{later}” answers “{earlier}” through {pairing.association.phrase}."
     }
-    some(:echoed(word)) => "Link: “{word}” is caught and carried on."
+    some(:echoed(word)) => {
+      shown = if word_to_quote(before) == word { before.spelling_of(word) } else { word }
+      "Link: “{shown}” is caught and carried on."
+    }
     none => "Link: a leap, by a thread that my word list doesn't have."
   }
 }

@@ -6,7 +6,7 @@ import ./lexicon { Image, image_named }
 import ./partner { Partner }
 import ./phrasebook { Phrasebook, max_images_in_reply }
 import ./poem { Poem }
-import ./stanza { Stanza, split_words }
+import ./stanza { Stanza, split_spellings, word_of }
 
 // In a round, each poet writes one stanza.
 pub type Rounds = Int where it >= 1, "has to be at least 1"
@@ -39,7 +39,7 @@ pub fn Game.is_over(self) -> Bool { @was_ended or @poem.stanzas.size / 2 >= @rou
 // A draft is played as it stands, and answered, exactly when it has a word and no resting image.
 // Its other words make no difference. Either way, the stanzas before it stay as they were.
 spec fn is_outcome(before: Poem, draft: [Text], after: Poem) -> Bool {
-  words = draft.flat_map(line => split_words(line))
+  words = draft.flat_map(line => split_spellings(line)).map(spelling => word_of(spelling))
   breaks_a_rest = any word in words {
     image_named(word) is some(image) and before.is_resting(image)
   }

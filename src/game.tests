@@ -1,5 +1,5 @@
 // Plays generated games, and judges what's printed by a plain model of the rules.
-import ./helpers { promised_rest }
+import ./helpers { promised_rest, split_words }
 import ./notes_model { check_link, images_in, plain_words, quoted_in, reading_of, shift_of }
 import ./phrasebook { echoes }
 

@@ -1,8 +1,12 @@
 import ./poem { Poem }
-import ./stanza { Stanza }
+import ./stanza { Stanza, split_spellings, word_of }
 
 // Slashes separate the lines.
 pub fn verse(text: Str) -> Stanza { Stanza(text.split('/').map(line => "{line}")) }
+
+pub fn split_words(line: Str) -> List<Text> {
+  split_spellings(line).map(spelling => word_of(spelling))
+}
 
 pub fn poem_of(texts: [Str]) -> Poem {
   var poem = Poem()

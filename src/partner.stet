@@ -9,7 +9,11 @@ import ./phrasebook {
 import ./poem { Poem, poet_of }
 import ./stanza { Stanza }
 
-pub type Partner { rng: random.Rng, line_uses: Map<List<Text>, Int>, image_uses: Map<Image, Int> }
+pub type Partner {
+  rng: random.Rng,
+  line_uses: Map<List<Text>, Int>,  // By words, so that new capitals don't make a new line.
+  image_uses: Map<Image, Int>,
+}
 
 pub fn Partner.new(seed: Int) -> Partner {
   Partner { rng: random.new(seed), line_uses: Map(), image_uses: Map() }
@@ -28,8 +32,9 @@ pub fn Partner.reply(edit self, book: Phrasebook, poem: Poem) -> Stanza {
   proved require can_be_answered(poem)
   claim poem.fault(result) is none
   claim 1 <= result.images.size <= max_images_in_reply
-  claim if word_to_quote(poem.stanzas[poem.stanzas.size - 1]) is some(word) {
-    result.words.has(word)
+  spec last = poem.stanzas[poem.stanzas.size - 1]
+  claim if word_to_quote(last) is some(word) {
+    result.words.has(word) and result.spellings.has(last.spelling_of(word))
   }
 
   before = poem.stanzas[poem.stanzas.size - 1]
@@ -49,12 +54,16 @@ fn linking_openings(book: Phrasebook, before: Stanza) -> List<Stanza> {
   }
 
   claim if word_to_quote(before) is some(word) {
-    every line in result { line.words.has(word) }
+    every line in result {
+      line.words.has(word) and line.spellings.has(before.spelling_of(word))
+    }
   }
 
   claim never_runs_out(result)
 
-  if word_to_quote(before) is some(word) { return checked_echoes(before, word, echoes(word)) }
+  if word_to_quote(before) is some(word) {
+    return checked_echoes(before, word, echoes(before.spelling_of(word)))
+  }
 
   lines = book.openings.filter(line => closest_pairing(before.images, line.images) is not none)
   prove never_runs_out(linking_to(before.images[0], book.openings))
@@ -64,14 +73,17 @@ fn linking_openings(book: Phrasebook, before: Stanza) -> List<Stanza> {
 // That a quoted word reads back as itself is only tested, so it's checked here. If it ever didn't,
 // repeating the whole stanza would still be a link.
 fn checked_echoes(before: Stanza, word: Text, lines: [Stanza]) -> List<Stanza> {
+  require before.words.has(word)
   claim result.size > 0
-  claim if before.images.is_empty() and before.words.has(word) {
+  claim every line in result { line.spellings.has(before.spelling_of(word)) }
+  claim if before.images.is_empty() {
     every line in result {
       line.words.has(word) and is_linked(before, line) and line.images.is_empty()
     }
   }
 
-  quoting = lines.filter(line => line.words.has(word) and line.images.is_empty())
+  spelling = before.spelling_of(word)
+  quoting = lines.filter(line => line.spellings.has(spelling) and line.images.is_empty())
   if quoting.is_empty() { [before] } else { quoting }
 }
 
@@ -109,14 +121,14 @@ fn Partner.choose(edit self, lines: [Stanza], poem: Poem, merit: fn(Stanza) -> I
   prove scored.size > 0
   (best, _) =
     scored.max_by(((_, score)) => score) else panic("the phrasebook always has a line left")
-  @line_uses.increment(lines[best].lines)
+  @line_uses.increment(lines[best].words)
   for image in lines[best].images { @image_uses.increment(image) }
   lines[best]
 }
 
 // An i128 has room for this, however often the line has been used.
 fn Partner.staleness(self, line: Stanza) -> i128 {
-  blunder * i128(@line_uses.get(line.lines) else 0)
+  blunder * i128(@line_uses.get(line.words) else 0)
     + 8 * line.images.count(image => @image_uses.has(image))
 }
 

@@ -1,5 +1,6 @@
 import ./helpers { poem_of, verse }
 import ./link { find_link }
+import ./stanza { word_of }
 
 test "every image gets a reply that links by a different image, in a season that agrees" {
   book = Phrasebook()
@@ -14,7 +15,7 @@ test "every image gets a reply that links by a different image, in a season that
 
 test "a stanza of unknown words has its most telling word quoted" {
   (text, word) =
-    each(("the Zeppelin, everything", "zeppelin"), ("and so it is", "and"), ("古池", "古池"))
+    each(("the Zeppelin, everything", "Zeppelin"), ("and so it is", "and"), ("古池", "古池"))
   var poem = poem_of([text]), partner = Partner(1)
   reply = partner.reply(Phrasebook(), poem)
   expect reply.lines[0].contains("“{word}")
@@ -61,16 +62,16 @@ test "a human who keeps saying the same thing hears no line twice" (seed: u8) {
   expect lines.size == 12
 }
 
-test "an echo that loses its word or gains an image isn't used" {
+test "an echo that loses its word or its spelling, or gains an image isn't used" {
   before = verse("zeppelin")
   good = verse("“zeppelin,” you say")
-  bad = [verse("zeppelins"), verse("zeppelin moon")]
+  bad = [verse("zeppelins"), verse("Zeppelin"), verse("zeppelin moon")]
   expect checked_echoes(before, "zeppelin", bad + [good]) == [good]
   expect checked_echoes(before, "zeppelin", bad) == [before]
 }
 
 test "every echo of any word passes the check" (text: Text) {
-  for word in verse(text).words.filter(word => verse(word).images.is_empty()) {
-    expect checked_echoes(verse(word), word, echoes(word)) == echoes(word)
+  for spelling in verse(text).spellings.filter(spelling => verse(spelling).images.is_empty()) {
+    expect checked_echoes(verse(spelling), word_of(spelling), echoes(spelling)) == echoes(spelling)
   }
 }

@@ -1,7 +1,7 @@
 // The chain of stanzas, and the rules for adding to it. Stanzas are counted from 0 here.
 import ./lexicon { Image, image_named }
 import ./link { find_link, is_linked }
-import ./stanza { Stanza, split_words }
+import ./stanza { Stanza, split_spellings, word_of }
 
 pub type Poet = human | partner
 
@@ -109,11 +109,18 @@ pub fn Poem.fault(self, stanza: Stanza) -> Fault? {
 
   // A resting image doesn't get in, whoever writes it, and whichever line it's on.
   claim every line in stanza.lines {
-    every word in split_words(line) {
-      if image_named(word) is some(image) and @is_resting(image) { result is some(:resting(_)) }
+    every spelling in split_spellings(line) {
+      if image_named(word_of(spelling)) is some(image) and @is_resting(image) {
+        result is some(:resting(_))
+      }
     }
   }
 
+  prove every line in stanza.lines {
+    every spelling in split_spellings(line) { stanza.spellings.has(spelling) }
+  }
+
+  prove every spelling in stanza.spellings { stanza.words.has(word_of(spelling)) }
   if stanza.images.first_where(image => @rest_left(image) > 0) is some(image) {
     return :resting(image)
   }

@@ -4,12 +4,14 @@ import ./lexicon { Image, Place, Season, image_named, season_named }
 
 pub type Stanza {
   pub readonly lines: List<Text>,
-  pub readonly words: List<Text>,
-  pub readonly images: List<Image>,  // Each comes once, in the order of its first mention.
-  named_season: Season?,             // The first that it names outright.
+  pub readonly spellings: List<Text>,  // Its words, as they were typed.
+  pub readonly words: List<Text>,      // The same words, as they're compared and looked up.
+  pub readonly images: List<Image>,    // Each comes once, in the order of its first mention.
+  named_season: Season?,               // The first that it names outright.
 }
   // What's printed is `lines`, so every one of them counts, and nothing else does.
-  claim @words == @lines.flat_map(line => split_words(line))
+  claim @spellings == @lines.flat_map(line => split_spellings(line))
+  claim @words == @spellings.map(spelling => word_of(spelling))
   // The rules of the game look at `images`, so it has to be just what the words name.
   claim every word in @words {
     if image_named(word) is some(image) { @images.has(image) }
@@ -23,19 +25,21 @@ pub type Stanza {
 pub fn Stanza.new(lines: [Text]) -> Stanza {
   claim result.lines == lines
 
-  words = lines.flat_map(line => split_words(line))
+  spellings = lines.flat_map(line => split_spellings(line))
+  words = spellings.map(spelling => word_of(spelling))
   var images = List<Image>()
   for word in words {
     if image_named(word) is some(image) { images.push_unique(image) }
   }
 
   named_season = words.filter_map(word => season_named(word)).first()
-  Stanza { lines, words, images, named_season }
+  Stanza { lines, spellings, words, images, named_season }
 }
 
 // This stanza's lines, and then the other's.
 pub fn Stanza.followed_by(self, other: Stanza) -> Stanza {
   claim result.lines == @lines + other.lines and result.words == @words + other.words
+  claim result.spellings == @spellings + other.spellings
   claim every image: Image {
     result.images.has(image) == (@images + other.images).has(image)
   }
@@ -52,13 +56,23 @@ fn is_letter_or_digit(c: Char) -> Bool { unicode.is_letter(c) or unicode.is_digi
 // An accent or a vowel sign.
 fn is_mark(c: Char) -> Bool { unicode.category(c) is :nonspacing_mark | :spacing_mark }
 
-fn is_word_char(c: Char) -> Bool { is_letter_or_digit(c) or is_mark(c) or c == '\'' }
+fn is_apostrophe(c: Char) -> Bool { c is '\'' | '’' }
 
-// A word begins at a letter or a digit. Quotation marks and a possessive ending aren't part of it,
-// but the apostrophe in "don't" is.
-fn bare_word(token: Str) -> Str {
-  var word = from_first_letter(token).trim_chars("'")
-  while word.strip_suffix("'s") is some(owner) { word = owner.trim_chars("'") }
+fn is_word_char(c: Char) -> Bool { is_letter_or_digit(c) or is_mark(c) or is_apostrophe(c) }
+
+// A word begins at a letter or a digit. Quotation marks aren't part of it, but the apostrophe in
+// "don't" is.
+fn unquoted(token: Str) -> Str {
+  unicode.trim_where(from_first_letter(token), c => is_apostrophe(c))
+}
+
+// The word's apostrophes have to be straight.
+fn without_possessive(whole: Str) -> Str {
+  var word = whole
+  while (word.strip_suffix("'s") else word.strip_suffix("'S")) is some(owner) {
+    word = owner.trim_chars("'")
+  }
+
   word
 }
 
@@ -94,21 +108,38 @@ const endings = ["s", "d", "ll", "re", "ve"]
 // such endings.
 fn listed_spelling(word: Str) -> Text? {
   plain = unicode.lower(unicode.nfkc(word)).replace("ʼ", "'")
-  (stem, rest) = bare_word(plain).cut('\'')
+  (stem, rest) = without_possessive(unquoted(plain)).cut('\'')
   if image_named(stem) is none { return none }
   if rest is some(tail) and not tail.split('\'').all(part => endings.has(part)) { return none }
   stem
 }
 
-pub fn split_words(line: Str) -> List<Text> {
-  plain = unicode.lower(as_seen(line)).replace("’", "'")
-  var words = List<Text>()
-  for token in unicode.split_where(plain, c => not is_word_char(c)) {
-    word = bare_word(token)
-    if not word.is_empty() { words.push(listed_spelling(word) else word) }
+pub fn split_spellings(line: Str) -> List<Text> {
+  seen = as_seen(line)
+  var spellings = List<Text>()
+  for token in unicode.split_where(seen, c => not is_word_char(c)) {
+    spelling = unquoted(token)
+    if not spelling.is_empty() { spellings.push(spelling) }
   }
 
-  words
+  spellings
+}
+
+// Capitals, the kind of apostrophe and an ending 's make no difference to which word it is.
+pub fn word_of(spelling: Str) -> Text {
+  // Most words need no more than this, which is much quicker.
+  if spelling.is_ascii() and not spelling.has('\'') { return spelling.lower_ascii() }
+
+  word = unicode.lower(without_possessive(spelling.replace("’", "'")))
+  listed_spelling(word) else word
+}
+
+// How one of the stanza's words was first typed.
+pub fn Stanza.spelling_of(self, word: Text) -> Text {
+  require @words.has(word)
+  claim result == @spellings.first_where(spelling => word_of(spelling) == word)
+
+  @spellings[@words.find(word) else panic("the stanza has the word")]
 }
 
 // The first word that the stanza uses for one of its images.

@@ -1,4 +1,4 @@
-import ./helpers { verse }
+import ./helpers { split_words, verse }
 
 test "reads the season, place and images" {
   stanza = verse("An old pond/a frog jumps in—/the sound of water")
@@ -38,7 +38,9 @@ test "a season that's named outright wins over a month before it" {
 
 // The partner relies on this when it quotes a word.
 test "a word reads back as itself" (text: Text) {
-  for word in verse("{text} moon's's İ ΟΔΟΣ.α it''s").words { expect verse(word).words == [word] }
+  stanza = verse("{text} moon's's İ ΟΔΟΣ.α it''s")
+  for word in stanza.words { expect verse(word).words == [word] }
+  for spelling in stanza.spellings { expect verse(spelling).spellings == [spelling] }
 }
 
 test "an emoji isn't a word, and doesn't hide the word beside it" {
@@ -75,6 +77,9 @@ test "a quoted word reads back as itself, whatever character is in it" {
   set_time_limit(120s)
   for c in assigned_chars() {
     for word in split_words("{c}q{c}") { expect split_words("“{word},”") == [word] }
+    for spelling in split_spellings("{c}q{c}") {
+      expect split_spellings("“{spelling},”") == [spelling]
+    }
   }
 }
 
