@@ -273,6 +273,15 @@ test "a word is quoted as it was first typed" with scenarios {
   })
 }
 
+test "a number is quoted whole" with scenarios {
+  with_tool(() => {
+    check_first_quotation("1,000 to go", "1,000")
+    check_first_quotation("at 3:15.", "3:15")
+    check_first_quotation("2.5", "2.5")
+    check_first_quotation("1, 2, 3", "1")
+  })
+}
+
 test "only the note on a quotation keeps its capitals" with scenarios {
   with_tool(() => {
     game = play("--rounds 2", "Margaret\nare you grieving\n\nMARGARET again\n")
