@@ -194,6 +194,8 @@ table Typed | text: Str              | quoted: Str | word: Str {
   small     | "I"                    | "I"         | "i"
   dotted    | "İZ"                   | "İZ"        | "i\u{307}z"
   sigma     | "ΟΔΟΣ's"               | "ΟΔΟΣ's"    | "οδος"
+  number    | "1,000.5"              | "1,000.5"   | "1,000.5"
+  time      | "3:15PM's."            | "3:15PM's"  | "3:15pm"
   wide      | "Ｚｅｎ"               | "Ｚｅｎ"    | "ｚｅｎ"
 }
 

@@ -106,6 +106,7 @@ table Written | text: Str    | word: Str {
   quoted      | "'snow'"     | "snow"
   contraction | "don’t"      | "don't"
   number      | "42"         | "42"
+  grouped     | "1,000.5's"  | "1,000.5"
   long        | "honeymoons" | "honeymoons"
 }
 
@@ -123,6 +124,25 @@ table Gap  | text: Str {
 test "a stanza's words are those that were written, in order" (parts: List<(Written, Gap)>) {
   text = parts.map(((written, gap)) => "{written.text}{gap.text}").join("")
   expect verse(text).words == parts.map(((written, _)) => "{written.word}")
+}
+
+test "a character joins two words just if it's one comma, full stop or colon between digits" {
+  sides = [("1", true), ("v20", true), ("٣", true), ("７", true), ("q", false), ("½", false)]
+  (left, is_left_digit) = each(sides)
+  (right, is_right_digit) = each(sides.filter(((side, _)) => side != "v20") + [("000s", true)])
+  apart = split_words(left) + split_words(right)
+  for code in ' '..='~' {
+    mark = Char(code)
+    if is_letter_or_digit(mark) or mark == '\'' { continue }
+
+    joins = is_left_digit and is_right_digit and mark is ',' | '.' | ':'
+    expected = if joins { ["{left}{mark}{right}"] } else { apart }
+    expect split_words("{left}{mark}{right}") == expected
+    expect split_words("{mark}{left}\u{200b}{mark}\u{ad}{right}{mark}") == expected
+    for gap in ["{mark}{mark}", "{mark} ", " {mark}", "{mark}.", ":{mark}"] {
+      expect split_words("{left}{gap}{right}") == apart
+    }
+  }
 }
 
 type Lettering = plain | capitals | ligatures | wide | wide_capitals | bold | bold_capitals
