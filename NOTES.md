@@ -5,7 +5,6 @@
   "Frosties" are, while "snowed" and "moonbeam" aren't on the list, and get in. Changing the list
   would change the replies to such stanzas.
 - Should a tab inside a line, or a mark of writing direction, be kept? Today it's shown as U+FFFD.
-- Should a number be quoted whole? Today "1,000" is quoted as "000".
 - Should the partner keep the human's season whenever it has a line for it? Today about a third of
   its replies to a stanza with a season have none, even before that has run for three stanzas.
 
@@ -41,6 +40,8 @@
 - Words match whole, in any case or lettering (ligatures, wide or bold letters), with regular
   plurals, possessives and the contractions 'd, 'll, 're and 've. A hyphen or an emoji separates
   words. Senses aren't told apart, so "she leaves" has a leaf in it.
+- A single comma, full stop or colon with a digit on each side is part of a word, so "1,000", "2.5"
+  and "3:15" are one word each.
 - Characters that can't be seen, such as soft hyphens and zero-width spaces, are left out of words,
   and don't separate them.
 - A stanza's season is the first that it names outright. Failing that, it's that of its first

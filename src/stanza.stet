@@ -114,10 +114,35 @@ fn listed_spelling(word: Str) -> Text? {
   stem
 }
 
+// Whether the character holds a number together, as in "1,000", "2.5" and "3:15".
+fn is_inside_number(previous: Char, c: Char, rest: Str) -> Bool {
+  c is ',' | '.' | ':'
+    and unicode.is_digit(previous)
+    and rest.chars.first() is some(next)
+    and unicode.is_digit(next)
+}
+
+// What lies between the characters that separate words. Some of the pieces may be empty.
+fn tokens(line: Str) -> List<Str> {
+  var pieces = List<Str>(), start = 0, previous: Char = ' '
+  for (at, c) in unicode.char_indices(line) {
+    end = at + c.utf8_size()
+    if not is_word_char(c) and not is_inside_number(previous, c, line[end..]) {
+      pieces.push(line[start..at])
+      start = end
+    }
+
+    previous = c
+  }
+
+  pieces.push(line[start..])
+  pieces
+}
+
 pub fn split_spellings(line: Str) -> List<Text> {
   seen = as_seen(line)
   var spellings = List<Text>()
-  for token in unicode.split_where(seen, c => not is_word_char(c)) {
+  for token in tokens(seen) {
     spelling = unquoted(token)
     if not spelling.is_empty() { spellings.push(spelling) }
   }
