@@ -210,6 +210,31 @@ test "a resting image doesn't get in by a contraction, or in other lettering" wi
   })
 }
 
+test "a resting image doesn't get in by a plain form of its name" with scenarios {
+  with_tool(() => {
+    (snowy, chain) = play("", "first snow\n\nit snowed all day\n\na snowman\n")
+    expect snowy.contains("\nNot yet: snowed is resting, and comes back in stanza 7.\n")
+    expect chain.contains("  3  a snowman\n")
+
+    (moonlit, _) = play("", "two moonbeams\n\nthe moon\n")
+    expect moonlit.contains("(autumn · moonbeams)")
+    expect moonlit.contains("\nNot yet: moon is resting, and comes back in stanza 9.\n")
+  })
+}
+
+test "a word names an image just when the list says so, whatever it means" with scenarios {
+  with_tool(() => {
+    opening = "deer, bell, frost, snow, moon\n\n"
+    for text in ["John Doe", "bell-bottoms", "Frosties"] {
+      expect play("", opening + text).0.contains("Not yet: ")
+    }
+
+    for text in ["snowman", "honeymoon"] {
+      expect play("", opening + text).0.contains("(words beyond my list, and welcome)")
+    }
+  })
+}
+
 const daffodils = "the daffodils\nnodding in a row\nby the garage\n\n"
 
 const pond_and_funeral = "an old pond\na frog jumps in\nthe sound of water\n\n"
