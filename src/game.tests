@@ -1,5 +1,5 @@
 // Plays generated games, and judges what's printed by a plain model of the rules.
-import ./helpers { promised_rest, split_words }
+import ./helpers { promised_rest, resting_words, split_words }
 import ./notes_model { check_link, images_in, plain_words, quoted_in, reading_of, shift_of }
 import ./phrasebook { echoes }
 
@@ -244,3 +244,33 @@ test "whatever is typed, a quotation is a piece of it" (text: Text, seed: Int) {
   visible = unicode.split_where(line, c => unicode.is_default_ignorable(c)).join("")
   expect visible.contains(word)
 }
+
+test "a resting image is handed back under each of its words, until its rest is over" {
+  set_time_limit(120s)
+  new_game = Game(100, 1)
+  for (rest, words) in resting_words {
+    for word in words.words() {
+      image = image_named(word) else panic("{word} isn't on the list")
+      expect word.contains(image.name) or other_names.has((word, image))
+      var game = copy new_game
+      _ = answer_to(edit game, image.name)
+      while game.poem.stanzas.size <= rest {
+        expect answer_to(edit game, word)[0].ends_with("comes back in stanza {rest + 2}.")
+        _ = answer_to(edit game, "hmm")
+      }
+
+      expect answer_to(edit game, word)[0] == "     ({reading_of(word)})"
+    }
+  }
+}
+
+// The resting words that don't have their image's name in them.
+const other_names: [(Str, Image)] = [
+  ("sakura", :blossom),
+  ("geese", :goose),
+  ("stag", :deer),
+  ("doe", :deer),
+  ("tadpole", :frog),
+  ("toad", :frog),
+  ("lightning", :thunder),
+]

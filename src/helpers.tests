@@ -18,10 +18,14 @@ pub fn poem_of(texts: [Str]) -> Poem {
 // so that a slip there is noticed.
 pub const resting_words: [(Int, Str)] = [
   (7, "blossom blossoming blossomed sakura dream dreaming dreamed dreamt"),
-  (7, "moon moonlight moonlit moonrise"),
-  (5, "butterfly firefly goose geese rainbow snow snowy snowing snowfall snowflake willow"),
-  (3, "bell cicada deer stag doe dew dewdrop frog tadpole toad frost frosty hoarfrost"),
-  (3, "thunder lightning thunderstorm"),
+  (7, "moon moonlight moonlit moonrise moonbeam moonset"),
+  (5, "butterfly firefly goose geese rainbow willow"),
+  (5, "snow snowy snowing snowfall snowflake snowed snowdrift snowstorm"),
+  (
+    3,
+    "bell cicada deer stag doe dew dewdrop dewy frog tadpole toad bullfrog frost frosty hoarfrost",
+  ),
+  (3, "thunder lightning thunderstorm thundered thundering thunderclap"),
 ]
 
 pub fn promised_rest(word: Str) -> Size {
