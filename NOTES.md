@@ -1,9 +1,6 @@
 # Notes
 
 ## Open questions
-- Should a resting word in another sense be handed back? Today "John Doe", "bell-bottoms" and
-  "Frosties" are, while "snowed" and "moonbeam" aren't on the list, and get in. Changing the list
-  would change the replies to such stanzas.
 - Should a tab inside a line, or a mark of writing direction, be kept? Today it's shown as U+FFFD.
 - Should the partner keep the human's season whenever it has a line for it? Today about a third of
   its replies to a stanza with a season have none, even before that has run for three stanzas.
@@ -11,7 +8,8 @@
 ## Rules that must always hold
 1. Each of the partner's stanzas links to the one just before it.
 2. None of the partner's stanzas shares a tagged image with the one before that.
-3. A rested image stays out for its full count of stanzas, whoever is writing.
+3. A rested image stays out for its full count of stanzas, whoever is writing, by every word that
+   the list has for it.
 4. A word that the partner doesn't know is never called a fault.
 5. Every stanza that has a word in it, and no resting image, gets an answer.
 6. The finished chain has every stanza that was played, in order, and its notes tell the truth
@@ -39,7 +37,7 @@
 - A stanza with no letters or digits is handed back too, since there's nothing in it to link to.
 - Words match whole, in any case or lettering (ligatures, wide or bold letters), with regular
   plurals, possessives and the contractions 'd, 'll, 're and 've. A hyphen or an emoji separates
-  words. Senses aren't told apart, so "she leaves" has a leaf in it.
+  words.
 - A single comma, full stop or colon with a digit on each side is part of a word, so "1,000", "2.5"
   and "3:15" are one word each.
 - Characters that can't be seen, such as soft hyphens and zero-width spaces, are left out of words,

@@ -12,6 +12,10 @@ from the one before. At the end it prints the chain, with a note on every link a
 Type a stanza, and then an empty line. Strong images, such as the moon, rest for 3, 5 or 7 stanzas
 after each use, and a stanza that names one too soon is handed back. Any other words are welcome.
 
+The partner can't know what you mean by a word, so a word names an image exactly when the list says
+so, in whatever sense you use it. "John Doe", "bell-bottoms" and "Frosties" are handed back during a
+rest, while "snowman" and "honeymoon" are unknown words.
+
 `/hint` suggests images, `/words` shows the word list, `/help` repeats the instructions, and `/end`,
 Ctrl-D or Ctrl-C finishes early, with the same chain. After Ctrl-C the shell shows status 130, and a
 second Ctrl-C stops the program at once.

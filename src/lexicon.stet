@@ -60,7 +60,7 @@ pub table Image | season: Season? | place: Place? | rest: Size | associations: [
   blossom   | :spring | none    | 7 | [:fleeting, :white, :falling]   | "blossoming blossomed sakura"
   butterfly | :spring | :garden | 5 | [:sleep, :drift, :fleeting]     | ""
   cherry    | :spring | none    | 0 | [:fleeting, :color]             | ""
-  frog      | :spring | :shore  | 3 | [:sound, :play, :song]          | "tadpole toad"
+  frog      | :spring | :shore  | 3 | [:sound, :play, :song]          | "tadpole toad bullfrog"
   kite      | :spring | none    | 0 | [:sky, :play, :drift]           | "balloon"
   lark      | :spring | :fields | 0 | [:song, :sky]                   | "skylark"
   nest      | :spring | none    | 0 | [:home, :beginning, :hidden]    | "egg nesting"
@@ -79,17 +79,17 @@ pub table Image | season: Season? | place: Place? | rest: Size | associations: [
   lotus     | :summer | :shore  | 0 | [:prayer, :stillness]           | "lily iris"
   melon     | :summer | none    | 0 | [:feast, :scent]                | "watermelon peach berry strawberry"
   moth      | :summer | none    | 0 | [:small, :light, :longing]      | "mosquito"
-  thunder   | :summer | none    | 3 | [:sound, :sky]                  | "lightning thunderstorm"
+  thunder   | :summer | none    | 3 | [:sound, :sky]                  | "lightning thunderstorm thundered thundering thunderclap"
 
   autumn    | :autumn | none    | 0 | [:solitude, :age, :falling]     | "september october november"
   apple     | :autumn | none    | 0 | [:feast, :falling, :color]      | "pear persimmon orchard"
   cricket   | :autumn | none    | 0 | [:song, :small, :solitude]      | "grasshopper"
   deer      | :autumn | :hills  | 3 | [:longing, :hidden]             | "stag doe"
-  dew       | :autumn | none    | 3 | [:fleeting, :small, :mirror]    | "dewdrop"
+  dew       | :autumn | none    | 3 | [:fleeting, :small, :mirror]    | "dewdrop dewy"
   goose     | :autumn | none    | 5 | [:journey, :news, :sky]         | "geese"
   harvest   | :autumn | :fields | 0 | [:work, :feast]                 | "wheat barley corn stubble pumpkin"
   maple     | :autumn | none    | 0 | [:color, :falling]              | ""
-  moon      | :autumn | none    | 7 | [:light, :longing, :mirror]     | "moonlight moonlit moonrise"
+  moon      | :autumn | none    | 7 | [:light, :longing, :mirror]     | "moonlight moonlit moonrise moonbeam moonset"
   mushroom  | :autumn | :hills  | 0 | [:hidden, :feast]               | "acorn chestnut"
   scarecrow | :autumn | :fields | 0 | [:solitude, :waiting, :age]     | ""
 
@@ -100,7 +100,7 @@ pub table Image | season: Season? | place: Place? | rest: Size | associations: [
   owl       | :winter | none    | 0 | [:dark, :sound, :solitude]      | ""
   quilt     | :winter | :house  | 0 | [:warmth, :sleep]               | "blanket"
   scarf     | :winter | none    | 0 | [:cold, :warmth, :color]        | "scarves mitten glove"
-  snow      | :winter | none    | 5 | [:white, :stillness, :falling]  | "snowy snowing snowfall snowflake"
+  snow      | :winter | none    | 5 | [:white, :stillness, :falling]  | "snowy snowing snowfall snowflake snowed snowdrift snowstorm"
 
   cloud     | none    | none    | 0 | [:drift, :sky, :white]          | "cloudy"
   dawn      | none    | none    | 0 | [:beginning, :light, :parting]  | "morning sunrise daybreak"
