@@ -185,6 +185,15 @@ test "control characters and stray bytes are shown as U+FFFD" with scenarios {
   })
 }
 
+test "a tab inside a line is printed, and still separates words" with scenarios {
+  with_tool(() => {
+    (during, chain) = play("", "\tan old pond\t\ta frog\t\n")
+    expect during.contains("(spring · the waterside · pond, frog)")
+    expect chain.contains("  1  an old pond\t\ta frog\n")
+    expect play("", "an old pond\u{1b}a frog\n").1.contains("  1  an old pond\u{fffd}a frog\n")
+  })
+}
+
 test "a character that can't be seen doesn't split a word" with scenarios {
   with_tool(() => {
     expect play("", "moon\n\nhoney\u{ad}moon\n").1.contains("  3  honey\u{ad}moon\n")
