@@ -88,3 +88,21 @@ test "unknown words are described without blame" {
 test "a stanza can't send commands to the terminal" {
   expect labeled(0, false, ["a\u{1b}[2Jb"]) == ["  1  a\u{fffd}[2Jb"]
 }
+
+// These are written out, so that they don't depend on the library's idea of what's unsafe.
+fn is_replaced(code: Int) -> Bool {
+  is_control = code is 0..=8 | 10..=0x1f | 0x7f..=0x9f
+  is_separator = code is 0x2028 | 0x2029
+  is_direction_mark = code is 0x61c | 0x200e | 0x200f | 0x202a..=0x202e | 0x2066..=0x2069
+  is_stray_byte = code is 0x10fe80..=0x10feff
+  is_control or is_separator or is_direction_mark or is_stray_byte
+}
+
+test "every character is printed as it was typed, unless it could disturb the terminal" {
+  set_time_limit(120s)
+  for code in 0..=0x10ffff {
+    c = Char.of(u32(code)) else continue
+    shown = if is_replaced(code) { '\u{fffd}' } else { c }
+    expect labeled(0, false, ["a{c}b"]) == ["  1  a{shown}b"]
+  }
+}
