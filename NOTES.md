@@ -1,7 +1,6 @@
 # Notes
 
 ## Open questions
-- Should a tab inside a line, or a mark of writing direction, be kept? Today it's shown as U+FFFD.
 - Should the partner keep the human's season whenever it has a line for it? Today about a third of
   its replies to a stanza with a season have none, even before that has run for three stanzas.
 
@@ -51,5 +50,7 @@
 - A line that begins with a slash is a command, even in the middle of a stanza.
 - A stanza that's being typed when the game ends is played as it stands. After Ctrl-C, that's
   the lines that were entered, without one that was only begun.
-- Control characters and bytes that aren't UTF-8 are shown as U+FFFD.
+- A tab inside a line is printed as a tab. It separates words, and is trimmed from a line's ends.
+- Other control characters, line and paragraph separators, marks of writing direction and bytes that
+  aren't UTF-8 are shown as U+FFFD.
 - If the input can't be read, the chain so far is printed, and the exit code is 1.

@@ -84,6 +84,8 @@ These are proved of every game, however long, and whatever is typed:
 - The partner always has a reply that keeps the rules, and no turn can panic.
 - The finished chain has every line of every stanza that was played, in order, and then a note on
   each. A note's link is to the stanza just before, and its shift is from the one before that.
+- A line of the chain keeps its tabs, and every character that's safe for a terminal. Any other is
+  shown as U+FFFD.
 - The reply that's shown on a turn is the one in the poem, and the note under it is the one that's
   worked out for the finished chain.
 - The N that's worked out for "back in stanza N" is exactly the first stanza that the image isn't
@@ -106,8 +108,9 @@ is checked before it's used. If none passed, the partner would repeat your stanz
 found a word that needs that.
 
 **Where the proofs stop.** They take as given how a line is split into words, which image a word
-names, which words are too small to link by, and the word list's seasons, places and associations.
-They don't cover running out of memory, or output that can't be written.
+names, which words are too small to link by, which characters are safe for a terminal, and the word
+list's seasons, places and associations. They don't cover running out of memory, or output that
+can't be written.
 
 **Only tested:**
 - Splitting lines into words that keep their spelling, looking words up, and which words rest.

@@ -1,5 +1,4 @@
 // Puts into words what a stanza holds, how it links and how it shifts. Readers count from 1.
-import printf
 import ./lexicon { Image }
 import ./link { find_link, is_linked, word_to_quote }
 import ./poem { Poem, poet_of }
@@ -75,14 +74,27 @@ fn owner(at: Int) -> Str {
 // Puts the stanza's number in the margin, and makes the human's text safe for a terminal.
 pub fn labeled(at: Int, is_indented: Bool, lines: [Text]) -> List<Text> {
   claim result.size == lines.size
-  claim every i, line in lines { result[i].ends_with(printf.replace_control_chars(line)) }
+  claim every i, line in lines { result[i].ends_with(printable(line)) }
 
   number = "{at + 1}".pad_start(3)
   indent = if is_indented { "      " } else { "  " }
   var shown = List<Text>()
   for line in lines {
     margin = if shown.is_empty() { number } else { " ".repeat(number.size) }
-    shown.push("{margin}{indent}{printf.replace_control_chars(line)}")
+    shown.push("{margin}{indent}{printable(line)}")
+  }
+
+  shown
+}
+
+// A tab is a poet's pause, and does a terminal no harm.
+fn printable(line: Str) -> Text {
+  claim result.char_list() == line.char_list()
+    .map(c => if c == '\t' or not c.is_unsafe_to_print() { c } else { '\u{fffd}' })
+
+  var shown = ""
+  for c in line.chars {
+    shown.push_char(if c.is_unsafe_to_print() and c != '\t' { '\u{fffd}' } else { c })
   }
 
   shown
