@@ -1,8 +1,7 @@
 # Notes
 
 ## Open questions
-- Should the partner keep the human's season whenever it has a line for it? Today about a third of
-  its replies to a stanza with a season have none, even before that has run for three stanzas.
+None.
 
 ## Rules that must always hold
 1. Each of the partner's stanzas links to the one just before it.
@@ -47,6 +46,8 @@
 - Repeating a small word, such as "the", is a link only to a stanza that has no image.
 - The partner tends to keep the human's season until that has run for three stanzas, and
   avoids the human's own images and any line that it has used. These are tastes, and not rules.
+- If no quoting line could be used, the partner repeats the human's stanza, since stopping would
+  lose the poem.
 - A line that begins with a slash is a command, even in the middle of a stanza.
 - A stanza that's being typed when the game ends is played as it stands. After Ctrl-C, that's
   the lines that were entered, without one that was only begun.
