@@ -7,7 +7,7 @@ None.
 1. Each of the partner's stanzas links to the one just before it.
 2. None of the partner's stanzas shares a tagged image with the one before that.
 3. A rested image stays out for its full count of stanzas, whoever is writing, by every word that
-   the list has for it.
+   the list has for it when the stanza is played.
 4. A word that the partner doesn't know is never called a fault.
 5. Every stanza that has a word in it, and no resting image, gets an answer.
 6. The finished chain has every stanza that was played, in order, and its notes tell the truth
@@ -18,6 +18,14 @@ None.
 9. Whether the human stops by `/end`, Ctrl-D or one Ctrl-C, the finished chain is the same.
 10. The word that the partner puts in quotation marks is one that the human typed, spelled as they
     typed it, and its note spells it the same way.
+11. A lesson never changes how an earlier stanza was read, or its notes.
+12. Whatever is taught or forgotten, the partner still answers, links and shifts, and both poets
+    keep the rests. The partner reads its own lines by the same list as the human's.
+13. No lesson changes an image's own name, that name's regular plural, or a small word.
+14. A new game with the same `--words` file reads every word as the last game did when it ended, if
+    its lessons were saved.
+15. A lesson is added to the file before it's confirmed, and what's already there is never changed.
+    Without `--words`, no file is touched.
 
 ## Other rules
 - The human opens, and the partner has the last stanza.
@@ -41,13 +49,19 @@ None.
 - Characters that can't be seen, such as soft hyphens and zero-width spaces, are left out of words,
   and don't separate them.
 - A stanza's season is the first that it names outright. Failing that, it's that of its first
-  month on the list. Otherwise its season, like its place, is the commonest among its images, and a
-  tie goes to the first.
+  month on the list, or word that was taught with a season or as one. Otherwise its season, like its
+  place, is the commonest among its images, and a tie goes to the first. A taught word never names a
+  season outright, even if it's "wintertime".
+- Repeating a word is a link only if it was unknown in the earlier stanza, whatever it is now.
 - Repeating a small word, such as "the", is a link only to a stanza that has no image.
 - The partner tends to keep the human's season until that has run for three stanzas, and
   avoids the human's own images and any line that it has used. These are tastes, and not rules.
-- If no quoting line could be used, the partner repeats the human's stanza, since stopping would
-  lose the poem.
+- No lesson is refused for the partner's sake. It sets aside a line of its own that lessons have
+  given more than three images, a closing line that they've left with none, and a quoting line that
+  they've given any. If no line is left that keeps the rules, it uses a plain one that no lesson can
+  change: "nothing but the heron", "the heron is still here" or "“zeppelin,” once again".
+- If not even the plain quoting line could be used, the partner repeats the human's stanza, since
+  stopping would lose the poem.
 - A line that begins with a slash is a command, even in the middle of a stanza.
 - A stanza that's being typed when the game ends is played as it stands. After Ctrl-C, that's
   the lines that were entered, without one that was only begun.
@@ -55,3 +69,18 @@ None.
 - Other control characters, line and paragraph separators, marks of writing direction and bytes that
   aren't UTF-8 are shown as U+FFFD.
 - If the input can't be read, the chain so far is printed, and the exit code is 1.
+- A lesson's WORD is taken in plain lower-case letters, without a possessive or a contraction, so
+  "Tulip's" teaches "tulip", and "we'll" is refused as "we" is. One with punctuation in it or around
+  it, apart from apostrophes and the marks inside a number, is refused.
+- A regular plural ends in -es after s, x, z, ch or sh, in -ies for a y after a consonant or qu, and
+  otherwise in -s. So "leaves" and "geese" are words of their own, which a lesson can change.
+- If only a WORD's plural is beyond a lesson's reach, the lesson is accepted and leaves the plural
+  alone: teaching "hi" doesn't change "his". A lesson on a plural leaves its singular alone.
+- In `/words`, a word that's taught again moves to the end of its image's words. A word that a later
+  lesson covers as its plural, as one on "wood" covers "woods", is no longer shown by itself.
+- For lines with no word in them, `/read` says what playing them would: that a word is needed.
+- In the `--words` file, spaces around a line are ignored, even before a #. Every bad line is
+  reported, and not just the first. A lesson is saved in lower case, with single spaces.
+- A lesson that wasn't saved isn't tried again. A missing folder isn't made. If another program has
+  the file locked for five seconds, the lesson isn't saved.
+- Games that share a file each add their own lessons, and see the others' only when they start.
