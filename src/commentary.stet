@@ -65,7 +65,7 @@ pub fn latest_reply(poem: Poem) -> List<Text> {
     + ["", aside(link_note(before, reply))]
 }
 
-fn aside(text: Str) -> Text { "     ({text})" }
+pub fn aside(text: Str) -> Text { "     ({text})" }
 
 fn owner(at: Int) -> Str {
   if poet_of(at) == :human { "Yours" } else { "Mine" }

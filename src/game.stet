@@ -104,6 +104,7 @@ fn Game.obey(edit self, command: Str) -> List<Text> {
       []
     }
     "/hint" => hints.suggestions(@poem)
+    "/read" => @read_draft()
     "/words" => hints.word_list()
     "/help" => [help]
     else => ["I don't have that command. /help lists the ones that I do."]
@@ -119,6 +120,15 @@ fn Game.invitation(self) -> List<Text> {
   if rests.is_empty() { [turn] } else { [turn, "Resting: {rests.join(", ")}."] }
 }
 
+const needs_a_word = "I need a word to catch. Any word will do."
+
+fn Game.read_draft(self) -> List<Text> {
+  if @draft.is_empty() { return ["Nothing is typed yet, so there's nothing to read."] }
+  stanza = Stanza(@draft)
+  if stanza.words.is_empty() { return [needs_a_word] }
+  [commentary.aside(commentary.reading(stanza))] + @rests_broken_by(stanza)
+}
+
 fn Game.play_draft(edit self) -> List<Text> {
   claim never panics
   claim @draft.is_empty() and is_outcome(old @poem, old @draft, @poem)
@@ -127,10 +137,10 @@ fn Game.play_draft(edit self) -> List<Text> {
   }
 
   stanza = Stanza(replace(edit @draft, []))
-  if stanza.words.is_empty() { return ["I need a word to catch. Any word will do."] }
+  if stanza.words.is_empty() { return [needs_a_word] }
   @poem.add(stanza) catch fault {
     if fault is not :resting(_) { panic("only rests bind the human") }
-    return @handed_back(stanza)
+    return @rests_broken_by(stanza) + ["Take the stanza back, and toss me another."]
   }
 
   reply = @partner.reply(@book, @poem)
@@ -139,8 +149,8 @@ fn Game.play_draft(edit self) -> List<Text> {
 }
 
 // Names every resting image at once, so that one more try is enough.
-fn Game.handed_back(self, stanza: Stanza) -> List<Text> {
+fn Game.rests_broken_by(self, stanza: Stanza) -> List<Text> {
   stanza.images.filter(image => @poem.rest_left(image) > 0).map(image => {
     "Not yet: {commentary.mention(stanza, image)} is resting, and comes back in stanza {@poem.back_at(image)}."
-  }) + ["Take the stanza back, and toss me another."]
+  })
 }

@@ -46,7 +46,7 @@ fn invitation_after(chain: [Text]) -> List<Text> {
 }
 
 // Each resting image is named once, and nothing else is.
-fn refusal_of(chain: [Text], text: Str) -> List<Text> {
+fn rests_broken_by(chain: [Text], text: Str) -> List<Text> {
   var lines = List<Text>()
   for word in plain_words(text).filter(word => breaks_a_rest(chain, word)) {
     lines.push_unique(
@@ -54,7 +54,11 @@ fn refusal_of(chain: [Text], text: Str) -> List<Text> {
     )
   }
 
-  lines + ["Take the stanza back, and toss me another."]
+  lines
+}
+
+fn refusal_of(chain: [Text], text: Str) -> List<Text> {
+  rests_broken_by(chain, text) + ["Take the stanza back, and toss me another."]
 }
 
 fn touches(before: Str, after: Str) -> Bool {
@@ -126,6 +130,7 @@ test "whole games keep the rules, and the chain and its notes are true" (
     typed = words.map(word => word.text).join(if is_word_a_line { "\n" } else { " " })
     lines = typed.lines().map(line => "{line}")
     for line in lines { expect game.hear(line).is_empty() }
+    expect game.hear("/read") == ["     ({reading_of(typed)})"] + rests_broken_by(chain, typed)
     response = game.hear("")
     if breaks_a_rest(chain, typed) {
       expect response == refusal_of(chain, typed) + invitation_after(chain)

@@ -3,6 +3,7 @@ Try to touch the last stanza, and to turn away from the one before it.
 Strong images, such as the moon, have to rest for a few stanzas after each use.
 
   /hint   suggest images that would link and shift
+  /read   show how I would read the lines typed so far, without playing them
   /words  show my word list
   /end    finish early, and see the chain, as Ctrl-C and Ctrl-D do too
   /help   show this again

@@ -144,6 +144,27 @@ test "asking for help leaves the stanza that's being typed alone" with scenarios
   })
 }
 
+test "/read shows the reading and the rests, and plays nothing" with scenarios {
+  with_tool(() => {
+    (during, chain) = play("", "snow\n\nmy daughter\n/read\nin the snow\n/READ\n\nrain\n/read\n")
+    expect during.contains("""
+           (no season · daughter (child))
+           (winter · daughter (child), snow)
+      Not yet: snow is resting, and comes back in stanza 7.
+      Not yet: snow is resting, and comes back in stanza 7.
+      Take the stanza back
+      """)
+    expect chain == play("", "snow\n\nrain\n").1
+  })
+}
+
+test "/read says so when there's nothing to read" with scenarios {
+  with_tool(() => {
+    expect play("", "rain\n\n/read\n").0.contains("\nNothing is typed yet")
+    expect play("", "...\n/read\nrain\n").0.contains("\nI need a word")
+  })
+}
+
 test "a hint says so when it has no image to offer" with scenarios {
   with_tool(() => {
     everything = Image.all.map(image => image.name).join(" ")
