@@ -6,7 +6,8 @@ import ./lexicon { Image, image_named }
 import ./partner { Partner }
 import ./phrasebook { Phrasebook, max_images_in_reply }
 import ./poem { Poem }
-import ./stanza { Stanza, split_spellings, word_of }
+import ./splitting { split_spellings, word_of }
+import ./stanza { Stanza }
 
 // In a round, each poet writes one stanza.
 pub type Rounds = Int where it >= 1, "has to be at least 1"

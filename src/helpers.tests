@@ -1,5 +1,6 @@
 import ./poem { Poem }
-import ./stanza { Stanza, split_spellings, word_of }
+import ./splitting { split_spellings, word_of }
+import ./stanza { Stanza }
 
 // Slashes separate the lines.
 pub fn verse(text: Str) -> Stanza { Stanza(text.split('/').map(line => "{line}")) }

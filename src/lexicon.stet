@@ -254,6 +254,12 @@ pub fn season_named(word: Str) -> Season? {
   if image.names_season() and word.contains(image.name) { image.season } else { none }
 }
 
+const small_words: Str = embed "small_words.txt"
+const small_word_set: Set<Text> = Set.of(small_words.words().map(word => "{word}"))
+
+// Whether a word, such as "the", says too little for two stanzas to be linked by it.
+pub fn is_small(word: Str) -> Bool { small_word_set.has(word) }
+
 test "an image is found by its name, its other words and their plurals" {
   expect image_named("moon") == :moon
   expect image_named("geese") == :goose

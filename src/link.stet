@@ -1,5 +1,5 @@
 // What joins a stanza to the one before it.
-import ./lexicon { Association, Image, image_named }
+import ./lexicon { Association, Image, image_named, is_small }
 import ./stanza { Stanza }
 
 // An image in the earlier stanza and one in the later, which both call the same thing to mind.
@@ -80,12 +80,6 @@ pub fn closeness(earlier: Image, later: Image) -> Int {
 fn foremost_bonus(in_common: [Association], image: Image) -> Int {
   if image.associations.first() is some(foremost) and in_common.has(foremost) { 1 } else { 0 }
 }
-
-const small_words: Str = embed "small_words.txt"
-const small_word_set: Set<Text> = Set.of(small_words.words().map(word => "{word}"))
-
-// Whether a word, such as "the", says too little for two stanzas to be linked by it.
-fn is_small(word: Str) -> Bool { small_word_set.has(word) }
 
 // Whether repeating one of a stanza's words makes a link to it. A small word counts only if the
 // stanza has no image, so that even "and so it is" can be answered.

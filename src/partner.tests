@@ -1,6 +1,6 @@
 import ./helpers { poem_of, verse }
 import ./link { find_link }
-import ./stanza { word_of }
+import ./splitting { word_of }
 
 test "every image gets a reply that links by a different image, in a season that agrees" {
   book = Phrasebook()

@@ -1,7 +1,8 @@
 // The chain of stanzas, and the rules for adding to it. Stanzas are counted from 0 here.
 import ./lexicon { Image, image_named }
 import ./link { find_link, is_linked }
-import ./stanza { Stanza, split_spellings, word_of }
+import ./splitting { split_spellings, word_of }
+import ./stanza { Stanza }
 
 pub type Poet = human | partner
 

@@ -1,6 +1,6 @@
 // Reads a stanza's words, and from those its images, season and place.
-import unicode
 import ./lexicon { Image, Place, Season, image_named, season_named }
+import ./splitting { split_spellings, word_of }
 
 pub type Stanza {
   pub readonly lines: List<Text>,
@@ -49,114 +49,6 @@ pub fn Stanza.followed_by(self, other: Stanza) -> Stanza {
   both = Stanza(@lines + other.lines)
   proof pigeonhole(both.images, image => image, @images + other.images)
   both
-}
-
-fn is_letter_or_digit(c: Char) -> Bool { unicode.is_letter(c) or unicode.is_digit(c) }
-
-// An accent or a vowel sign.
-fn is_mark(c: Char) -> Bool { unicode.category(c) is :nonspacing_mark | :spacing_mark }
-
-fn is_apostrophe(c: Char) -> Bool { c is '\'' | '’' }
-
-fn is_word_char(c: Char) -> Bool { is_letter_or_digit(c) or is_mark(c) or is_apostrophe(c) }
-
-// A word begins at a letter or a digit. Quotation marks aren't part of it, but the apostrophe in
-// "don't" is.
-fn unquoted(token: Str) -> Str {
-  unicode.trim_where(from_first_letter(token), c => is_apostrophe(c))
-}
-
-// The word's apostrophes have to be straight.
-fn without_possessive(whole: Str) -> Str {
-  var word = whole
-  while (word.strip_suffix("'s") else word.strip_suffix("'S")) is some(owner) {
-    word = owner.trim_chars("'")
-  }
-
-  word
-}
-
-fn from_first_letter(token: Str) -> Str {
-  for (at, c) in unicode.char_indices(token) {
-    if is_letter_or_digit(c) { return token[at..] }
-  }
-
-  ""
-}
-
-// This ends an emoji, such as "ℹ️", which would otherwise be a letter of the next word.
-const emoji_mark: Char = '\u{fe0f}'
-
-// What can't be seen, such as a soft hyphen, is neither part of a word nor a gap between two.
-fn as_seen(line: Str) -> Text {
-  var seen = ""
-  for c in line.chars {
-    if c == emoji_mark {
-      seen.push(' ')
-    } else if not unicode.is_default_ignorable(c) {
-      seen.push_char(c)
-    }
-  }
-
-  seen
-}
-
-// What can follow an apostrophe, as in "moon'll" or "dream'd", and leave the word what it was.
-const endings = ["s", "d", "ll", "re", "ve"]
-
-// The list's spelling of a word that differs from it only by its lettering, as "ﬁreﬂy" does, or by
-// such endings.
-fn listed_spelling(word: Str) -> Text? {
-  plain = unicode.lower(unicode.nfkc(word)).replace("ʼ", "'")
-  (stem, rest) = without_possessive(unquoted(plain)).cut('\'')
-  if image_named(stem) is none { return none }
-  if rest is some(tail) and not tail.split('\'').all(part => endings.has(part)) { return none }
-  stem
-}
-
-// Whether the character holds a number together, as in "1,000", "2.5" and "3:15".
-fn is_inside_number(previous: Char, c: Char, rest: Str) -> Bool {
-  c is ',' | '.' | ':'
-    and unicode.is_digit(previous)
-    and rest.chars.first() is some(next)
-    and unicode.is_digit(next)
-}
-
-// What lies between the characters that separate words. Some of the pieces may be empty.
-fn tokens(line: Str) -> List<Str> {
-  var pieces = List<Str>(), start = 0, previous: Char = ' '
-  for (at, c) in unicode.char_indices(line) {
-    end = at + c.utf8_size()
-    if not is_word_char(c) and not is_inside_number(previous, c, line[end..]) {
-      pieces.push(line[start..at])
-      start = end
-    }
-
-    previous = c
-  }
-
-  pieces.push(line[start..])
-  pieces
-}
-
-pub fn split_spellings(line: Str) -> List<Text> {
-  seen = as_seen(line)
-  var spellings = List<Text>()
-  for token in tokens(seen) {
-    spelling = unquoted(token)
-    if not spelling.is_empty() { spellings.push(spelling) }
-  }
-
-  spellings
-}
-
-// Capitals, the kind of apostrophe and an ending 's make no difference to which word it is.
-pub fn word_of(spelling: Str) -> Text {
-  // Most words need no more than this, which is much quicker.
-  if spelling.is_ascii() and not spelling.has('\'') { return spelling.lower_ascii() }
-
-  word = unicode.lower(without_possessive(spelling.replace("’", "'")))
-  listed_spelling(word) else word
 }
 
 // How one of the stanza's words was first typed.

@@ -1,4 +1,6 @@
+import unicode
 import ./helpers { split_words, verse }
+import ./splitting { is_letter_or_digit }
 
 test "reads the season, place and images" {
   stanza = verse("An old pond/a frog jumps in—/the sound of water")
