@@ -1,3 +1,4 @@
+import unicode
 import ./poem { Poem }
 import ./splitting { split_spellings, word_of }
 import ./stanza { Stanza }
@@ -32,4 +33,15 @@ pub const resting_words: [(Int, Str)] = [
 pub fn promised_rest(word: Str) -> Size {
   (rest, _) = resting_words.first_where(((_, words)) => words.words().has(word)) else return 0
   rest
+}
+
+pub fn assigned_chars() -> List<Char> {
+  var chars = List<Char>()
+  for code in 0..=0xe01ef {
+    c = Char.of(u32(code)) else continue
+    if unicode.category(c) is :unassigned | :private_use { continue }
+    chars.push(c)
+  }
+
+  chars
 }

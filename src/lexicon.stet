@@ -215,13 +215,15 @@ pub fn Image.words(self) -> List<Text> {
   words
 }
 
-fn plural(word: Str) -> Text {
-  if ["s", "x", "ch", "sh"].any(ending => word.ends_with(ending)) { return "{word}es" }
-  if word.strip_suffix("y") is some(stem) and not ["a", "e", "o"].any(end => stem.ends_with(end)) {
-    return "{stem}ies"
-  }
-
+pub fn plural(word: Str) -> Text {
+  if ["s", "x", "z", "ch", "sh"].any(ending => word.ends_with(ending)) { return "{word}es" }
+  if word.strip_suffix("y") is some(stem) and not ends_with_vowel(stem) { return "{stem}ies" }
   "{word}s"
+}
+
+// The u of "qu" is a consonant.
+fn ends_with_vowel(text: Str) -> Bool {
+  ["a", "e", "i", "o", "u"].any(vowel => text.ends_with(vowel)) and not text.ends_with("qu")
 }
 
 // These look like plurals of words on the list, but are nearly always something else.
@@ -259,6 +261,12 @@ const small_word_set: Set<Text> = Set.of(small_words.words().map(word => "{word}
 
 // Whether a word, such as "the", says too little for two stanzas to be linked by it.
 pub fn is_small(word: Str) -> Bool { small_word_set.has(word) }
+
+// Whether the word is one that no lesson changes: a small word, an image's name or its plural.
+pub fn is_fixed(word: Str) -> Bool {
+  is_small(word)
+    or image_named(word) is some(image) and (word == image.name or word == plural(image.name))
+}
 
 test "an image is found by its name, its other words and their plurals" {
   expect image_named("moon") == :moon

@@ -55,15 +55,19 @@ fn as_seen(line: Str) -> Text {
 // What can follow an apostrophe, as in "moon'll" or "dream'd", and leave the word what it was.
 const endings = ["s", "d", "ll", "re", "ve"]
 
-// The list's spelling of a word that differs from it only by its lettering, as "ﬁreﬂy" does, or by
-// such endings.
-fn listed_spelling(word: Str) -> Text? {
+// How the list would spell a word: in plain lettering, which "ﬁreﬂy" isn't, and without those
+// endings.
+pub fn stem_of(word: Str) -> Text {
+  if is_simple(word) { return word }
+
   plain = unicode.lower(unicode.nfkc(word)).replace("ʼ", "'")
-  (stem, rest) = without_possessive(unquoted(plain)).cut('\'')
-  if image_named(stem) is none { return none }
-  if rest is some(tail) and not tail.split('\'').all(part => endings.has(part)) { return none }
+  var stem = without_possessive(unquoted(plain))
+  while stem.cut_last('\'') is (before, some(ending)) and endings.has(ending) { stem = before }
   stem
 }
+
+// Most words are, and they need much less work.
+fn is_simple(word: Str) -> Bool { word.is_ascii() and not word.has('\'') }
 
 // Whether the character holds a number together, as in "1,000", "2.5" and "3:15".
 fn is_inside_number(previous: Char, c: Char, rest: Str) -> Bool {
@@ -103,9 +107,15 @@ pub fn split_spellings(line: Str) -> List<Text> {
 
 // Capitals, the kind of apostrophe and an ending 's make no difference to which word it is.
 pub fn word_of(spelling: Str) -> Text {
-  // Most words need no more than this, which is much quicker.
-  if spelling.is_ascii() and not spelling.has('\'') { return spelling.lower_ascii() }
+  if is_simple(spelling) { return spelling.lower_ascii() }
 
   word = unicode.lower(without_possessive(spelling.replace("’", "'")))
-  listed_spelling(word) else word
+  stem = stem_of(word)
+  if image_named(stem) is none { word } else { stem }
+}
+
+// The word that the text is, unless it has anything else in it.
+pub fn sole_word(text: Str) -> Text? {
+  if tokens(as_seen(text)).size > 1 { return none }
+  word_of(try split_spellings(text).first())
 }

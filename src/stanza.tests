@@ -1,5 +1,5 @@
 import unicode
-import ./helpers { split_words, verse }
+import ./helpers { assigned_chars, split_words, verse }
 import ./splitting { is_letter_or_digit }
 
 test "reads the season, place and images" {
@@ -52,17 +52,6 @@ test "an emoji isn't a word, and doesn't hide the word beside it" {
 
 test "accents and vowel signs stay in their word" {
   expect verse("cafe\u{301} चाँद").words == ["cafe\u{301}", "चाँद"]
-}
-
-fn assigned_chars() -> List<Char> {
-  var chars = List<Char>()
-  for code in 0..=0xe01ef {
-    c = Char.of(u32(code)) else continue
-    if unicode.category(c) is :unassigned | :private_use { continue }
-    chars.push(c)
-  }
-
-  chars
 }
 
 test "only a visible letter or digit can begin a word" {

@@ -1,0 +1,70 @@
+import ./helpers { assigned_chars }
+
+fn answer_to(line: Str) -> Text { Lesson.parse(line).confirmation() }
+
+test answer_to {
+  "/teach Daffodil flower spring"      => "Learned: daffodil (flower, spring)."
+  "/TEACH\tfuneral\u{a0} Grave"        => "Learned: funeral (grave)."
+  "/teach ＴＵＬＩＰ’ll flower SPRING" => "Learned: tulip (flower, spring)."
+  "/teach O’Clock's clock"             => "Learned: o'clock (clock)."
+  "/teach 3:15 clock"                  => "Learned: 3:15 (clock)."
+  "/Forget lea\u{ad}ves"               => "Forgotten: leaves."
+  "/forget zeppelin"                   => "Forgotten: zeppelin."
+}
+
+test "a malformed lesson is refused, with its reason" {
+  expect Lesson.parse(each("", "tulip", "/teacher tulip flower", "/words")) fails :not_a_lesson
+  expect Lesson.parse(each("/teach", "/teach tulip", "/teach a b c d")) fails :bad_teach
+  expect Lesson.parse(each("/forget", "/forget tulip flower")) fails :bad_forget
+  expect Lesson.parse("/teach tulip {each("rose", "flowers", "flour")}") fails :no_such_image
+  expect Lesson.parse("/teach tulip flower {each("monsoon", "april")}") fails :no_such_season
+  word = each("ice-cream", "...", "c++", "caf\u{fffd}", "'", "ʼ", "\u{3164}", "a\u{1b}")
+  expect Lesson.parse("/teach {word} melon") fails :not_one_word
+}
+
+const small_words: Str = embed "small_words.txt"
+
+test "an image's name, its plural and a small word are refused, however they're spelled" {
+  command = each("/forget *", "/teach * lamp")
+  ending = each("", "'", "’s", "'ll", "ʼd")
+  for image in Image.all {
+    for word in ["{image.name}", plural(image.name), image.name.upper_ascii()] {
+      expect Lesson.parse(command.replace("*", word + ending)) fails :own_name
+    }
+  }
+
+  for word in small_words.words().list() + ["ＴＨＥ", "can’t"] {
+    expect Lesson.parse(command.replace("*", word + ending)) fails :small_word
+  }
+}
+
+fn forms_of(word: Str) -> Text { Lesson.parse("/forget {word}").forms().join(" ") }
+
+test forms_of {
+  "tulip"     => "tulip tulips"
+  "finch"     => "finch finches"
+  "waltz"     => "waltz waltzes"
+  "peony"     => "peony peonies"
+  "guy"       => "guy guys"
+  "soliloquy" => "soliloquy soliloquies"
+  "hi"        => "hi"
+  "doe"       => "doe"
+  "lotu"      => "lotu"
+  "skie"      => "skie"
+}
+
+fn check_round_trip(line: Str) {
+  lesson = Lesson.parse(line) catch _ { return }
+  expect lesson.command().lines().size == 1 and Lesson.parse(lesson.command()) == lesson
+  expect not lesson.confirmation().chars.any(c => c.is_unsafe_to_print())
+}
+
+test "a lesson reads back from its command" (word: Text, image: Image, season: Season?) {
+  check_round_trip("/teach {word} {image.name} {season?.name else ""}")
+  check_round_trip("/forget {word}")
+}
+
+test "a lesson reads back from its command, whatever character is in its word" {
+  set_time_limit(120s)
+  for c in assigned_chars() { check_round_trip("/forget {c}q{c}") }
+}
