@@ -1,7 +1,16 @@
 import unicode
+import ./lesson { Lesson }
 import ./poem { Poem }
 import ./splitting { split_spellings, word_of }
 import ./stanza { Stanza }
+import ./word_list { WordList }
+
+// Semicolons separate the lessons.
+pub fn taught(lessons: Str) -> WordList {
+  var list = WordList()
+  for line in lessons.split(';') { list.learn(Lesson.parse(line)) }
+  list
+}
 
 // Slashes separate the lines.
 pub fn verse(text: Str) -> Stanza { Stanza(text.split('/').map(line => "{line}")) }

@@ -209,6 +209,10 @@ pub proof fn every_image_is_listed() {
 // Whether the image is one of the four seasons themselves.
 pub fn Image.names_season(self) -> Bool { self is :spring | :summer | :autumn | :winter }
 
+pub fn Image.as_season(self) -> Season? {
+  if @names_season() { @season } else { none }
+}
+
 pub fn Image.words(self) -> List<Text> {
   var words: List<Text> = [@name]
   for word in @other_words.words() { words.push(word) }
