@@ -2,12 +2,13 @@
 import unicode
 import ./commentary
 import ./hints
-import ./lexicon { Image, image_named }
+import ./lexicon { Image }
 import ./partner { Partner }
 import ./phrasebook { Phrasebook, max_images_in_reply }
 import ./poem { Poem }
 import ./splitting { split_spellings, word_of }
 import ./stanza { Stanza }
+import ./word_list { WordList }
 
 // In a round, each poet writes one stanza.
 pub type Rounds = Int where it >= 1, "has to be at least 1"
@@ -39,10 +40,10 @@ pub fn Game.is_over(self) -> Bool { @was_ended or @poem.stanzas.size / 2 >= @rou
 
 // A draft is played as it stands, and answered, exactly when it has a word and no resting image.
 // Its other words make no difference. Either way, the stanzas before it stay as they were.
-spec fn is_outcome(before: Poem, draft: [Text], after: Poem) -> Bool {
+spec fn is_outcome(before: Poem, draft: [Text], list: WordList, after: Poem) -> Bool {
   words = draft.flat_map(line => split_spellings(line)).map(spelling => word_of(spelling))
   breaks_a_rest = any word in words {
-    image_named(word) is some(image) and before.is_resting(image)
+    list.meaning_of(word) is some(meaning) and before.is_resting(meaning.image)
   }
 
   if words.size == 0 or breaks_a_rest { return after == before }
@@ -58,7 +59,7 @@ pub fn Game.hear(edit self, typed: Str) -> List<Text> {
   // A line of verse joins the draft, a command leaves it alone, and an empty line plays it.
   spec text = unicode.trim(typed)
   claim if text.is_empty() {
-    @draft.is_empty() and is_outcome(old @poem, old @draft, @poem)
+    @draft.is_empty() and is_outcome(old @poem, old @draft, @book.word_list, @poem)
   } else {
     @poem == old @poem
       and @draft == if text.starts_with("/") { old @draft } else { old @draft + ["{text}"] }
@@ -84,7 +85,7 @@ pub fn Game.hear(edit self, typed: Str) -> List<Text> {
 // A stanza that's still being typed is played as it stands.
 pub fn Game.finish(edit self) -> List<Text> {
   claim never panics
-  claim is_outcome(old @poem, old @draft, @poem)
+  claim is_outcome(old @poem, old @draft, @book.word_list, @poem)
   claim if @poem.stanzas.size > 0 {
     result.last_items(commentary.finished_chain(@poem).size) == commentary.finished_chain(@poem)
   }
@@ -125,19 +126,19 @@ const needs_a_word = "I need a word to catch. Any word will do."
 
 fn Game.read_draft(self) -> List<Text> {
   if @draft.is_empty() { return ["Nothing is typed yet, so there's nothing to read."] }
-  stanza = Stanza(@draft)
+  stanza = Stanza(@draft, @book.word_list)
   if stanza.words.is_empty() { return [needs_a_word] }
   [commentary.aside(commentary.reading(stanza))] + @rests_broken_by(stanza)
 }
 
 fn Game.play_draft(edit self) -> List<Text> {
   claim never panics
-  claim @draft.is_empty() and is_outcome(old @poem, old @draft, @poem)
+  claim @draft.is_empty() and is_outcome(old @poem, old @draft, @book.word_list, @poem)
   claim if @poem.stanzas.size > (old @poem).stanzas.size {
     result == commentary.latest_reply(@poem)
   }
 
-  stanza = Stanza(replace(edit @draft, []))
+  stanza = Stanza(replace(edit @draft, []), @book.word_list)
   if stanza.words.is_empty() { return [needs_a_word] }
   @poem.add(stanza) catch fault {
     if fault is not :resting(_) { panic("only rests bind the human") }

@@ -1,7 +1,7 @@
 // Plays generated games, and judges what's printed by a plain model of the rules.
 import ./helpers { promised_rest, resting_words, split_words }
+import ./lexicon { image_named }
 import ./notes_model { check_link, images_in, plain_words, quoted_in, reading_of, shift_of }
-import ./phrasebook { echoes }
 
 // A small vocabulary, so that images often come back while they're still resting.
 table Word  | text: Str {
@@ -169,7 +169,7 @@ test "a reply's note names the word that it quotes, whatever else the stanzas sh
   seed: Int,
 ) {
   var game = Game(100, seed), notes = List<Text>()
-  own_words = (echoes("zeppelin") + game.book.closings).flat_map(line => copy line.words)
+  own_words = (game.book.echoes("zeppelin") + game.book.closings).flat_map(line => copy line.words)
   for (picks, extra) in stanzas.first_items(4) {
     words = picks.map(pick => own_words[pick % own_words.size]) + split_words(extra)
     unknown = words.filter(word => image_named(word) is none)
@@ -244,7 +244,7 @@ test "a quotation and its note spell the word as it was first typed, and nothing
 test "whatever is typed, a quotation is a piece of it" (text: Text, seed: Int) {
   var game = Game(100, seed)
   line = "Q{text.replace("\n", " ")}"
-  if not Stanza([line]).images.is_empty() { return }
+  if not Stanza([line], WordList()).images.is_empty() { return }
   word = quoted_in(answer_to(edit game, line)[2]) else panic("nothing is quoted")
   visible = unicode.split_where(line, c => unicode.is_default_ignorable(c)).join("")
   expect visible.contains(word)

@@ -13,7 +13,9 @@ pub fn taught(lessons: Str) -> WordList {
 }
 
 // Slashes separate the lines.
-pub fn verse(text: Str) -> Stanza { Stanza(text.split('/').map(line => "{line}")) }
+pub fn verse(text: Str, list: WordList = WordList()) -> Stanza {
+  Stanza(text.split('/').map(line => "{line}"), list)
+}
 
 pub fn split_words(line: Str) -> List<Text> {
   split_spellings(line).map(spelling => word_of(spelling))

@@ -1,5 +1,5 @@
 // What joins a stanza to the one before it.
-import ./lexicon { Association, Image, image_named, is_small }
+import ./lexicon { Association, Image, is_small }
 import ./stanza { Stanza }
 
 // An image in the earlier stanza and one in the later, which both call the same thing to mind.
@@ -7,12 +7,12 @@ pub data Pairing { earlier: Image, later: Image, association: Association }
 
 pub type Link =
   | paired(Pairing)
-  | echoed(Text)  // Both stanzas have this word, which isn't on the word list.
+  | echoed(Text)  // Both stanzas have this word, which was unknown in the earlier one.
 
 // The rule for a link, as the claims use it.
 pub spec fn is_linked(before: Stanza, after: Stanza) -> Bool {
   share_association(before.images, after.images)
-    or any word in before.words { is_catchword(word, before) and after.words.has(word) }
+    or any at, word in before.words { is_catchword(before, at) and after.words.has(word) }
 }
 
 pub spec fn share_association(before: [Image], after: [Image]) -> Bool {
@@ -36,17 +36,22 @@ pub fn find_link(before: Stanza, after: Stanza) -> Link? {
   claim if result is some(:paired(pairing)) { is_pairing_of(pairing, before.images, after.images) }
   claim if result is some(:echoed(word)) { before.words.has(word) and after.words.has(word) }
 
-  // A stanza that has an image is never said to be linked by a word such as "the".
+  // The earlier stanza didn't know the word, and if it has an image, it's never said to be linked
+  // by a word such as "the".
   claim if result is some(:echoed(word)) {
-    image_named(word) is none and (before.images.is_empty() or not is_small(word))
+    (any at, each in before.words { each == word and before.meanings[at] is none })
+      and (before.images.is_empty() or not is_small(word))
   }
 
   if word_to_quote(before) is some(word) and after.words.has(word) { return :echoed(word) }
   if closest_pairing(before.images, after.images) is some(pairing) { return :paired(pairing) }
 
   later_words = Set.of(after.words)
-  echo = try before.words.first_where(word => later_words.has(word) and is_catchword(word, before))
-  :echoed(echo)
+  for at, word in before.words {
+    if later_words.has(word) and is_catchword(before, at) { return :echoed(word) }
+  }
+
+  none
 }
 
 pub fn closest_pairing(before: [Image], after: [Image]) -> Pairing? {
@@ -81,12 +86,13 @@ fn foremost_bonus(in_common: [Association], image: Image) -> Int {
   if image.associations.first() is some(foremost) and in_common.has(foremost) { 1 } else { 0 }
 }
 
-// Whether repeating one of a stanza's words makes a link to it. A small word counts only if the
-// stanza has no image, so that even "and so it is" can be answered.
-pub fn is_catchword(word: Str, stanza: Stanza) -> Bool {
-  claim if result { image_named(word) is none }
+// Whether repeating the stanza's word at this position makes a link to it. A small word counts only
+// if the stanza has no image, so that even "and so it is" can be answered.
+pub fn is_catchword(stanza: Stanza, at: Size) -> Bool {
+  require at < stanza.words.size
+  claim if result { stanza.meanings[at] is none }
 
-  image_named(word) is none and (stanza.images.is_empty() or not is_small(word))
+  stanza.meanings[at] is none and (stanza.images.is_empty() or not is_small(stanza.words[at]))
 }
 
 // The word that the partner quotes, if the stanza has no image to answer. The longest is the

@@ -1,4 +1,4 @@
-import ./helpers { verse }
+import ./helpers { taught, verse }
 
 test "two images that share an association are a link" {
   expect find_link(verse("a frog"), verse("the bell"))
@@ -29,3 +29,12 @@ test "a small word links only to a stanza without images" {
 }
 
 test "nothing links to a stanza without words" { expect find_link(verse("…"), verse("…")) is none }
+
+test "a repeated word is a link just if it was unknown in the earlier stanza" {
+  list = taught("/teach snowman snow; /forget doe")
+  word = each("snowman", "snowman'll", "ｓｎｏｗｍａｎ")
+  expect find_link(verse("rain on a {word}"), verse(word, taught("/teach snowman cat")))
+    == :echoed(word)
+  expect find_link(verse("a snowman", list), verse("a snowman")) is none
+  expect find_link(verse("a doe"), verse("a doe", list)) is none
+}

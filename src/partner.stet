@@ -4,7 +4,7 @@ import random
 import ./lexicon { Image, every_image_is_listed }
 import ./link { closeness, closest_pairing, is_catchword, is_linked, word_to_quote }
 import ./phrasebook {
-  Phrasebook, echoes, is_spare, linking_to, max_images_in_line, max_images_in_reply, never_runs_out,
+  Phrasebook, is_spare, linking_to, max_images_in_line, max_images_in_reply, never_runs_out,
 }
 import ./poem { Poem, poet_of }
 import ./stanza { Stanza }
@@ -62,7 +62,7 @@ fn linking_openings(book: Phrasebook, before: Stanza) -> List<Stanza> {
   claim never_runs_out(result)
 
   if word_to_quote(before) is some(word) {
-    return checked_echoes(before, word, echoes(before.spelling_of(word)))
+    return checked_echoes(before, word, book.echoes(before.spelling_of(word)))
   }
 
   lines = book.openings.filter(line => closest_pairing(before.images, line.images) is not none)
@@ -152,7 +152,7 @@ fn fit(opening: Stanza, closing: Stanza) -> Int {
     differ(opening.season(), closing.season()),
     differ(opening.place(), closing.place()),
     differ(hour(opening), hour(closing)),
-    opening.words.any(word => is_catchword(word, closing) and closing.words.has(word)),
+    opening.words.any(word => closing.words.find(word) is some(at) and is_catchword(closing, at)),
   ]
   2 * affinity(opening, closing) - blunder * clashes.count(clash => clash)
 }

@@ -71,7 +71,9 @@ test "an echo that loses its word or its spelling, or gains an image isn't used"
 }
 
 test "every echo of any word passes the check" (text: Text) {
+  book = Phrasebook()
   for spelling in verse(text).spellings.filter(spelling => verse(spelling).images.is_empty()) {
-    expect checked_echoes(verse(spelling), word_of(spelling), echoes(spelling)) == echoes(spelling)
+    echoes = book.echoes(spelling)
+    expect checked_echoes(verse(spelling), word_of(spelling), echoes) == echoes
   }
 }

@@ -3,6 +3,7 @@
 import ./lexicon { Image, every_image_is_listed }
 import ./link { closest_pairing, share_association }
 import ./stanza { Stanza }
+import ./word_list { WordList }
 
 const opening_text: Str = embed "phrases/openings.txt"
 const closing_text: Str = embed "phrases/closings.txt"
@@ -12,6 +13,7 @@ pub const max_images_in_line = 3
 pub const max_images_in_reply = 2 * max_images_in_line
 
 pub type Phrasebook {
+  pub readonly word_list: WordList,     // Both poets are read by this.
   pub readonly openings: List<Stanza>,  // Each of these sets a scene, and has no main verb.
   pub readonly closings: List<Stanza>,  // Each of these is a whole sentence.
 }
@@ -24,7 +26,8 @@ pub type Phrasebook {
 
 // This checks the lines before the game begins, while there's no poem to lose.
 pub fn Phrasebook.new() -> Phrasebook {
-  Phrasebook.of(read_openings(opening_text), read_lines(closing_text))
+  list = WordList()
+  Phrasebook.of(read_openings(opening_text, list), read_lines(closing_text, list))
     else panic("the phrasebook could run out of lines")
 }
 
@@ -34,7 +37,7 @@ fn Phrasebook.of(take openings: List<Stanza>, take closings: List<Stanza>) -> Ph
   if closings.any(line => line.images.is_empty()) { return none }
   if not has_spares(closings) { return none }
   if not answers_every_image(openings) { return none }
-  Phrasebook { openings, closings }
+  Phrasebook { word_list: WordList(), openings, closings }
 }
 
 fn answers_every_image(openings: [Stanza]) -> Bool {
@@ -47,11 +50,17 @@ fn answers_every_image(openings: [Stanza]) -> Bool {
 }
 
 // Openings that quote a word. It's only ever quoted, since its part of speech isn't known.
-pub fn echoes(word: Str) -> List<Stanza> { read_openings(echo_text.replace("*", word)) }
+pub fn Phrasebook.echoes(self, word: Str) -> List<Stanza> {
+  read_openings(echo_text.replace("*", word), @word_list)
+}
 
-fn read_lines(text: Str) -> List<Stanza> { text.lines().map(line => Stanza(["{line}"])) }
+fn read_lines(text: Str, list: WordList) -> List<Stanza> {
+  text.lines().map(line => Stanza(["{line}"], list))
+}
 
-fn read_openings(text: Str) -> List<Stanza> { text.lines().map(line => Stanza(["{line} —"])) }
+fn read_openings(text: Str, list: WordList) -> List<Stanza> {
+  text.lines().map(line => Stanza(["{line} —"], list))
+}
 
 pub fn linking_to(image: Image, lines: [Stanza]) -> List<Stanza> {
   claim every line in result { lines.has(line) and share_association([image], line.images) }

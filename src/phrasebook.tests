@@ -15,28 +15,32 @@ test "every image has an opening and a closing" {
 }
 
 test "an echo has its word, and no image" {
-  for line in echoes("zeppelin") { expect line.words.has("zeppelin") and line.images.is_empty() }
+  for line in Phrasebook().echoes("zeppelin") {
+    expect line.words.has("zeppelin") and line.images.is_empty()
+  }
 }
 
+fn lines_of(text: Str) -> List<Stanza> { read_lines(text, WordList()) }
+
 test "the real phrasebook passes its check" {
-  expect Phrasebook.of(read_openings(opening_text), read_lines(closing_text)) is not none
+  expect Phrasebook.of(read_openings(opening_text, WordList()), lines_of(closing_text)) is not none
 }
 
 test "a phrasebook that could run out is refused" {
   book = Phrasebook()
-  six = read_lines("rain\nroad\ncat\ndog\ntea\nsea")
-  expect Phrasebook.of(book.openings, six + read_lines("bread")) is not none
-  expect Phrasebook.of(book.openings, six + read_lines(each("moon", "bread and tea"))) is none
+  six = lines_of("rain\nroad\ncat\ndog\ntea\nsea")
+  expect Phrasebook.of(book.openings, six + lines_of("bread")) is not none
+  expect Phrasebook.of(book.openings, six + lines_of(each("moon", "bread and tea"))) is none
 
   without_cold = book.openings.filter(line => closest_pairing([:winter], line.images) is none)
   expect Phrasebook.of(without_cold, book.closings) is none
 
-  crowded = read_lines("rain road cat dog")
+  crowded = lines_of("rain road cat dog")
   expect Phrasebook.of(book.openings + crowded, book.closings) is none
   expect Phrasebook.of(book.openings, book.closings + crowded) is none
 }
 
 test "a closing with no image is refused" {
   book = Phrasebook()
-  expect Phrasebook.of(book.openings, book.closings + read_lines("and so it is")) is none
+  expect Phrasebook.of(book.openings, book.closings + lines_of("and so it is")) is none
 }

@@ -1,8 +1,9 @@
 // The chain of stanzas, and the rules for adding to it. Stanzas are counted from 0 here.
-import ./lexicon { Image, image_named }
+import ./lexicon { Image }
 import ./link { find_link, is_linked }
 import ./splitting { split_spellings, word_of }
 import ./stanza { Stanza }
+import ./word_list { WordList }
 
 pub type Poet = human | partner
 
@@ -100,7 +101,7 @@ pub fn Poem.fault(self, stanza: Stanza) -> Fault? {
   claim if @stanzas.size % 2 == 0 and result is some(fault) {
     fault is :resting(image)
       and @is_resting(image)
-      and any word in stanza.words { image_named(word) == image }
+      and any meaning in stanza.meanings { meaning?.image == image }
   }
 
   // The partner's is faulted exactly when it has one, or doesn't link, or doesn't shift.
@@ -109,10 +110,14 @@ pub fn Poem.fault(self, stanza: Stanza) -> Fault? {
   }
 
   // A resting image doesn't get in, whoever writes it, and whichever line it's on.
-  claim every line in stanza.lines {
-    every spelling in split_spellings(line) {
-      if image_named(word_of(spelling)) is some(image) and @is_resting(image) {
-        result is some(:resting(_))
+  claim every list: WordList {
+    if stanza.is_read_by(list) {
+      every line in stanza.lines {
+        every spelling in split_spellings(line) {
+          if list.meaning_of(word_of(spelling)) is some(meaning) and @is_resting(meaning.image) {
+            result is some(:resting(_))
+          }
+        }
       }
     }
   }

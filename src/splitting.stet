@@ -1,6 +1,5 @@
 // Splits a line into words, and says which spellings are the same word.
 import unicode
-import ./lexicon { image_named }
 
 pub fn is_letter_or_digit(c: Char) -> Bool { unicode.is_letter(c) or unicode.is_digit(c) }
 
@@ -109,9 +108,7 @@ pub fn split_spellings(line: Str) -> List<Text> {
 pub fn word_of(spelling: Str) -> Text {
   if is_simple(spelling) { return spelling.lower_ascii() }
 
-  word = unicode.lower(without_possessive(spelling.replace("’", "'")))
-  stem = stem_of(word)
-  if image_named(stem) is none { word } else { stem }
+  unicode.lower(without_possessive(spelling.replace("’", "'")))
 }
 
 // The word that the text is, unless it has anything else in it.

@@ -1,54 +1,91 @@
-// Reads a stanza's words, and from those its images, season and place.
-import ./lexicon { Image, Place, Season, image_named, season_named }
-import ./splitting { split_spellings, word_of }
+// Reads a stanza's words, and from those its images, season and place. A stanza keeps that reading,
+// whatever becomes of the word list.
+import ./lexicon { Image, Place, Season }
+import ./splitting { split_spellings, stem_of, word_of }
+import ./word_list { Meaning, WordList }
 
 pub type Stanza {
   pub readonly lines: List<Text>,
-  pub readonly spellings: List<Text>,  // Its words, as they were typed.
-  pub readonly words: List<Text>,      // The same words, as they're compared and looked up.
-  pub readonly images: List<Image>,    // Each comes once, in the order of its first mention.
-  named_season: Season?,               // The first that it names outright.
+  pub readonly spellings: List<Text>,     // Its words, as they were typed.
+  pub readonly words: List<Text>,         // The same words, as they're compared and looked up.
+  pub readonly meanings: List<Meaning?>,  // What the list made of each, when the stanza was read.
+  pub readonly images: List<Image>,       // Each comes once, in the order of its first mention.
+  set_season: Season?,                    // The one that a word sets, whatever the images say.
 }
   // What's printed is `lines`, so every one of them counts, and nothing else does.
   claim @spellings == @lines.flat_map(line => split_spellings(line))
   claim @words == @spellings.map(spelling => word_of(spelling))
   // The rules of the game look at `images`, so it has to be just what the words name.
-  claim every word in @words {
-    if image_named(word) is some(image) { @images.has(image) }
+  claim @meanings.size == @words.size
+  claim every meaning in @meanings {
+    if meaning is some(known) { @images.has(known.image) }
   }
   claim every image in @images {
-    any word in @words { image_named(word) == image }
+    any meaning in @meanings { meaning?.image == image }
   }
   claim @images.all_distinct(image => image)
-  claim if @named_season is not none { @images.any(image => image.season == @named_season) }
+  claim (@set_season is none) == @meanings.all(meaning => meaning?.season is none)
+  claim if @set_season is not none { @meanings.any(meaning => meaning?.season == @set_season) }
 
-pub fn Stanza.new(lines: [Text]) -> Stanza {
-  claim result.lines == lines
+pub spec fn Stanza.is_read_by(self, list: WordList) -> Bool {
+  @meanings == @words.map(word => list.meaning_of(word))
+}
+
+pub fn Stanza.new(lines: [Text], list: WordList) -> Stanza {
+  claim result.lines == lines and result.is_read_by(list)
 
   spellings = lines.flat_map(line => split_spellings(line))
   words = spellings.map(spelling => word_of(spelling))
-  var images = List<Image>()
-  for word in words {
-    if image_named(word) is some(image) { images.push_unique(image) }
+  meanings = words.map(word => list.meaning_of(word))
+  Stanza {
+    lines,
+    spellings,
+    words,
+    meanings,
+    images: images_of(meanings),
+    set_season: season_set_by(meanings),
   }
-
-  named_season = words.filter_map(word => season_named(word)).first()
-  Stanza { lines, spellings, words, images, named_season }
 }
 
 // This stanza's lines, and then the other's.
 pub fn Stanza.followed_by(self, other: Stanza) -> Stanza {
   claim result.lines == @lines + other.lines and result.words == @words + other.words
   claim result.spellings == @spellings + other.spellings
+  claim result.meanings == @meanings + other.meanings
   claim every image: Image {
     result.images.has(image) == (@images + other.images).has(image)
   }
 
   claim result.images.size <= @images.size + other.images.size
 
-  both = Stanza(@lines + other.lines)
-  proof pigeonhole(both.images, image => image, @images + other.images)
-  both
+  meanings = @meanings + other.meanings
+  images = images_of(meanings)
+  proof pigeonhole(images, image => image, @images + other.images)
+  Stanza {
+    lines: @lines + other.lines,
+    spellings: @spellings + other.spellings,
+    words: @words + other.words,
+    meanings,
+    images,
+    set_season: season_set_by(meanings),
+  }
+}
+
+fn images_of(meanings: [Meaning?]) -> List<Image> {
+  var images = List<Image>()
+  for meaning in meanings {
+    if meaning is some(known) { images.push_unique(known.image) }
+  }
+
+  images
+}
+
+// A season that's named outright wins, so that "February, and spring" is a spring stanza. The first
+// month, or word that was taught to count as one, comes next.
+fn season_set_by(meanings: [Meaning?]) -> Season? {
+  setters = meanings.filter_map(meaning => if meaning?.season is none { none } else { meaning })
+  if setters.first_where(meaning => meaning.is_outright) is some(named) { return named.season }
+  setters.first()?.season
 }
 
 // How one of the stanza's words was first typed.
@@ -59,23 +96,22 @@ pub fn Stanza.spelling_of(self, word: Text) -> Text {
   @spellings[@words.find(word) else panic("the stanza has the word")]
 }
 
-// The first word that the stanza uses for one of its images.
+// The first word that the stanza uses for one of its images, as the list spells it.
 pub fn Stanza.word_for(self, image: Image) -> Text {
   require @images.has(image)
-  claim @words.has(result) and image_named(result) == image
+  claim any at, word in @words { stem_of(word) == result and @meanings[at]?.image == image }
 
-  @words.first_where(word => image_named(word) == image) else panic("every image has a word")
+  at = @meanings.find_where(meaning => meaning?.image == image) else panic("every image has a word")
+  stem_of(@words[at])
 }
 
-// A season that's named outright wins, so that "snow in spring" is a spring stanza. A month comes
-// next.
+// A season that a word sets wins, so that "snow in spring" is a spring stanza.
 pub fn Stanza.season(self) -> Season? {
-  claim (result is none) == @images.all(image => image.season is none)
-  claim if result is not none { @images.any(image => image.season == result) }
+  spec seasons = @meanings.map(meaning => meaning?.season) + @images.map(image => image.season)
+  claim (result is none) == seasons.all(season => season is none)
+  claim if result is not none { seasons.has(result) }
 
-  if @named_season is not none { return @named_season }
-  if @images.first_where(image => image.names_season()) is some(month) { return month.season }
-  commonest(@images.filter_map(image => image.season))
+  @set_season else commonest(@images.filter_map(image => image.season))
 }
 
 pub fn Stanza.place(self) -> Place? {

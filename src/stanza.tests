@@ -1,5 +1,5 @@
 import unicode
-import ./helpers { assigned_chars, split_words, verse }
+import ./helpers { assigned_chars, split_words, taught, verse }
 import ./splitting { is_letter_or_digit }
 
 test "reads the season, place and images" {
@@ -36,6 +36,22 @@ test "a named season wins, then the commonest, then the first" {
 test "a season that's named outright wins over a month before it" {
   expect verse("February, the first day of spring").season() == :spring
   expect verse("October, and already winter").season() == :winter
+}
+
+fn season_of(text: Str) -> Season? {
+  verse(text, taught("/teach daffodil flower spring; /teach fall autumn")).season()
+}
+
+test season_of {
+  "snow and ice on a daffodil"       => :spring
+  "a rose and a daffodil"            => :spring
+  "a daffodil in winter"             => :winter
+  "fall daffodils"                   => :autumn
+  "daffodils in the fall"            => :spring
+  "daffodils in January"             => :spring
+  "January daffodils"                => :winter
+  "fall, daffodils, and then autumn" => :autumn
+  "fall, and then spring"            => :spring
 }
 
 // The partner relies on this when it quotes a word.
@@ -164,7 +180,8 @@ test "every listed word is read in any lettering and with any ending, but only w
   lettering = each(Lettering.all)
   ending = each("", "'", "'s", "'d", "'ll", "'re", "'ve", "'d've").replace("'", each("'", "’", "ʼ"))
   for word in Image.all.flat_map(image => image.words()) {
-    expect split_words(lettered(word, lettering) + ending) == [word]
+    stanza = verse(lettered(word, lettering) + ending)
+    expect stanza.words.size == 1 and stanza.images.map(image => stanza.word_for(image)) == [word]
     expect verse(lettered("{word}q", lettering) + ending).images.is_empty()
   }
 }
