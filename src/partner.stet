@@ -38,8 +38,8 @@ pub fn Partner.reply(edit self, book: Phrasebook, poem: Poem) -> Stanza {
   }
 
   before = poem.stanzas[poem.stanzas.size - 1]
-  opening = @choose(linking_openings(book, before), poem, line => 3 * affinity(before, line))
-  closing = @choose(book.closings, poem, line => affinity(before, line) + fit(opening, line))
+  opening = @choose_opening(book, poem, before)
+  closing = @choose_closing(book, poem, line => affinity(before, line) + fit(opening, line))
   reply = opening.followed_by(closing)
   prove reply.images.has(closing.images[0])
   prove is_linked(before, reply)
@@ -47,32 +47,59 @@ pub fn Partner.reply(edit self, book: Phrasebook, poem: Poem) -> Stanza {
   reply
 }
 
-fn linking_openings(book: Phrasebook, before: Stanza) -> List<Stanza> {
-  proved require before.words.size > 0
-  claim every line in result {
-    is_linked(before, line) and line.images.size <= max_images_in_line
-  }
-
+fn Partner.choose_opening(edit self, book: Phrasebook, poem: Poem, before: Stanza) -> Stanza {
+  proved require can_be_answered(poem) and before.words.size > 0
+  claim is_linked(before, result) and poem.has_room_for(result)
+  claim result.images.size <= max_images_in_line
   claim if word_to_quote(before) is some(word) {
-    every line in result {
-      line.words.has(word) and line.spellings.has(before.spelling_of(word))
-    }
+    result.words.has(word) and result.spellings.has(before.spelling_of(word))
   }
-
-  claim never_runs_out(result)
 
   if word_to_quote(before) is some(word) {
-    return checked_echoes(before, word, book.echoes(before.spelling_of(word)))
+    spelling = before.spelling_of(word)
+    echoes = checked_echoes(before, word, book.echoes(spelling), book.plain_echo(spelling))
+    return @choose(echoes, poem, line => 3 * affinity(before, line))
   }
 
-  lines = book.openings.filter(line => closest_pairing(before.images, line.images) is not none)
-  prove never_runs_out(linking_to(before.images[0], book.openings))
-  lines
+  written = linking(before, book.openings)
+  lines = if has_fresh_line(written, poem) {
+    written
+  } else {
+    linking(before, book.reserve.openings)
+  }
+
+  @choose(lines, poem, line => 3 * affinity(before, line))
 }
 
-// That a quoted word reads back as itself is only tested, so it's checked here. If it ever didn't,
-// repeating the whole stanza would still be a link.
-fn checked_echoes(before: Stanza, word: Text, lines: [Stanza]) -> List<Stanza> {
+fn Partner.choose_closing(
+  edit self,
+  book: Phrasebook,
+  poem: Poem,
+  merit: fn(Stanza) -> Int,
+) -> Stanza {
+  proved require can_be_answered(poem)
+  claim poem.has_room_for(result) and 1 <= result.images.size <= max_images_in_line
+
+  @choose(
+    if has_fresh_line(book.closings, poem) { book.closings } else { book.reserve.closings },
+    poem,
+    merit,
+  )
+}
+
+fn linking(before: Stanza, lines: [Stanza]) -> List<Stanza> {
+  lines.filter(line => closest_pairing(before.images, line.images) is not none)
+}
+
+fn has_fresh_line(lines: [Stanza], poem: Poem) -> Bool {
+  claim result == any line in lines { poem.has_room_for(line) }
+
+  lines.any(line => line.images.all(image => poem.is_fresh(image)))
+}
+
+// Lessons may have given every written echo an image. And that a quoted word reads back as itself
+// is only tested. If it ever didn't, repeating the whole stanza would still be a link.
+fn checked_echoes(before: Stanza, word: Text, lines: [Stanza], plain: Stanza) -> List<Stanza> {
   require before.words.has(word)
   claim result.size > 0
   claim every line in result { line.spellings.has(before.spelling_of(word)) }
@@ -83,8 +110,13 @@ fn checked_echoes(before: Stanza, word: Text, lines: [Stanza]) -> List<Stanza> {
   }
 
   spelling = before.spelling_of(word)
-  quoting = lines.filter(line => line.spellings.has(spelling) and line.images.is_empty())
-  if quoting.is_empty() { [before] } else { quoting }
+  quoting = lines.filter(line => is_echo_of(spelling, line))
+  if not quoting.is_empty() { return quoting }
+  if is_echo_of(spelling, plain) { [plain] } else { [before] }
+}
+
+fn is_echo_of(spelling: Text, line: Stanza) -> Bool {
+  line.spellings.has(spelling) and line.images.is_empty()
 }
 
 // Merit is counted in points, and chance adds fewer than this many to each line.
@@ -94,7 +126,7 @@ const whim = 9
 const blunder = 40
 
 fn Partner.choose(edit self, lines: [Stanza], poem: Poem, merit: fn(Stanza) -> Int) -> Stanza {
-  proved require can_be_answered(poem) and never_runs_out(lines)
+  proved require can_be_answered(poem) and any line in lines { poem.has_room_for(line) }
   claim lines.has(result) and poem.has_room_for(result)
 
   ruled_out = Set.of(Image.all.filter(image => not poem.is_fresh(image)))
@@ -103,8 +135,6 @@ fn Partner.choose(edit self, lines: [Stanza], poem: Poem, merit: fn(Stanza) -> I
     ruled_out.has(image) == (poem.is_resting(image) or poem.left_behind().has(image))
   }
 
-  prove any line in lines { is_spare(line, poem.left_behind()) }
-  prove any line in lines { poem.has_room_for(line) }
   var scored = List<(Int, i128)>()
   for at, line in lines {
     invariant every entry in scored {

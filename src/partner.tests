@@ -1,6 +1,9 @@
 import ./helpers { poem_of, verse }
+import ./lesson { Lesson }
+import ./lexicon { is_fixed }
 import ./link { find_link }
 import ./splitting { word_of }
+import ./word_list { WordList }
 
 test "every image gets a reply that links by a different image, in a season that agrees" {
   book = Phrasebook()
@@ -66,14 +69,54 @@ test "an echo that loses its word or its spelling, or gains an image isn't used"
   before = verse("zeppelin")
   good = verse("“zeppelin,” you say")
   bad = [verse("zeppelins"), verse("Zeppelin"), verse("zeppelin moon")]
-  expect checked_echoes(before, "zeppelin", bad + [good]) == [good]
-  expect checked_echoes(before, "zeppelin", bad) == [before]
+  expect checked_echoes(before, "zeppelin", bad + [good], bad[0]) == [good]
+  expect checked_echoes(before, "zeppelin", bad, good) == [good]
+  expect checked_echoes(before, "zeppelin", bad, each(bad)) == [before]
 }
 
 test "every echo of any word passes the check" (text: Text) {
   book = Phrasebook()
   for spelling in verse(text).spellings.filter(spelling => verse(spelling).images.is_empty()) {
     echoes = book.echoes(spelling)
-    expect checked_echoes(verse(spelling), word_of(spelling), echoes) == echoes
+    plain = book.plain_echo(spelling)
+    expect checked_echoes(verse(spelling), word_of(spelling), echoes, plain) == echoes
+    expect checked_echoes(verse(spelling), word_of(spelling), [], plain) == [plain]
   }
+}
+
+// The same lesson, with * for its word, is given on each of the partner's words that can take one.
+fn book_after_every(command: Str) -> Phrasebook {
+  book = Phrasebook()
+  var list = WordList()
+  for word in (book.openings + book.closings + book.echoes("the")).flat_map(
+    line => copy line.words
+  ) {
+    if not is_fixed(word) { list.learn(Lesson.parse(command.replace("*", word))) }
+  }
+
+  Phrasebook(list)
+}
+
+test "there's a reply to every image, whatever has become of the partner's own words" {
+  set_time_limit(120s)
+  book = book_after_every(each("/forget *", "/teach * moon", "/teach * rain"))
+  all_resting = Image.all.filter(image => image.rest > 0).map(image => image.name).join(" ")
+  for image in Image.all.filter(image => image.rest == 0) {
+    var poem = poem_of(["rain {all_resting}"]), partner = Partner(Int(image))
+    poem.add(partner.reply(book, poem))
+    poem.add(verse(image.name))
+    reply = partner.reply(book, poem)
+    expect reply == verse(reply.lines.join("/"), book.word_list)
+    poem.add(reply)
+  }
+}
+
+test "the partner falls back on plain lines, and still quotes" {
+  book = book_after_every("/teach * moon")
+  var partner = Partner(1), poem = poem_of(["the moon", "a lamp", "Zeppelin"])
+  expect partner.reply(book, poem).lines[0] == "“Zeppelin,” once again —"
+
+  reply = partner.reply(book, poem_of(["the moon", "a lamp", "a cat"]))
+  expect reply.lines[0].starts_with("nothing but the ")
+  expect reply.lines[1].ends_with(" is still here")
 }

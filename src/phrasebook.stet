@@ -1,7 +1,9 @@
 // The lines that the partner composes from. Any opening can be followed by any closing. They carry
 // no tags of their own: the partner reads them by the word list, just as it reads the human's.
-import ./lexicon { Image, every_image_is_listed }
+import ./lesson { Lesson }
+import ./lexicon { Image, every_image_is_listed, is_fixed }
 import ./link { closest_pairing, share_association }
+import ./splitting { stem_of }
 import ./stanza { Stanza }
 import ./word_list { WordList }
 
@@ -12,11 +14,18 @@ const echo_text: Str = embed "phrases/echoes.txt"
 pub const max_images_in_line = 3
 pub const max_images_in_reply = 2 * max_images_in_line
 
+// A line that lessons have given too many images is left out, as is a closing that has none left.
 pub type Phrasebook {
   pub readonly word_list: WordList,     // Both poets are read by this.
   pub readonly openings: List<Stanza>,  // Each of these sets a scene, and has no main verb.
   pub readonly closings: List<Stanza>,  // Each of these is a whole sentence.
+  pub readonly reserve: Reserve,
 }
+  claim every line in @openings { line.images.size <= max_images_in_line }
+  claim every line in @closings { 1 <= line.images.size <= max_images_in_line }
+
+// Plain lines for when lessons have left no other. They have only words that no lesson changes.
+pub type Reserve { pub readonly openings: List<Stanza>, pub readonly closings: List<Stanza> }
   claim every line in @openings { line.images.size <= max_images_in_line }
   claim every line in @closings { 1 <= line.images.size <= max_images_in_line }
   // This is why the partner is never stuck. At worst, every image that can rest is resting, and the
@@ -24,21 +33,36 @@ pub type Phrasebook {
   claim never_runs_out(@closings)
   claim every image: Image { never_runs_out(linking_to(image, @openings)) }
 
-// This checks the lines before the game begins, while there's no poem to lose.
-pub fn Phrasebook.new() -> Phrasebook {
-  list = WordList()
-  Phrasebook.of(read_openings(opening_text, list), read_lines(closing_text, list))
-    else panic("the phrasebook could run out of lines")
+// This checks the reserve before the game begins, while there's no poem to lose.
+pub fn Phrasebook.new(take word_list: WordList = WordList()) -> Phrasebook {
+  reserve = Reserve.of(
+    Image.all.map(image => opening_of("nothing but the {image.name}", word_list)),
+    Image.all.map(image => closing_of("the {image.name} is still here", word_list)),
+  ) else panic("the phrasebook could run out of lines")
+  openings = read_openings(word_list)
+  closings = read_closings(word_list)
+  Phrasebook { word_list, openings, closings, reserve }
 }
 
-fn Phrasebook.of(take openings: List<Stanza>, take closings: List<Stanza>) -> Phrasebook? {
-  if openings.any(line => line.images.size > max_images_in_line) { return none }
-  if closings.any(line => line.images.size > max_images_in_line) { return none }
-  if closings.any(line => line.images.is_empty()) { return none }
+pub fn Phrasebook.learn(edit self, take lesson: Lesson) {
+  @word_list.learn(lesson)
+  @openings = read_openings(@word_list)
+  @closings = read_closings(@word_list)
+}
+
+fn Reserve.of(take openings: List<Stanza>, take closings: List<Stanza>) -> Reserve? {
+  if not openings.all(line => is_usable_opening(line) and has_fixed_words(line)) { return none }
+  if not closings.all(line => is_usable_closing(line) and has_fixed_words(line)) { return none }
   if not has_spares(closings) { return none }
   if not answers_every_image(openings) { return none }
-  Phrasebook { word_list: WordList(), openings, closings }
+  Reserve { openings, closings }
 }
+
+fn is_usable_opening(line: Stanza) -> Bool { line.images.size <= max_images_in_line }
+
+fn is_usable_closing(line: Stanza) -> Bool { 1 <= line.images.size <= max_images_in_line }
+
+fn has_fixed_words(line: Stanza) -> Bool { line.words.all(word => is_fixed(stem_of(word))) }
 
 fn answers_every_image(openings: [Stanza]) -> Bool {
   claim if result {
@@ -51,16 +75,25 @@ fn answers_every_image(openings: [Stanza]) -> Bool {
 
 // Openings that quote a word. It's only ever quoted, since its part of speech isn't known.
 pub fn Phrasebook.echoes(self, word: Str) -> List<Stanza> {
-  read_openings(echo_text.replace("*", word), @word_list)
+  echo_text.replace("*", word).lines().map(line => opening_of(line, @word_list))
 }
 
-fn read_lines(text: Str, list: WordList) -> List<Stanza> {
-  text.lines().map(line => Stanza(["{line}"], list))
+// Its other words are small ones, so no lesson can give it an image.
+pub fn Phrasebook.plain_echo(self, word: Str) -> Stanza {
+  opening_of("“{word},” once again", @word_list)
 }
 
-fn read_openings(text: Str, list: WordList) -> List<Stanza> {
-  text.lines().map(line => Stanza(["{line} —"], list))
+fn read_openings(list: WordList) -> List<Stanza> {
+  opening_text.lines().map(line => opening_of(line, list)).filter(line => is_usable_opening(line))
 }
+
+fn read_closings(list: WordList) -> List<Stanza> {
+  closing_text.lines().map(line => closing_of(line, list)).filter(line => is_usable_closing(line))
+}
+
+fn opening_of(line: Str, list: WordList) -> Stanza { Stanza(["{line} —"], list) }
+
+fn closing_of(line: Str, list: WordList) -> Stanza { Stanza(["{line}"], list) }
 
 pub fn linking_to(image: Image, lines: [Stanza]) -> List<Stanza> {
   claim every line in result { lines.has(line) and share_association([image], line.images) }

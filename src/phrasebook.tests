@@ -20,27 +20,52 @@ test "an echo has its word, and no image" {
   }
 }
 
-fn lines_of(text: Str) -> List<Stanza> { read_lines(text, WordList()) }
-
-test "the real phrasebook passes its check" {
-  expect Phrasebook.of(read_openings(opening_text, WordList()), lines_of(closing_text)) is not none
+// So a game without lessons never needs the reserve.
+test "the written lines are all usable, and never run out" {
+  book = Phrasebook()
+  expect book.openings.size == opening_text.lines().size and answers_every_image(book.openings)
+  expect book.closings.size == closing_text.lines().size and has_spares(book.closings)
 }
 
-test "a phrasebook that could run out is refused" {
-  book = Phrasebook()
-  six = lines_of("rain\nroad\ncat\ndog\ntea\nsea")
-  expect Phrasebook.of(book.openings, six + lines_of("bread")) is not none
-  expect Phrasebook.of(book.openings, six + lines_of(each("moon", "bread and tea"))) is none
+fn lines_of(text: Str) -> List<Stanza> { text.lines().map(line => closing_of(line, WordList())) }
 
-  without_cold = book.openings.filter(line => closest_pairing([:winter], line.images) is none)
-  expect Phrasebook.of(without_cold, book.closings) is none
+test "a reserve that could run out is refused" {
+  reserve = Phrasebook().reserve
+  six = lines_of("rain\nroad\ncat\ndog\ntea\nsea")
+  expect Reserve.of(reserve.openings, six + lines_of("bread")) is not none
+  expect Reserve.of(reserve.openings, six + lines_of(each("moon", "bread and tea"))) is none
+
+  without_cold = reserve.openings.filter(line => closest_pairing([:winter], line.images) is none)
+  expect Reserve.of(without_cold, reserve.closings) is none
 
   crowded = lines_of("rain road cat dog")
-  expect Phrasebook.of(book.openings + crowded, book.closings) is none
-  expect Phrasebook.of(book.openings, book.closings + crowded) is none
+  expect Reserve.of(reserve.openings + crowded, reserve.closings) is none
+  expect Reserve.of(reserve.openings, reserve.closings + crowded) is none
 }
 
 test "a closing with no image is refused" {
-  book = Phrasebook()
-  expect Phrasebook.of(book.openings, book.closings + lines_of("and so it is")) is none
+  reserve = Phrasebook().reserve
+  expect Reserve.of(reserve.openings, reserve.closings + lines_of("and so it is")) is none
+}
+
+test "a reserve that a lesson could change is refused" {
+  reserve = Phrasebook().reserve
+  line = lines_of(each("the drizzle", "rain falls"))
+  expect Reserve.of(reserve.openings + line, reserve.closings) is none
+  expect Reserve.of(reserve.openings, reserve.closings + line) is none
+}
+
+fn has_line(lines: [Stanza], start: Str) -> Bool {
+  lines.any(line => line.lines[0].starts_with(start))
+}
+
+test "a line is set aside while lessons give it too many images, or leave a closing with none" {
+  var book = Phrasebook()
+  for line in ["/teach blue sky", "/teach three star", "/forget morning"] {
+    book.learn(Lesson.parse(line))
+  }
+
+  expect not has_line(book.openings, "three blue eggs") and not has_line(book.closings, "morning")
+  for line in ["/forget three", "/teach talking voice"] { book.learn(Lesson.parse(line)) }
+  expect has_line(book.openings, "three blue eggs") and has_line(book.closings, "morning")
 }
