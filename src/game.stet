@@ -2,6 +2,7 @@
 import unicode
 import ./commentary
 import ./hints
+import ./lesson { Lesson }
 import ./lexicon { Image }
 import ./partner { Partner }
 import ./phrasebook { Phrasebook, max_images_in_reply }
@@ -107,10 +108,23 @@ fn Game.obey(edit self, command: Str) -> List<Text> {
     }
     "/hint" => hints.suggestions(@poem)
     "/read" => @read_draft()
-    "/words" => hints.word_list()
+    "/words" => hints.listing(@book.word_list)
     "/help" => [help]
-    else => ["I don't have that command. /help lists the ones that I do."]
+    else => [@take_lesson(command)]
   }
+}
+
+fn Game.take_lesson(edit self, command: Str) -> Text {
+  lesson = Lesson.parse(command) catch refusal {
+    if refusal is :not_a_lesson {
+      return "I don't have that command. /help lists the ones that I do."
+    }
+
+    return "No change: {refusal.reason}"
+  }
+
+  @book.learn(lesson)
+  lesson.confirmation()
 }
 
 fn Game.invitation(self) -> List<Text> {

@@ -7,3 +7,10 @@ Strong images, such as the moon, have to rest for a few stanzas after each use.
   /words  show my word list
   /end    finish early, and see the chain, as Ctrl-C and Ctrl-D do too
   /help   show this again
+
+You can correct my word list. A lesson covers the plural too, and stanzas already played stay as
+they were read. An image's own name, and small words such as "the", can't be changed.
+
+  /teach WORD IMAGE [SEASON]  make WORD name IMAGE, the first word of a line of /words,
+                              and have it set a stanza's SEASON, as a month does
+  /forget WORD                make WORD unknown

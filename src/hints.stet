@@ -2,6 +2,7 @@
 import ./lexicon { Association, Image, every_image_is_listed }
 import ./poem { Poem }
 import ./stanza { Stanza }
+import ./word_list { WordList }
 
 const images_per_hint = 6
 const lead_in = "You might answer me through"
@@ -66,11 +67,11 @@ fn offers(poem: Poem, association: Association) -> List<Image> {
   best
 }
 
-pub fn word_list() -> List<Text> {
-  Image.all.sorted_by(image => image.name).map(image => entry(image))
+pub fn listing(list: WordList) -> List<Text> {
+  Image.all.sorted_by(image => image.name).map(image => entry(list, image))
 }
 
-fn entry(image: Image) -> Text {
+fn entry(list: WordList, image: Image) -> Text {
   var tags = List<Text>()
   if image.season is some(season) { tags.push(season.name) }
   if image.place is some(place) { tags.push(place.phrase) }
@@ -79,5 +80,5 @@ fn entry(image: Image) -> Text {
     tags.push("rests for {image.rest.with_noun("stanza", "stanzas")}")
   }
 
-  "{image.words().join(", ")}: {tags.join(" · ")}"
+  "{list.words_for(image).join(", ")}: {tags.join(" · ")}"
 }

@@ -9,8 +9,8 @@ test "a hint leaves out what's resting, what's to be left behind and what was ju
 }
 
 test "the word list shows every tag" {
-  expect word_list().size == Image.all.size
-  expect word_list().has(
+  expect listing(WordList()).size == Image.all.size
+  expect listing(WordList()).has(
     "frog, tadpole, toad, bullfrog: spring · the waterside · a sound that carries, play, song · rests for 3 stanzas"
   )
 }
