@@ -81,6 +81,6 @@ None.
 - For lines with no word in them, `/read` says what playing them would: that a word is needed.
 - In the `--words` file, spaces around a line are ignored, even before a #. Every bad line is
   reported, and not just the first. A lesson is saved in lower case, with single spaces.
-- A lesson that wasn't saved isn't tried again. A missing folder isn't made. If another program has
-  the file locked for five seconds, the lesson isn't saved.
+- A lesson that wasn't saved isn't tried again. A missing folder isn't made. If the file is a pipe or
+  a device, or another program has it locked for five seconds, the lesson isn't saved.
 - Games that share a file each add their own lessons, and see the others' only when they start.

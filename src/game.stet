@@ -31,9 +31,12 @@ pub type Game {
 
 const help: Str = embed "help.txt"
 
-pub fn Game.new(rounds: Rounds, seed: Int) -> Game {
-  Game { poem: Poem(), partner: Partner(seed), book: Phrasebook(), rounds }
+pub fn Game.new(rounds: Rounds, seed: Int, take word_list: WordList = WordList()) -> Game {
+  Game { poem: Poem(), partner: Partner(seed), book: Phrasebook(word_list), rounds }
 }
+
+// Every lesson that it has accepted, or began with, in order.
+pub fn Game.lessons(self) -> [Lesson] { @book.word_list.lessons }
 
 pub fn Game.greeting(self) -> List<Text> { ["~ Keep the Verse Aloft ~", "", help] + @invitation() }
 

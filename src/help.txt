@@ -14,3 +14,6 @@ they were read. An image's own name, and small words such as "the", can't be cha
   /teach WORD IMAGE [SEASON]  make WORD name IMAGE, the first word of a line of /words,
                               and have it set a stanza's SEASON, as a month does
   /forget WORD                make WORD unknown
+
+Lessons last for this game. To keep them, start me with --words FILE: I apply the lessons in FILE,
+one to a line, and add each new one to it. You can edit it, and begin a comment with #.
