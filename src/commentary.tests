@@ -1,5 +1,5 @@
 import ./helpers { poem_of, verse }
-import ./notes_model { check_link, reading_of, shift_of }
+import ./notes_model { Played, check_link, reading_of, shift_of }
 
 test "the finished chain has every stanza, and a note on every link and shift" {
   poem = poem_of([
@@ -61,9 +61,11 @@ type Images = List<Image> where it.size <= 6
 test "the notes are true of any images at all" (first: Images, second: Images, both: Images) {
   before = (first + both).map(image => image.words().last() else "").join(" ")
   after = (both + second).map(image => image.name).join(" ")
-  expect reading(verse(before)) == reading_of(before)
-  check_link(before, after, link_note(verse(before), verse(after)))
-  expect shift_note(verse(before), 1, verse(after)) == shift_of([before, "", after], 2)
+  (earlier, later) = (Played { text: before }, Played { text: after })
+  expect reading(verse(before)) == reading_of(earlier)
+  check_link(earlier, later, link_note(verse(before), verse(after)))
+  expect shift_note(verse(before), 1, verse(after))
+    == shift_of([earlier, Played { text: "" }, later], 2)
 }
 
 test "the season is right for any mix of seasons, months and their images" (picks: List<u8>) {
@@ -71,7 +73,7 @@ test "the season is right for any mix of seasons, months and their images" (pick
   words =
     seasons.flat_map(image => image.words()) + ["winters", "lark", "bee", "moon", "ice", "owl"]
   text = picks.first_items(5).map(pick => words[pick % words.size]).join(" ")
-  expect reading(verse(text)) == reading_of(text)
+  expect reading(verse(text)) == reading_of(Played { text })
 }
 
 test "a repeated word is explained as one, on the list or not" {

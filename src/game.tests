@@ -1,7 +1,11 @@
 // Plays generated games, and judges what's printed by a plain model of the rules.
 import ./helpers { promised_rest, resting_words, split_words }
-import ./lexicon { image_named }
-import ./notes_model { check_link, images_in, plain_words, quoted_in, reading_of, shift_of }
+import ./lesson_file
+import ./lexicon { Season, image_named }
+import ./notes_model {
+  Given, Played, Subject, check_link, images_in, listed_words, plain_words, quoted_in, reading_of,
+  shift_of,
+}
 
 // A small vocabulary, so that images often come back while they're still resting.
 table Word  | text: Str {
@@ -18,71 +22,95 @@ table Word  | text: Str {
   unknown   | "zeppelin"
   near_miss | "honeymoon"
   small     | "the"
+  winter    | "midwinter"
+  owned     | "his"
+  knees     | "knees"
+  old       | "old"
 }
 
 type Few = List<Word> where 1 <= it.size <= 5
 type Turns = List<Few> where it.size <= 16
 
-fn breaks_a_rest(chain: [Text], text: Str) -> Bool {
-  images_in(text).any(
-    image => chain.last_items(promised_rest(image.name)).any(past => images_in(past).has(image))
-  )
+// With few images to teach, a taught word often rests, or is a season.
+table Aim | image: Image? {
+  forget  | none
+  moon    | :moon
+  frog    | :frog
+  rain    | :rain
+  autumn  | :autumn
+  lamp    | :lamp
 }
 
-// Finds when a word may come back by trying it, after more and more blank stanzas.
-fn first_allowed(chain: [Text], word: Str) -> Int {
+type Lessons = List<(Subject, Aim, Season?)> where it.size <= 4
+type TaughtTurns = List<(Few, Lessons)> where it.size <= 16
+
+fn is_resting(chain: [Played], image: Image) -> Bool {
+  chain.last_items(promised_rest(image.name)).any(past => images_in(past).has(image))
+}
+
+fn breaks_a_rest(chain: [Played], stanza: Played) -> Bool {
+  images_in(stanza).any(image => is_resting(chain, image))
+}
+
+// Finds when an image may come back by trying it, after more and more blank stanzas.
+fn first_allowed(chain: [Played], image: Image) -> Int {
   var longer = copy chain
-  while breaks_a_rest(longer, word) { longer.push("") }
+  while is_resting(longer, image) { longer.push(Played { text: "" }) }
   longer.size + 1
 }
 
 // What's said after a stanza has been answered or handed back.
-fn invitation_after(chain: [Text]) -> List<Text> {
+fn invitation_after(chain: [Played]) -> List<Text> {
   turn = "Stanza {chain.size + 1} is yours."
   rests = Image.all
-    .filter(image => breaks_a_rest(chain, image.name))
-    .map(image => "{image.name} (back in stanza {first_allowed(chain, image.name)})")
+    .filter(image => is_resting(chain, image))
+    .map(image => "{image.name} (back in stanza {first_allowed(chain, image)})")
   if rests.is_empty() { ["", turn] } else { ["", turn, "Resting: {rests.join(", ")}."] }
 }
 
 // Each resting image is named once, and nothing else is.
-fn rests_broken_by(chain: [Text], text: Str) -> List<Text> {
-  var lines = List<Text>()
-  for word in plain_words(text).filter(word => breaks_a_rest(chain, word)) {
-    lines.push_unique(
-      "Not yet: {word} is resting, and comes back in stanza {first_allowed(chain, word)}."
+fn rests_broken_by(chain: [Played], stanza: Played) -> List<Text> {
+  var lines = List<Text>(), named = List<Image>()
+  for word in plain_words(stanza.text) {
+    [image] = images_in(stanza.with_text(word)) else continue
+    if named.has(image) or not is_resting(chain, image) { continue }
+    named.push(image)
+    shown = if word.starts_with(image.name) { word } else { "{word} ({image.name})" }
+    lines.push(
+      "Not yet: {shown} is resting, and comes back in stanza {first_allowed(chain, image)}."
     )
   }
 
   lines
 }
 
-fn refusal_of(chain: [Text], text: Str) -> List<Text> {
-  rests_broken_by(chain, text) + ["Take the stanza back, and toss me another."]
+fn refusal_of(chain: [Played], stanza: Played) -> List<Text> {
+  rests_broken_by(chain, stanza) + ["Take the stanza back, and toss me another."]
 }
 
-fn touches(before: Str, after: Str) -> Bool {
+fn touches(before: Played, after: Played) -> Bool {
   if images_in(before).is_empty() {
-    return plain_words(before).any(word => after.contains("“{word}"))
+    return plain_words(before.text).any(word => after.text.lower_ascii().contains("“{word}"))
   }
 
   called_up = images_in(before).flat_map(image => copy image.associations)
   images_in(after).any(image => image.associations.any(each => called_up.has(each)))
 }
 
-fn check_hint(chain: [Text], hint: [Text]) {
+fn check_hint(chain: [Played], hint: [Text]) {
   for line in hint[1..] {
     (phrase, some(names)) = line.trim().cut_text(": ") else panic("not a hint: {line}")
     expect calls_up(chain[chain.size - 1], phrase)
     for name in names.split_text(", ") {
-      expect calls_up(name, phrase) and not breaks_a_rest(chain, name)
-      expect not chain.last_items(2).any(past => images_in(past).has(images_in(name)[0]))
+      offer = Played { text: name }
+      expect calls_up(offer, phrase) and not breaks_a_rest(chain, offer)
+      expect not chain.last_items(2).any(past => images_in(past).has(images_in(offer)[0]))
     }
   }
 }
 
-fn calls_up(text: Str, phrase: Str) -> Bool {
-  images_in(text).any(image => image.associations.any(each => each.phrase == phrase))
+fn calls_up(stanza: Played, phrase: Str) -> Bool {
+  images_in(stanza).any(image => image.associations.any(each => each.phrase == phrase))
 }
 
 // The lines of a stanza or a note, under its number.
@@ -91,15 +119,15 @@ fn numbered(number: Int, lines: [Text]) -> List<Text> {
 }
 
 // `printed` is all that follows the notes' heading.
-fn check_notes(chain: [Text], printed: [Text]) {
+fn check_notes(chain: [Played], printed: [Text]) {
   var expected = List<Text>()
-  for at, text in chain {
-    var note: List<Text> = ["{if at % 2 == 0 { "Yours" } else { "Mine" }}: {reading_of(text)}"]
+  for at, stanza in chain {
+    var note: List<Text> = ["{if at % 2 == 0 { "Yours" } else { "Mine" }}: {reading_of(stanza)}"]
     if at == 0 {
       note.push("It sets the verse aloft.")
     } else {
       link = printed[expected.size + 2].trim()
-      check_link(chain[at - 1], text, link)
+      check_link(chain[at - 1], stanza, link)
       note.push(link)
       note.append(shift_of(chain, at))
     }
@@ -120,16 +148,79 @@ fn notes_on_replies(printed: [Text]) -> List<Text> {
   notes
 }
 
+fn give(edit game: Game, subject: Subject, aim: Aim, season: Season?) -> Given {
+  word = subject.name
+  image = aim.image else {
+    expect game.hear("/forget {word}") == ["Forgotten: {word}."]
+    return Given { subject, image: none, season: none }
+  }
+
+  tags = "{image.name} {season?.name else ""}".words().list()
+  expect game.hear("/teach {word} {tags.join(" ")}") == ["Learned: {word} ({tags.join(", ")})."]
+  Given { subject, image, season }
+}
+
+// /words is as the lessons have left it, and a game that began with them would read every word
+// alike.
+fn check_word_list(edit game: Game, lessons: [Given]) {
+  expect game.hear("/words").map(line => "{line.cut(':').0}")
+    == Image.all
+      .sorted_by(image => image.name)
+      .map(image => listed_words(image, lessons).join(", "))
+  saved = game.lessons().map(lesson => "{lesson.command()}\n").join("")
+  expect lesson_file.parse(saved) == game.book.word_list
+}
+
 test "whole games keep the rules, and the chain and its notes are true" (
   turns: Turns,
   is_word_a_line: Bool,
   seed: Int,
 ) {
-  var game = Game(100, seed), chain = List<Text>(), shown = List<Text>(), notes = List<Text>()
-  for words in turns {
-    typed = words.map(word => word.text).join(if is_word_a_line { "\n" } else { " " })
-    lines = typed.lines().map(line => "{line}")
+  no_lessons: Lessons = []
+  check_game(turns.map(words => (words, no_lessons)), is_word_a_line, seed)
+}
+
+test "so do games with lessons, in which each stanza keeps the reading that it was played with" (
+  turns: TaughtTurns,
+  is_word_a_line: Bool,
+  seed: Int,
+) {
+  set_time_limit(120s)
+  check_game(turns, is_word_a_line, seed)
+}
+
+// Drawn games seldom have a word by itself, just before and after a lesson on it.
+test "a word is played alone before and after each pair of lessons on it" {
+  set_time_limit(120s)
+  word = each(Word.all)
+  for subject in Subject.all.filter(subject => word.text.lower_ascii().starts_with(subject.name)) {
+    for first in Aim.all {
+      for second in [Aim.forget, :moon] {
+        check_game(
+          [
+            ([word], []),
+            ([word], [(subject, first, :summer)]),
+            ([word, :snow], []),
+            ([word], [(subject, second, none)]),
+          ],
+          false,
+          Int(first),
+        )
+      }
+    }
+  }
+}
+
+// A turn's lessons are given while its stanza is being typed.
+fn check_game(turns: [(Few, Lessons)], is_word_a_line: Bool, seed: Int) {
+  var game = Game(100, seed), chain = List<Played>(), shown = List<Text>(), notes = List<Text>()
+  var lessons = List<Given>()
+  for (words, to_give) in turns {
+    text = words.map(word => word.text).join(if is_word_a_line { "\n" } else { " " })
+    lines = text.lines().map(line => "{line}")
     for line in lines { expect game.hear(line).is_empty() }
+    for (subject, aim, season) in to_give { lessons.push(give(edit game, subject, aim, season)) }
+    typed = Played { text, lessons }
     expect game.hear("/read") == ["     ({reading_of(typed)})"] + rests_broken_by(chain, typed)
     response = game.hear("")
     if breaks_a_rest(chain, typed) {
@@ -138,7 +229,7 @@ test "whole games keep the rules, and the chain and its notes are true" (
     }
 
     chain.push(typed)
-    reply = "{response[2][9..]} {response[3][9..]}"
+    reply = typed.with_text("{response[2][9..]} {response[3][9..]}")
     expect touches(typed, reply) and not breaks_a_rest(chain, reply)
     if chain.get(chain.size - 2) is some(left_behind) {
       expect not images_in(reply).any(image => images_in(left_behind).has(image))
@@ -154,6 +245,7 @@ test "whole games keep the rules, and the chain and its notes are true" (
     check_hint(chain, game.hear("/hint"))
   }
 
+  check_word_list(edit game, lessons)
   if chain.is_empty() { return }
   printed = game.finish()
   top = ["", "~ The finished chain ~"] + shown + ["", "~ Links and shifts ~"]
@@ -264,7 +356,7 @@ test "a resting image is handed back under each of its words, until its rest is 
         _ = answer_to(edit game, "hmm")
       }
 
-      expect answer_to(edit game, word)[0] == "     ({reading_of(word)})"
+      expect answer_to(edit game, word)[0] == "     ({reading_of(Played { text: word })})"
     }
   }
 }

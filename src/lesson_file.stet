@@ -13,7 +13,7 @@ pub fn load(path: Path) -> WordList {
   parse(contents.utf8_lossy())
 }
 
-fn parse(text: Str) -> WordList {
+pub fn parse(text: Str) -> WordList {
   var list = WordList(), bad = List<BadLine>()
   for at, written in text.lines() {
     line = unicode.trim(written)

@@ -1,21 +1,55 @@
 // A plain model of what the notes may say about ASCII stanzas. It works from their text, and shares
-// only the word list with the program.
-import ./lexicon { Image, image_named }
+// only the built-in word list with the program.
+import ./lexicon { Image, Season, image_named }
+
+// Words to give lessons on, with the plural that a lesson covers. Some are the partner's own.
+pub table Subject | plural: Str {
+  zeppelin        | "zeppelins"
+  moonlight       | "moonlights"
+  icicle          | "icicles"
+  icicles         | "icicleses"
+  april           | "aprils"
+  midwinter       | "midwinters"
+  drizzle         | "drizzles"
+  hi              | ""
+  knee            | "knees"
+  morning         | "mornings"
+  old             | "olds"
+  long            | "longs"
+  say             | "says"
+}
+
+// A lesson with no image forgets its word.
+pub data Given { subject: Subject, image: Image?, season: Season? }
+
+// A stanza, and the lessons that had been given when it was played.
+pub data Played { text: Text, lessons: List<Given> = [] }
+
+fn Played.lesson_on(self, word: Str) -> Given? {
+  @lessons.last_where(given => word == given.subject.name or word == given.subject.plural)
+}
+
+fn Played.image_of(self, word: Str) -> Image? {
+  if @lesson_on(word) is some(given) { given.image } else { image_named(word) }
+}
+
+// Another text, read by the same lessons.
+pub fn Played.with_text(self, text: Str) -> Played { Played { text, lessons: @lessons } }
 
 pub fn plain_words(text: Str) -> List<Text> {
   letters = text.lower_ascii().replace("'s", "").bytes.map(b => if b.is_letter() { b } else { ' ' })
   letters.utf8_lossy().words().map(word => "{word}")
 }
 
-pub fn images_in(text: Str) -> List<Image> {
-  plain_words(text).filter_map(word => image_named(word))
+pub fn images_in(stanza: Played) -> List<Image> {
+  plain_words(stanza.text).filter_map(word => stanza.image_of(word))
 }
 
 // For each image, the first word that names it.
-fn first_words(text: Str) -> Map<Image, Text> {
+fn first_words(stanza: Played) -> Map<Image, Text> {
   var words = Map<Image, Text>()
-  for word in plain_words(text) {
-    if image_named(word) is some(image) and not words.has(image) { words[image] = word }
+  for word in plain_words(stanza.text) {
+    if stanza.image_of(word) is some(image) and not words.has(image) { words[image] = word }
   }
 
   words
@@ -36,31 +70,33 @@ fn most_often(tags: [Text]) -> Text? {
 
 const seasons = ["spring", "summer", "autumn", "winter"]
 
-fn season_of(text: Str) -> Text? {
-  for word in plain_words(text).filter(word => image_named(word) is not none) {
+fn season_of(stanza: Played) -> Text? {
+  known = plain_words(stanza.text).filter(word => stanza.image_of(word) is not none)
+  for word in known.filter(word => stanza.lesson_on(word) is none) {
     if seasons.first_where(season => word.contains(season)) is some(season) { return "{season}" }
   }
 
-  // A month is listed as one of its season's words.
-  images = first_words(text).keys()
-  for image in images {
-    if seasons.has(image.name) { return "{image.name}" }
+  // A month is listed as one of its season's words, and so is a word that's taught as a season.
+  for word in known {
+    if stanza.lesson_on(word)?.season is some(season) { return "{season.name}" }
+    if stanza.image_of(word) is some(image) and seasons.has(image.name) { return "{image.name}" }
   }
 
+  images = first_words(stanza).keys()
   most_often(images.filter_map(image => image.season.map(season => "{season.name}")))
 }
 
-fn place_of(text: Str) -> Text? {
-  images = first_words(text).keys()
+fn place_of(stanza: Played) -> Text? {
+  images = first_words(stanza).keys()
   most_often(images.filter_map(image => image.place.map(place => "{place.phrase}")))
 }
 
-pub fn reading_of(text: Str) -> Text {
-  if images_in(text).is_empty() { return "words beyond my list, and welcome" }
-  mentions = first_words(text)
+pub fn reading_of(stanza: Played) -> Text {
+  if images_in(stanza).is_empty() { return "words beyond my list, and welcome" }
+  mentions = first_words(stanza)
     .map((image, word) => if word.starts_with(image.name) { word } else { "{word} ({image.name})" })
-  place = if place_of(text) is some(phrase) { " · {phrase}" } else { "" }
-  "{season_of(text) else "no season"}{place} · {mentions.join(", ")}"
+  place = if place_of(stanza) is some(phrase) { " · {phrase}" } else { "" }
+  "{season_of(stanza) else "no season"}{place} · {mentions.join(", ")}"
 }
 
 // The word that a reply puts in quotation marks, if it has one.
@@ -71,9 +107,10 @@ pub fn quoted_in(reply: Str) -> Text? {
 
 // The note on a reply that quotes a word has to name that word. Any other note may point out any
 // link that's there, and may call it a leap only if there's none.
-pub fn check_link(before: Str, after: Str, note: Str) {
-  if quoted_in(after) is some(word) {
-    expect plain_words(before).has(word) and note == "Link: “{word}” is caught and carried on."
+pub fn check_link(before: Played, after: Played, note: Str) {
+  if quoted_in(after.text) is some(word) {
+    expect before.text.contains(word) and plain_words(before.text).has(word.lower_ascii())
+    expect note == "Link: “{word}” is caught and carried on."
     return
   }
 
@@ -92,10 +129,13 @@ pub fn check_link(before: Str, after: Str, note: Str) {
     }
   }
 
-  for word in plain_words(before) {
+  for word in plain_words(before.text) {
     is_small = small_words.words().has(word)
-    if image_named(word) is not none or is_small and not images_in(before).is_empty() { continue }
-    if plain_words(after).has(word) { truths.push("Link: “{word}” is caught and carried on.") }
+    if before.image_of(word) is not none or is_small and not images_in(before).is_empty() {
+      continue
+    }
+
+    if plain_words(after.text).has(word) { truths.push("Link: “{word}” is caught and carried on.") }
   }
 
   if truths.is_empty() {
@@ -121,7 +161,7 @@ fn listed(words: [Text]) -> Text {
 }
 
 // The note on how the stanza at this position, which isn't the first, turns from the one two back.
-pub fn shift_of(chain: [Text], at: Int) -> List<Text> {
+pub fn shift_of(chain: [Played], at: Int) -> List<Text> {
   earlier = chain.get(at - 2) else return ["Shift: there's nothing to leave behind yet."]
   later = chain[at]
   words = first_words(earlier)
@@ -147,4 +187,20 @@ pub fn shift_of(chain: [Text], at: Int) -> List<Text> {
   } else {
     ["{summary},", "       moving {moves.join(", and ")}."]
   }
+}
+
+// The words that /words lists for an image.
+pub fn listed_words(image: Image, lessons: [Given]) -> List<Text> {
+  var words = image.words()
+  for given in lessons {
+    words.retain(shown => {
+      word = shown.cut(' ').0
+      word != given.subject.name and word != given.subject.plural
+    })
+
+    if given.image != image { continue }
+    words.push(given.subject.name + (given.season.map(season => " ({season.name})") else ""))
+  }
+
+  words
 }
