@@ -43,7 +43,8 @@ pub fn Game.greeting(self) -> List<Text> { ["~ Keep the Verse Aloft ~", "", help
 pub fn Game.is_over(self) -> Bool { @was_ended or @poem.stanzas.size / 2 >= @rounds }
 
 // A draft is played as it stands, and answered, exactly when it has a word and no resting image.
-// Its other words make no difference. Either way, the stanzas before it stay as they were.
+// Its other words make no difference. Both new stanzas are read by the list as it now stands.
+// Either way, the stanzas before them stay as they were.
 spec fn is_outcome(before: Poem, draft: [Text], list: WordList, after: Poem) -> Bool {
   words = draft.flat_map(line => split_spellings(line)).map(spelling => word_of(spelling))
   breaks_a_rest = any word in words {
@@ -55,6 +56,8 @@ spec fn is_outcome(before: Poem, draft: [Text], list: WordList, after: Poem) -> 
   after.stanzas.size == before.stanzas.size + 2
     and before.stanzas.is_prefix_of(after.stanzas)
     and after.stanzas[before.stanzas.size].lines == draft
+    and after.stanzas[before.stanzas.size].is_read_by(list)
+    and after.stanzas[before.stanzas.size + 1].is_read_by(list)
 }
 
 pub fn Game.hear(edit self, typed: Str) -> List<Text> {
@@ -68,6 +71,12 @@ pub fn Game.hear(edit self, typed: Str) -> List<Text> {
     @poem == old @poem
       and @draft == if text.starts_with("/") { old @draft } else { old @draft + ["{text}"] }
   }
+
+  // Only a command can add a lesson, and none is ever lost.
+  claim @book.word_list.lessons == old @book.word_list.lessons
+    or text.starts_with("/")
+      and @book.word_list.lessons.size == (old @book.word_list.lessons).size + 1
+      and (old @book.word_list.lessons).is_prefix_of(@book.word_list.lessons)
 
   // A reply is shown as soon as it's made.
   claim if @poem.stanzas.size > (old @poem).stanzas.size {

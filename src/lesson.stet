@@ -58,10 +58,16 @@ fn Lesson.on(typed: Str, teaching: Teaching?) -> Lesson {
   Lesson { word, stem, teaching }
 }
 
-// The words that it changes. A plural may be beyond its reach, as "his" is for a lesson on "hi".
-pub fn Lesson.forms(self) -> List<Text> {
+// A plural may be beyond its reach, as "his" is for a lesson on "hi".
+pub spec fn Lesson.covers(self, form: Text) -> Bool {
+  (form == @stem or form == plural(@stem)) and not is_fixed(form)
+}
+
+pub fn Lesson.covered_plural(self) -> Text? {
+  claim every form: Text { @covers(form) == (form == @stem or result == form) }
+
   several = plural(@stem)
-  if is_fixed(several) { [@stem] } else { [@stem, several] }
+  if is_fixed(several) { none } else { several }
 }
 
 // A line that parses as this lesson.

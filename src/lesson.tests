@@ -38,19 +38,19 @@ test "an image's name, its plural and a small word are refused, however they're 
   }
 }
 
-fn forms_of(word: Str) -> Text { Lesson.parse("/forget {word}").forms().join(" ") }
+fn plural_of(word: Str) -> Text? { Lesson.parse("/forget {word}").covered_plural() }
 
-test forms_of {
-  "tulip"     => "tulip tulips"
-  "finch"     => "finch finches"
-  "waltz"     => "waltz waltzes"
-  "peony"     => "peony peonies"
-  "guy"       => "guy guys"
-  "soliloquy" => "soliloquy soliloquies"
-  "hi"        => "hi"
-  "doe"       => "doe"
-  "lotu"      => "lotu"
-  "skie"      => "skie"
+test plural_of {
+  "tulip"     => "tulips"
+  "finch"     => "finches"
+  "waltz"     => "waltzes"
+  "peony"     => "peonies"
+  "guy"       => "guys"
+  "soliloquy" => "soliloquies"
+  "hi"        => none
+  "doe"       => none
+  "lotu"      => none
+  "skie"      => none
 }
 
 fn check_round_trip(line: Str) {

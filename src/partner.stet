@@ -37,6 +37,9 @@ pub fn Partner.reply(edit self, book: Phrasebook, poem: Poem) -> Stanza {
     result.words.has(word) and result.spellings.has(last.spelling_of(word))
   }
 
+  // The partner reads its own lines by the list that it read the human's by.
+  claim if last.is_read_by(book.word_list) { result.is_read_by(book.word_list) }
+
   before = poem.stanzas[poem.stanzas.size - 1]
   opening = @choose_opening(book, poem, before)
   closing = @choose_closing(book, poem, line => affinity(before, line) + fit(opening, line))
@@ -51,6 +54,7 @@ fn Partner.choose_opening(edit self, book: Phrasebook, poem: Poem, before: Stanz
   proved require can_be_answered(poem) and before.words.size > 0
   claim is_linked(before, result) and poem.has_room_for(result)
   claim result.images.size <= max_images_in_line
+  claim if before.is_read_by(book.word_list) { result.is_read_by(book.word_list) }
   claim if word_to_quote(before) is some(word) {
     result.words.has(word) and result.spellings.has(before.spelling_of(word))
   }
@@ -61,11 +65,13 @@ fn Partner.choose_opening(edit self, book: Phrasebook, poem: Poem, before: Stanz
     return @choose(echoes, poem, line => 3 * affinity(before, line))
   }
 
-  written = linking(before, book.openings)
-  lines = if has_fresh_line(written, poem) {
-    written
-  } else {
-    linking(before, book.reserve.openings)
+  var lines = linking(before, book.openings)
+  if not has_fresh_line(lines, poem) {
+    lines = linking(before, book.reserve.openings)
+    prove never_runs_out(linking_to(before.images[0], book.reserve.openings))
+    prove never_runs_out(lines)
+    prove any line in lines { is_spare(line, poem.left_behind()) }
+    prove any line in lines { poem.has_room_for(line) }
   }
 
   @choose(lines, poem, line => 3 * affinity(before, line))
@@ -79,6 +85,7 @@ fn Partner.choose_closing(
 ) -> Stanza {
   proved require can_be_answered(poem)
   claim poem.has_room_for(result) and 1 <= result.images.size <= max_images_in_line
+  claim result.is_read_by(book.word_list)
 
   @choose(
     if has_fresh_line(book.closings, poem) { book.closings } else { book.reserve.closings },
@@ -102,6 +109,7 @@ fn has_fresh_line(lines: [Stanza], poem: Poem) -> Bool {
 fn checked_echoes(before: Stanza, word: Text, lines: [Stanza], plain: Stanza) -> List<Stanza> {
   require before.words.has(word)
   claim result.size > 0
+  claim every line in result { lines.has(line) or line == plain or line == before }
   claim every line in result { line.spellings.has(before.spelling_of(word)) }
   claim if before.images.is_empty() {
     every line in result {

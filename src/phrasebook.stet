@@ -5,7 +5,7 @@ import ./lexicon { Image, every_image_is_listed, is_fixed }
 import ./link { closest_pairing, share_association }
 import ./splitting { stem_of }
 import ./stanza { Stanza }
-import ./word_list { WordList }
+import ./word_list { WordList, built_in_meaning }
 
 const opening_text: Str = embed "phrases/openings.txt"
 const closing_text: Str = embed "phrases/closings.txt"
@@ -23,6 +23,9 @@ pub type Phrasebook {
 }
   claim every line in @openings { line.images.size <= max_images_in_line }
   claim every line in @closings { 1 <= line.images.size <= max_images_in_line }
+  // No line has a reading from before the latest lesson.
+  claim every line in @openings { line.is_read_by(@word_list) }
+  claim every line in @closings { line.is_read_by(@word_list) }
 
 // Plain lines for when lessons have left no other. They have only words that no lesson changes.
 pub type Reserve { pub readonly openings: List<Stanza>, pub readonly closings: List<Stanza> }
@@ -32,6 +35,12 @@ pub type Reserve { pub readonly openings: List<Stanza>, pub readonly closings: L
   // stanza to be left behind is one of its own replies.
   claim never_runs_out(@closings)
   claim every image: Image { never_runs_out(linking_to(image, @openings)) }
+  claim every line in @openings { is_beyond_lessons(line) }
+  claim every line in @closings { is_beyond_lessons(line) }
+
+spec fn is_beyond_lessons(line: Stanza) -> Bool {
+  every list: WordList { line.is_read_by(list) }
+}
 
 // This checks the reserve before the game begins, while there's no poem to lose.
 pub fn Phrasebook.new(take word_list: WordList = WordList()) -> Phrasebook {
@@ -45,6 +54,8 @@ pub fn Phrasebook.new(take word_list: WordList = WordList()) -> Phrasebook {
 }
 
 pub fn Phrasebook.learn(edit self, take lesson: Lesson) {
+  claim @word_list.lessons == old @word_list.lessons + [old lesson]
+
   @word_list.learn(lesson)
   @openings = read_openings(@word_list)
   @closings = read_closings(@word_list)
@@ -62,7 +73,12 @@ fn is_usable_opening(line: Stanza) -> Bool { line.images.size <= max_images_in_l
 
 fn is_usable_closing(line: Stanza) -> Bool { 1 <= line.images.size <= max_images_in_line }
 
-fn has_fixed_words(line: Stanza) -> Bool { line.words.all(word => is_fixed(stem_of(word))) }
+fn has_fixed_words(line: Stanza) -> Bool {
+  claim if result { is_beyond_lessons(line) }
+
+  line.words.all(word => is_fixed(stem_of(word)))
+    and line.meanings == line.words.map(word => built_in_meaning(stem_of(word)))
+}
 
 fn answers_every_image(openings: [Stanza]) -> Bool {
   claim if result {

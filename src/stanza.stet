@@ -34,17 +34,31 @@ pub spec fn Stanza.is_read_by(self, list: WordList) -> Bool {
 pub fn Stanza.new(lines: [Text], list: WordList) -> Stanza {
   claim result.lines == lines and result.is_read_by(list)
 
+  stanza = Stanza.unread(lines)
+  meanings = stanza.words.map(word => list.meaning_of(word))
+  stanza.read_as(meanings)
+}
+
+// A stanza with every word unknown.
+fn Stanza.unread(lines: [Text]) -> Stanza {
+  claim result.lines == lines
+
   spellings = lines.flat_map(line => split_spellings(line))
   words = spellings.map(spelling => word_of(spelling))
-  meanings = words.map(word => list.meaning_of(word))
-  Stanza {
-    lines,
-    spellings,
-    words,
-    meanings,
-    images: images_of(meanings),
-    set_season: season_set_by(meanings),
+  meanings = List<Meaning?>.filled(words.size, none)
+  Stanza { lines, spellings, words, meanings, images: [], set_season: none }
+}
+
+fn Stanza.read_as(take self, take meanings: List<Meaning?>) -> Stanza {
+  proved require meanings.size == @words.size
+
+  var images = List<Image>()
+  for meaning in meanings {
+    if meaning is some(known) { images.push_unique(known.image) }
   }
+
+  set_season = season_set_by(meanings)
+  Stanza { ..self, meanings, images, set_season }
 }
 
 // This stanza's lines, and then the other's.
@@ -58,26 +72,13 @@ pub fn Stanza.followed_by(self, other: Stanza) -> Stanza {
 
   claim result.images.size <= @images.size + other.images.size
 
-  meanings = @meanings + other.meanings
-  images = images_of(meanings)
-  proof pigeonhole(images, image => image, @images + other.images)
-  Stanza {
-    lines: @lines + other.lines,
-    spellings: @spellings + other.spellings,
-    words: @words + other.words,
-    meanings,
-    images,
-    set_season: season_set_by(meanings),
-  }
-}
-
-fn images_of(meanings: [Meaning?]) -> List<Image> {
-  var images = List<Image>()
-  for meaning in meanings {
-    if meaning is some(known) { images.push_unique(known.image) }
+  both = Stanza.unread(@lines + other.lines).read_as(@meanings + other.meanings)
+  prove every image: Image {
+    both.images.has(image) == (@images.has(image) or other.images.has(image))
   }
 
-  images
+  proof pigeonhole(both.images, image => image, @images + other.images)
+  both
 }
 
 // A season that's named outright wins, so that "February, and spring" is a spring stanza. The first
