@@ -16,6 +16,7 @@ The partner can't know what you mean by a word, so a word names an image exactly
 so, in whatever sense you use it. "John Doe", "bell-bottoms" and "Frosties" are handed back during a
 rest, while "snowman" and "honeymoon" are unknown words.
 
+`/read` shows how the lines typed so far would be read, with any "Not yet" lines, and plays nothing.
 `/hint` suggests images, `/words` shows the word list, `/help` repeats the instructions, and `/end`,
 Ctrl-D or Ctrl-C finishes early, with the same chain. After Ctrl-C the shell shows status 130, and a
 second Ctrl-C stops the program at once.
@@ -69,13 +70,50 @@ That game ends with:
          Shift: leaves behind “heron” and “seeds” in stanza 2,
                 moving from spring to winter, and from the waterside to the fields.
 
-The word list is in src/lexicon.stet, and the partner's lines are in src/phrases/.
+The built-in word list is in src/lexicon.stet, and the partner's lines are in src/phrases/.
+
+## Teaching it your words
+
+    /teach funeral grave
+    /teach daffodil flower spring
+    /forget leaves
+
+`/teach WORD IMAGE [SEASON]` makes WORD name that image, whatever it named before, with the image's
+place, associations and rest. IMAGE is the first word of a line of `/words`. `/forget WORD` makes
+WORD unknown. Capitals don't matter, a lesson covers the regular plural too, and a later lesson
+overrides an earlier one, season and all. `/words` shows taught words last among their image's.
+
+A word that's taught with a SEASON, or as one, as in `/teach fall autumn`, sets a stanza's season as
+a month does. The first such word or month wins, unless a season is named outright.
+
+No lesson changes an image's own name, that name's plural, or a small word such as "the". A lesson on
+one of those, or a malformed one, gets `No change:` and the reason.
+
+A lesson applies to every stanza that's played after it, including the one that you're typing. A
+played stanza keeps its reading, and repeating one of its words is a link only if that was unknown
+then. The partner reads its own lines by your lessons too. If they leave it no line that keeps the
+rules, it falls back on a plain one, such as "nothing but the heron".
+
+### Keeping lessons
+
+Lessons last for the game, and no file is touched, unless you name one:
+
+    tmp/main --words mine.txt
+
+The file's lessons are applied in order before the greeting. It has one `/teach` or `/forget` on each
+line, so you can edit and share it. Blank lines, and lines that begin with #, are skipped. If it
+can't be read, or has a line that's refused or isn't a lesson, no game starts: the status is 1, and
+standard error names the file, and each bad line's number and reason.
+
+Each lesson that's accepted in the game is added to the file before it's confirmed, and what's
+already there is never changed. A missing file is made at the first lesson. If a lesson can't be
+saved, the partner says so, and it holds for this game.
 
 ## What's proved, and what's tested
 
-These are proved of every game, however long, and whatever is typed:
+These are proved of every game, however long, and whatever is typed, taught or forgotten:
 - Each of the partner's stanzas links to the one just before it, by an association that two of
-  their images share, or by repeating a word that isn't on the list.
+  their images share, or by repeating a word that was unknown in it.
 - None of the partner's stanzas shares a tagged image with the one before that.
 - A rested image stays out for its full count of stanzas, whoever is writing, and whichever line
   it's on. The counts are those in NOTES.md.
@@ -93,28 +131,36 @@ These are proved of every game, however long, and whatever is typed:
 - An image that's picked for a hint links, shifts and isn't resting. If there's such an image,
   besides those in the last stanza, one is picked.
 - A note on two stanzas says "a leap" exactly when they have no link, and "circles back" exactly
-  when they share an image. A link that's found is one that they have, and a stanza's season and
-  place are those of one of its images.
+  when they share an image. A link that's found is one that they have. A stanza's place is that of
+  one of its images, and its season is that of one of its images or words.
 - If your stanza has no image, the reply has the word that was picked for quoting, and the note on
   those two stanzas names that word, whatever others they share. Both spell it as it first comes
   among your stanza's words.
 - Every reply has an image, and no link to a stanza with an image is put down to a small word, such
   as "the".
+- No command, whether a lesson or `/read`, changes a played stanza or the one that's being typed. The
+  notes are worked out from the played stanzas alone.
+- Your stanza and the reply to it are both read by the list as it stands when you play it.
+- A word names the image that the last lesson on it, or on its singular, gave it, or none if that
+  was `/forget`. With no such lesson, it names its built-in image. The words that no lesson may
+  change always keep their built-in meaning.
 
-**Checked as it runs.** The phrasebook is checked before the greeting, and the program won't start
-unless it has enough lines to spare, and an image in every closing line. The proof of a reply starts
-from that check, and a test shows that the real phrasebook passes it. A line that quotes your word
-is checked before it's used. If none passed, the partner would repeat your stanza, but no test has
-found a word that needs that.
+**Checked as it runs.** The partner's plain lines are checked before the greeting, and the program
+won't start unless there are enough to spare, each closing has an image, and none has a word that a
+lesson could change. The proof of a reply starts from that check, and a test shows that the real
+lines pass it. A line that quotes your word is checked before it's used. If none passed, the partner
+would repeat your stanza, but no test has found a word that needs that.
 
-**Where the proofs stop.** They take as given how a line is split into words, which image a word
-names, which words are too small to link by, which characters are safe for a terminal, and the word
-list's seasons, places and associations. They don't cover running out of memory, or output that
-can't be written.
+**Where the proofs stop.** They take as given how a line is split into words, how the list spells a
+word and its plural, the built-in list's words, seasons, places and associations, which words are
+too small to link by, which words no lesson may change, and which characters are safe for a
+terminal. They don't cover running out of memory, or output that can't be written.
 
 **Only tested:**
 - Splitting lines into words that keep their spelling, looking words up, and which words rest.
-- Which season or place wins, when a stanza has several.
+- Which season or place wins, when a stanza has several, and the season that a taught word sets.
+- That a typed lesson is understood, and then learned or refused, and what `/read` and `/words` show.
+- Loading and saving lessons, and that a new game with the file reads words as the last one did.
 - That the picked word is the one in the reply's quotation marks.
 - The rest of what the notes say, and the wording of hints, rests and refusals. Generated games
   check these against a plain model.
