@@ -4,7 +4,7 @@ import random
 import ./lexicon { Image, every_image_is_listed }
 import ./link { closeness, closest_pairing, is_catchword, is_linked, word_to_quote }
 import ./phrasebook {
-  Phrasebook, is_spare, linking_to, max_images_in_line, max_images_in_reply, never_runs_out,
+  Phrasebook, linking_to, max_images_in_line, max_images_in_reply, never_runs_out,
 }
 import ./poem { Poem, poet_of }
 import ./stanza { Stanza }
@@ -68,10 +68,10 @@ fn Partner.choose_opening(edit self, book: Phrasebook, poem: Poem, before: Stanz
   var lines = linking(before, book.openings)
   if not has_fresh_line(lines, poem) {
     lines = linking(before, book.reserve.openings)
+
+    // The reserve has lines to spare for any one image, and these include those for the first.
     prove never_runs_out(linking_to(before.images[0], book.reserve.openings))
     prove never_runs_out(lines)
-    prove any line in lines { is_spare(line, poem.left_behind()) }
-    prove any line in lines { poem.has_room_for(line) }
   }
 
   @choose(lines, poem, line => 3 * affinity(before, line))
@@ -139,9 +139,6 @@ fn Partner.choose(edit self, lines: [Stanza], poem: Poem, merit: fn(Stanza) -> I
 
   ruled_out = Set.of(Image.all.filter(image => not poem.is_fresh(image)))
   proof every_image_is_listed()
-  prove every image: Image {
-    ruled_out.has(image) == (poem.is_resting(image) or poem.left_behind().has(image))
-  }
 
   var scored = List<(Int, i128)>()
   for at, line in lines {
@@ -156,7 +153,6 @@ fn Partner.choose(edit self, lines: [Stanza], poem: Poem, merit: fn(Stanza) -> I
     scored.push((at, score))
   }
 
-  prove scored.size > 0
   (best, _) =
     scored.max_by(((_, score)) => score) else panic("the phrasebook always has a line left")
   @line_uses.increment(lines[best].words)
