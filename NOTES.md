@@ -52,7 +52,8 @@ None.
   month on the list, or word that was taught with a season or as one. Otherwise its season, like its
   place, is the commonest among its images, and a tie goes to the first. A taught word never names a
   season outright, even if it's "wintertime".
-- Repeating a word is a link only if it was unknown in the earlier stanza, whatever it is now.
+- A repeated word that was unknown in the earlier stanza is a link, whatever it names now. One that
+  was known there links only through the associations of the image that it named then.
 - Repeating a small word, such as "the", is a link only to a stanza that has no image.
 - The partner tends to keep the human's season until that has run for three stanzas, and
   avoids the human's own images and any line that it has used. These are tastes, and not rules.
@@ -73,7 +74,8 @@ None.
   "Tulip's" teaches "tulip", and "we'll" is refused as "we" is. One with punctuation in it or around
   it, apart from apostrophes and the marks inside a number, is refused.
 - A regular plural ends in -es after s, x, z, ch or sh, in -ies for a y after a consonant or qu, and
-  otherwise in -s. So "leaves" and "geese" are words of their own, which a lesson can change.
+  otherwise in -s. So "leaves", "geese" and "tomatoes" are words of their own, and need their own
+  lessons.
 - If only a WORD's plural is beyond a lesson's reach, the lesson is accepted and leaves the plural
   alone: teaching "hi" doesn't change "his". A lesson on a plural leaves its singular alone.
 - In `/words`, a word that's taught again moves to the end of its image's words. A word that a later
@@ -81,6 +83,6 @@ None.
 - For lines with no word in them, `/read` says what playing them would: that a word is needed.
 - In the `--words` file, spaces around a line are ignored, even before a #. Every bad line is
   reported, and not just the first. A lesson is saved in lower case, with single spaces.
-- A lesson that wasn't saved isn't tried again. A missing folder isn't made. If the file is a pipe or
-  a device, or another program has it locked for five seconds, the lesson isn't saved.
+- A lesson that wasn't saved isn't tried again. A missing folder isn't made. If the file is a pipe
+  or a device, or another program has it locked for five seconds, the lesson isn't saved.
 - Games that share a file each add their own lessons, and see the others' only when they start.
