@@ -26,6 +26,10 @@ None.
     its lessons were saved.
 15. A lesson is added to the file before it's confirmed, and what's already there is never changed.
     Without `--words`, no file is touched.
+16. The partner never passes up a chance to use the image that the human asked for. It has one
+    whenever rules 2 and 3 allow that image in its reply.
+17. A request is never silently dropped: it's met, replaced, withdrawn, or reported at the end.
+18. A request isn't a lesson. It's never saved, and the finished chain and its notes don't mention it.
 
 ## Other rules
 - The human opens, and the partner has the last stanza.
@@ -61,6 +65,13 @@ None.
   given more than three images, a closing line that they've left with none, and a quoting line that
   they've given any. If no line is left that keeps the rules, it uses a plain one that no lesson can
   change: "nothing but the heron", "the heron is still here" or "“zeppelin,” once again".
+- A request outweighs those tastes. The image goes in a written opening that links, or failing that
+  in a written closing, or else in a written opening with a written closing that links. If none of
+  those keeps the rules, it goes in the plain closing. A reply that quotes a word has it in the
+  closing.
+- An image can be asked for while it's resting. Only a reply meets a request, so the human's own use
+  of the image leaves it open, and starts its rest as usual.
+- `/ask` takes IMAGE as `/teach` does, so "moons", "moon." and a taught word are refused.
 - If not even the plain quoting line could be used, the partner repeats the human's stanza, since
   stopping would lose the poem.
 - A line that begins with a slash is a command, even in the middle of a stanza.
