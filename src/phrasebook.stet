@@ -27,7 +27,7 @@ pub type Phrasebook {
   claim every line in @openings { line.is_read_by(@word_list) }
   claim every line in @closings { line.is_read_by(@word_list) }
 
-// Plain lines for when lessons have left no other. They have only words that no lesson changes.
+// Plain lines for when the partner has no other. They have only words that no lesson changes.
 pub type Reserve { pub readonly openings: List<Stanza>, pub readonly closings: List<Stanza> }
   claim every line in @openings { line.images.size <= max_images_in_line }
   claim every line in @closings { 1 <= line.images.size <= max_images_in_line }
@@ -35,6 +35,8 @@ pub type Reserve { pub readonly openings: List<Stanza>, pub readonly closings: L
   // stanza to be left behind is one of its own replies.
   claim never_runs_out(@closings)
   claim every image: Image { never_runs_out(linking_to(image, @openings)) }
+  // An image that's asked for can always come in by itself, so no other image can keep it out.
+  claim every image: Image { @closings.any(line => line.images == [image]) }
   claim every line in @openings { is_beyond_lessons(line) }
   claim every line in @closings { is_beyond_lessons(line) }
 
@@ -66,6 +68,7 @@ fn Reserve.of(take openings: List<Stanza>, take closings: List<Stanza>) -> Reser
   if not closings.all(line => is_usable_closing(line) and has_fixed_words(line)) { return none }
   if not has_spares(closings) { return none }
   if not answers_every_image(openings) { return none }
+  if not has_every_image_alone(closings) { return none }
   Reserve { openings, closings }
 }
 
@@ -87,6 +90,15 @@ fn answers_every_image(openings: [Stanza]) -> Bool {
 
   proof every_image_is_listed()
   Image.all.all(image => has_spares(linking_to(image, openings)))
+}
+
+fn has_every_image_alone(lines: [Stanza]) -> Bool {
+  claim if result {
+    every image: Image { lines.any(line => line.images == [image]) }
+  }
+
+  proof every_image_is_listed()
+  Image.all.all(image => lines.any(line => line.images == [image]))
 }
 
 // Openings that quote a word. It's only ever quoted, since its part of speech isn't known.

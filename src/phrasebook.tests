@@ -32,8 +32,10 @@ fn lines_of(text: Str) -> List<Stanza> { text.lines().map(line => closing_of(lin
 test "a reserve that could run out is refused" {
   reserve = Phrasebook().reserve
   six = lines_of("rain\nroad\ncat\ndog\ntea\nsea")
-  expect Reserve.of(reserve.openings, six + lines_of("bread")) is not none
-  expect Reserve.of(reserve.openings, six + lines_of(each("moon", "bread and tea"))) is none
+  too_few = six + lines_of(each("moon", "bread and tea"))
+  expect has_spares(six + lines_of("bread")) and not has_spares(too_few)
+  expect Reserve.of(reserve.openings, reserve.closings) is not none
+  expect Reserve.of(reserve.openings, too_few) is none
 
   without_cold = reserve.openings.filter(line => closest_pairing([:winter], line.images) is none)
   expect Reserve.of(without_cold, reserve.closings) is none
@@ -41,6 +43,13 @@ test "a reserve that could run out is refused" {
   crowded = lines_of("rain road cat dog")
   expect Reserve.of(reserve.openings + crowded, reserve.closings) is none
   expect Reserve.of(reserve.openings, reserve.closings + crowded) is none
+}
+
+test "a reserve is refused unless each image has a closing to itself" {
+  reserve = Phrasebook().reserve
+  others = reserve.closings.filter(line => not line.images.has(:moon))
+  expect Reserve.of(reserve.openings, others + lines_of("the moon")) is not none
+  expect Reserve.of(reserve.openings, others + lines_of(each("", "the moon and the cat"))) is none
 }
 
 test "a closing with no image is refused" {
