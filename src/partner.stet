@@ -41,8 +41,8 @@ pub fn Partner.reply(edit self, book: Phrasebook, poem: Poem) -> Stanza {
   claim if last.is_read_by(book.word_list) { result.is_read_by(book.word_list) }
 
   before = poem.stanzas[poem.stanzas.size - 1]
-  opening = @choose_opening(book, poem, before)
-  closing = @choose_closing(book, poem, line => affinity(before, line) + fit(opening, line))
+  (opening, closing) =
+    @choose_pair(poem, linking_openings(book, poem, before), usual_closings(book, poem))
   reply = opening.followed_by(closing)
   prove reply.images.has(closing.images[0])
   prove is_linked(before, reply)
@@ -50,19 +50,44 @@ pub fn Partner.reply(edit self, book: Phrasebook, poem: Poem) -> Stanza {
   reply
 }
 
-fn Partner.choose_opening(edit self, book: Phrasebook, poem: Poem, before: Stanza) -> Stanza {
+fn Partner.choose_pair(
+  edit self,
+  poem: Poem,
+  openings: [Stanza],
+  closings: [Stanza],
+) -> (Stanza, Stanza) {
+  proved require can_be_answered(poem)
+  proved require any line in openings { poem.has_room_for(line) }
+  proved require any line in closings { poem.has_room_for(line) }
+  claim openings.has(result.0) and poem.has_room_for(result.0)
+  claim closings.has(result.1) and poem.has_room_for(result.1)
+
+  before = poem.stanzas[poem.stanzas.size - 1]
+  opening = @choose(openings, poem, line => 3 * affinity(before, line))
+  closing = @choose(closings, poem, line => affinity(before, line) + fit(opening, line))
+  (opening, closing)
+}
+
+fn linking_openings(book: Phrasebook, poem: Poem, before: Stanza) -> List<Stanza> {
   proved require can_be_answered(poem) and before.words.size > 0
-  claim is_linked(before, result) and poem.has_room_for(result)
-  claim result.images.size <= max_images_in_line
-  claim if before.is_read_by(book.word_list) { result.is_read_by(book.word_list) }
+  claim any line in result { poem.has_room_for(line) }
+  claim every line in result {
+    is_linked(before, line) and line.images.size <= max_images_in_line
+  }
+
+  claim if before.is_read_by(book.word_list) {
+    every line in result { line.is_read_by(book.word_list) }
+  }
+
   claim if word_to_quote(before) is some(word) {
-    result.words.has(word) and result.spellings.has(before.spelling_of(word))
+    every line in result {
+      line.words.has(word) and line.spellings.has(before.spelling_of(word))
+    }
   }
 
   if word_to_quote(before) is some(word) {
     spelling = before.spelling_of(word)
-    echoes = checked_echoes(before, word, book.echoes(spelling), book.plain_echo(spelling))
-    return @choose(echoes, poem, line => 3 * affinity(before, line))
+    return checked_echoes(before, word, book.echoes(spelling), book.plain_echo(spelling))
   }
 
   var lines = linking(before, book.openings)
@@ -74,24 +99,17 @@ fn Partner.choose_opening(edit self, book: Phrasebook, poem: Poem, before: Stanz
     prove never_runs_out(lines)
   }
 
-  @choose(lines, poem, line => 3 * affinity(before, line))
+  lines
 }
 
-fn Partner.choose_closing(
-  edit self,
-  book: Phrasebook,
-  poem: Poem,
-  merit: fn(Stanza) -> Int,
-) -> Stanza {
+fn usual_closings(book: Phrasebook, poem: Poem) -> [Stanza] {
   proved require can_be_answered(poem)
-  claim poem.has_room_for(result) and 1 <= result.images.size <= max_images_in_line
-  claim result.is_read_by(book.word_list)
+  claim any line in result { poem.has_room_for(line) }
+  claim every line in result {
+    1 <= line.images.size <= max_images_in_line and line.is_read_by(book.word_list)
+  }
 
-  @choose(
-    if has_fresh_line(book.closings, poem) { book.closings } else { book.reserve.closings },
-    poem,
-    merit,
-  )
+  if has_fresh_line(book.closings, poem) { book.closings } else { book.reserve.closings }
 }
 
 fn linking(before: Stanza, lines: [Stanza]) -> List<Stanza> {
