@@ -1,5 +1,6 @@
 // Composes the partner's stanzas: an opening that links to the human's stanza, and a closing that
-// carries the poem on. The rules decide which lines can be used, and taste chooses among those.
+// carries the poem on. The rules decide which lines can be used, a request narrows those, and taste
+// chooses among the rest.
 import random
 import ./lexicon { Image, every_image_is_listed }
 import ./link { closeness, closest_pairing, is_catchword, is_linked, word_to_quote }
@@ -27,7 +28,7 @@ pub spec fn can_be_answered(poem: Poem) -> Bool {
     and poem.left_behind().size <= max_images_in_reply
 }
 
-pub fn Partner.reply(edit self, book: Phrasebook, poem: Poem) -> Stanza {
+pub fn Partner.reply(edit self, book: Phrasebook, poem: Poem, request: Image? = none) -> Stanza {
   require poet_of(poem.stanzas.size) == :partner
   proved require can_be_answered(poem)
   claim poem.fault(result) is none
@@ -41,13 +42,42 @@ pub fn Partner.reply(edit self, book: Phrasebook, poem: Poem) -> Stanza {
   claim if last.is_read_by(book.word_list) { result.is_read_by(book.word_list) }
 
   before = poem.stanzas[poem.stanzas.size - 1]
-  (opening, closing) =
-    @choose_pair(poem, linking_openings(book, poem, before), usual_closings(book, poem))
+  (opening, closing) = match request {
+    some(image) if poem.is_fresh(image) => @choose_pair_with(image, book, poem, before)
+    else => @choose_pair(poem, linking_openings(book, poem, before), usual_closings(book, poem))
+  }
+
   reply = opening.followed_by(closing)
   prove reply.images.has(closing.images[0])
   prove is_linked(before, reply)
   prove poem.has_room_for(reply)
   reply
+}
+
+// Brings the image in by a written line if that can be done, and otherwise by a plain one.
+fn Partner.choose_pair_with(
+  edit self,
+  image: Image,
+  book: Phrasebook,
+  poem: Poem,
+  before: Stanza,
+) -> (Stanza, Stanza) {
+  openings = having(image, book.openings)
+  if has_fresh_line(linking(before, openings), poem) {
+    return @choose_pair(poem, linking(before, openings), usual_closings(book, poem))
+  }
+
+  closings = having(image, book.closings)
+  if has_fresh_line(closings, poem) {
+    return @choose_pair(poem, linking_openings(book, poem, before), closings)
+  }
+
+  // An opening that doesn't link will still do, if the closing makes the link for it.
+  if has_fresh_line(openings, poem) and has_fresh_line(linking(before, book.closings), poem) {
+    return @choose_pair(poem, openings, linking(before, book.closings))
+  }
+
+  @choose_pair(poem, linking_openings(book, poem, before), having(image, book.reserve.closings))
 }
 
 fn Partner.choose_pair(
@@ -114,6 +144,10 @@ fn usual_closings(book: Phrasebook, poem: Poem) -> [Stanza] {
 
 fn linking(before: Stanza, lines: [Stanza]) -> List<Stanza> {
   lines.filter(line => closest_pairing(before.images, line.images) is not none)
+}
+
+fn having(image: Image, lines: [Stanza]) -> List<Stanza> {
+  lines.filter(line => line.images.has(image))
 }
 
 fn has_fresh_line(lines: [Stanza], poem: Poem) -> Bool {

@@ -1,4 +1,4 @@
-import ./helpers { poem_of, verse }
+import ./helpers { poem_of, taught, verse }
 import ./lesson { Lesson }
 import ./lexicon { is_fixed }
 import ./link { find_link }
@@ -119,4 +119,57 @@ test "the partner falls back on plain lines, and still quotes" {
   reply = partner.reply(book, poem_of(["the moon", "a lamp", "a cat"]))
   expect reply.lines[0].starts_with("nothing but the ")
   expect reply.lines[1].ends_with(" is still here")
+}
+
+fn reply_with(image: Image, texts: [Str], list: WordList = WordList(), seed: Int = 1) -> Stanza {
+  var poem = poem_of(texts), partner = Partner(seed)
+  reply = partner.reply(Phrasebook(list), poem, image)
+  expect reply.images.has(image) and poem.fault(reply) is none
+  reply
+}
+
+test "an image that's asked for comes in by an opening that links, or else by a closing" {
+  expect reply_with(:heron, ["a pond"]).lines[0] == "a heron up to its knees —"
+  expect reply_with(:heron, each(["a road"], ["a zeppelin"])).lines[1]
+    == "the heron outwaits us all"
+}
+
+test "an image that's asked for can come in by a taught word" {
+  expect reply_with(:melon, ["a zeppelin"], taught("/forget peach;/teach mule melon")).lines[1]
+    == "even the mule smells the spring"
+}
+
+// The one closing with a swallow has a street too, and the city has to be left behind.
+test "the closing makes the link, if only an opening that doesn't link has the image" (seed: Int) {
+  reply = reply_with(:swallow, ["a market", "the city", "a bell"], seed: seed)
+  expect reply.lines[0] == "swallows back above the shop —"
+}
+
+test "a plain line brings the image in, if no written one can" {
+  expect reply_with(:melon, ["a zeppelin"], taught("/forget peach")).lines[1]
+    == "the melon is still here"
+  expect reply_with(:swallow, ["a lamp", "a city market", "a bell"]).lines[1]
+    == "the swallow is still here"
+}
+
+test "a request changes nothing while its image is resting, or is to be left behind" (seed: Int) {
+  book = Phrasebook()
+  poem = poem_of(["the moon", "a lamp", "a window"])
+  var partner = Partner(seed), unasked = Partner(seed)
+  expect partner.reply(book, poem, each(Image.moon, :lamp)) == unasked.reply(book, poem)
+}
+
+test "any image can be asked for, whatever has become of the partner's own words" {
+  set_time_limit(120s)
+  book = book_after_every(each("/forget *", "/teach * moon", "/teach * rain"))
+  all_resting = Image.all.filter(image => image.rest > 0).map(image => image.name).join(" ")
+  for text in ["a cat", "a zeppelin"] {
+    poem = poem_of(["rain {all_resting}", "a river", text])
+    for image in Image.all {
+      var partner = Partner(Int(image))
+      reply = partner.reply(book, poem, image)
+      expect reply.images.has(image) == (image.rest == 0 and image != :river)
+      expect poem.fault(reply) is none and reply == verse(reply.lines.join("/"), book.word_list)
+    }
+  }
 }
