@@ -2,12 +2,12 @@
 import unicode
 import ./commentary
 import ./hints
-import ./lesson { Lesson }
+import ./lesson { Lesson, Refusal }
 import ./lexicon { Image }
 import ./partner { Partner }
 import ./phrasebook { Phrasebook, max_images_in_reply }
 import ./poem { Poem }
-import ./splitting { split_spellings, word_of }
+import ./splitting { split_command, split_spellings, word_of }
 import ./stanza { Stanza }
 import ./word_list { WordList }
 
@@ -20,6 +20,7 @@ pub type Game {
   book: Phrasebook,
   rounds: Rounds,
   draft: List<Text> = [],  // The lines of the stanza that's being typed.
+  request: Image? = none,  // What the human has asked for, until a reply has it.
   was_ended: Bool = false,
 }
   // Every stanza that the human has played has been answered.
@@ -107,24 +108,41 @@ pub fn Game.finish(edit self) -> List<Text> {
     commentary.latest_reply(@poem).is_prefix_of(result)
   }
 
-  response = if @draft.is_empty() { List<Text>() } else { @play_draft() }
+  var response = if @draft.is_empty() { List<Text>() } else { @play_draft() }
+  if @request is some(image) { response.push("Never used: {image.name}.") }
   if @poem.stanzas.is_empty() { return response + ["No verse today. The page will keep."] }
   response + commentary.finished_chain(@poem)
 }
 
 fn Game.obey(edit self, command: Str) -> List<Text> {
-  match command.lower_ascii() {
-    "/end" => {
+  lowered = command.lower_ascii()
+  match split_command(lowered) {
+    ["/end"] => {
       @was_ended = true
       []
     }
-    "/hint" => hints.suggestions(@poem)
-    "/read" => @read_draft()
-    "/words" => hints.listing(@book.word_list)
-    "/help" => [help]
+    ["/hint"] => hints.suggestions(@poem)
+    ["/read"] => @read_draft()
+    ["/words"] => hints.listing(@book.word_list)
+    ["/help"] => [help]
+    ["/ask"] => [@set_request(none)]
+    ["/ask", name] => [@ask_for(name)]
+    ["/ask", ..] => ["No change: write /ask IMAGE, or /ask alone to withdraw a request."]
     else => [@take_lesson(command)]
   }
 }
+
+fn Game.ask_for(edit self, name: Str) -> Text {
+  image = Image.from_name(name) else return "No change: {Refusal.no_such_image.reason}"
+  @set_request(image)
+}
+
+fn Game.set_request(edit self, request: Image?) -> Text {
+  @request = request
+  asked_for(request)
+}
+
+fn asked_for(request: Image?) -> Text { "Asked for: {request?.name else "nothing"}." }
 
 fn Game.take_lesson(edit self, command: Str) -> Text {
   lesson = Lesson.parse(command) catch refusal {
@@ -145,7 +163,10 @@ fn Game.invitation(self) -> List<Text> {
   rests = Image.all
     .filter(image => @poem.rest_left(image) > 0)
     .map(image => "{image.name} (back in stanza {@poem.back_at(image)})")
-  if rests.is_empty() { [turn] } else { [turn, "Resting: {rests.join(", ")}."] }
+  var lines: List<Text> = [turn]
+  if not rests.is_empty() { lines.push("Resting: {rests.join(", ")}.") }
+  if @request is not none { lines.push(asked_for(@request)) }
+  lines
 }
 
 const needs_a_word = "I need a word to catch. Any word will do."
@@ -171,7 +192,8 @@ fn Game.play_draft(edit self) -> List<Text> {
     return @rests_broken_by(stanza) + ["Take the stanza back, and toss me another."]
   }
 
-  reply = @partner.reply(@book, @poem)
+  reply = @partner.reply(@book, @poem, @request)
+  if @request is some(image) and reply.images.has(image) { @request = none }
   @poem.add(reply) catch fault { panic("the partner's reply broke a rule: {fault}") }
   commentary.latest_reply(@poem)
 }

@@ -8,6 +8,11 @@ Strong images, such as the moon, have to rest for a few stanzas after each use.
   /end    finish early, and see the chain, as Ctrl-C and Ctrl-D do too
   /help   show this again
 
+You can offer me an image, such as the moon. I bring it into the first reply that the rules allow.
+
+  /ask IMAGE  ask for IMAGE, the first word of a line of /words, in place of any earlier request
+  /ask        withdraw the request
+
 You can correct my word list. A lesson covers the plural too, and stanzas already played stay as
 they were read. An image's own name, and small words such as "the", can't be changed.
 

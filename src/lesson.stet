@@ -1,8 +1,7 @@
 // A /teach or /forget command. Whether one is accepted depends on its text alone, so lessons can be
 // kept in a file and edited in any order.
-import unicode
 import ./lexicon { Image, Season, is_fixed, is_small, plural }
-import ./splitting { sole_word, stem_of }
+import ./splitting { sole_word, split_command, stem_of }
 
 pub data Teaching { image: Image, season: Season? }
 
@@ -25,7 +24,7 @@ pub table Refusal | reason: Str {
 }
 
 pub fn Lesson.parse(line: Str) -> Lesson {
-  parts = unicode.split_where(line, c => c.is_space()).filter(part => not part.is_empty())
+  parts = split_command(line)
   command = parts.first() else fail Refusal.not_a_lesson
   match command.lower_ascii() {
     "/teach" => {
