@@ -44,6 +44,10 @@ table Aim | image: Image? {
 type Lessons = List<(Subject, Aim, Season?)> where it.size <= 4
 type TaughtTurns = List<(Few, Lessons)> where it.size <= 16
 
+// An image that's in the stanza being typed may have to wait, and one from the last reply has to.
+type Wish = mistaken | withdrawn | for_any(u8) | for_typed | for_last_reply
+type WishfulTurns = List<(Few, Lessons, Wish?)> where it.size <= 16
+
 fn is_resting(chain: [Played], image: Image) -> Bool {
   chain.last_items(promised_rest(image.name)).any(past => images_in(past).has(image))
 }
@@ -60,12 +64,40 @@ fn first_allowed(chain: [Played], image: Image) -> Int {
 }
 
 // What's said after a stanza has been answered or handed back.
-fn invitation_after(chain: [Played]) -> List<Text> {
+fn invitation_after(chain: [Played], request: Image?) -> List<Text> {
   turn = "Stanza {chain.size + 1} is yours."
   rests = Image.all
     .filter(image => is_resting(chain, image))
     .map(image => "{image.name} (back in stanza {first_allowed(chain, image)})")
-  if rests.is_empty() { ["", turn] } else { ["", turn, "Resting: {rests.join(", ")}."] }
+  if rests.is_empty() { return ["", turn] + mention_of("Asked for", request) }
+  ["", turn, "Resting: {rests.join(", ")}."] + mention_of("Asked for", request)
+}
+
+fn mention_of(label: Str, request: Image?) -> List<Text> {
+  if request is some(image) { ["{label}: {image.name}."] } else { [] }
+}
+
+// Whether any reply at all could have the image.
+fn has_a_chance(chain: [Played], image: Image) -> Bool {
+  looks_back = chain.size >= 2 and images_in(chain[chain.size - 2]).has(image)
+  not is_resting(chain, image) and not looks_back
+}
+
+// Returns the request that's open afterwards.
+fn ask(edit game: Game, wish: Wish, open: Image?, chain: [Played], typed: Played) -> Image? {
+  wanted: Image? = match wish {
+    :mistaken => {
+      expect game.hear("/ask moonlight") is [line] and line.starts_with("No change: ")
+      return open
+    }
+    :withdrawn => none
+    :for_any(pick) => Image.all[pick % Image.all.size]
+    :for_typed => images_in(typed).first()
+    :for_last_reply => images_in(chain.last() else typed).first()
+  }
+
+  expect game.hear("/ask {wanted?.name else ""}") == ["Asked for: {wanted?.name else "nothing"}."]
+  wanted
 }
 
 // Each resting image is named once, and nothing else is.
@@ -189,6 +221,15 @@ test "so do games with lessons, in which each stanza keeps the reading that it w
   check_game(turns, is_word_a_line, seed)
 }
 
+test "so do games with requests, each of which is met at its first chance" (
+  turns: WishfulTurns,
+  seed: Int,
+) {
+  set_time_limit(120s)
+  wishes = turns.map(((_, _, wish)) => wish)
+  check_game(turns.map(((words, lessons, _)) => (words, lessons)), false, seed, wishes)
+}
+
 // Drawn games seldom have a word by itself, just before and after a lesson on it.
 test "a word is played alone before and after each pair of lessons on it" {
   set_time_limit(120s)
@@ -211,20 +252,24 @@ test "a word is played alone before and after each pair of lessons on it" {
   }
 }
 
-// A turn's lessons are given while its stanza is being typed.
-fn check_game(turns: [(Few, Lessons)], is_word_a_line: Bool, seed: Int) {
+// A turn's lessons and its wish are given while its stanza is being typed.
+fn check_game(turns: [(Few, Lessons)], is_word_a_line: Bool, seed: Int, wishes: [Wish?] = []) {
   var game = Game(100, seed), chain = List<Played>(), shown = List<Text>(), notes = List<Text>()
-  var lessons = List<Given>()
-  for (words, to_give) in turns {
+  var lessons = List<Given>(), request: Image? = none
+  for turn, (words, to_give) in turns {
     text = words.map(word => word.text).join(if is_word_a_line { "\n" } else { " " })
     lines = text.lines().map(line => "{line}")
     for line in lines { expect game.hear(line).is_empty() }
     for (subject, aim, season) in to_give { lessons.push(give(edit game, subject, aim, season)) }
     typed = Played { text, lessons }
+    if wishes.get(turn) is some(some(wish)) {
+      request = ask(edit game, wish, request, chain, typed)
+    }
+
     expect game.hear("/read") == ["     ({reading_of(typed)})"] + rests_broken_by(chain, typed)
     response = game.hear("")
     if breaks_a_rest(chain, typed) {
-      expect response == refusal_of(chain, typed) + invitation_after(chain)
+      expect response == refusal_of(chain, typed) + invitation_after(chain, request)
       continue
     }
 
@@ -235,20 +280,28 @@ fn check_game(turns: [(Few, Lessons)], is_word_a_line: Bool, seed: Int) {
       expect not images_in(reply).any(image => images_in(left_behind).has(image))
     }
 
+    if request is some(image) and has_a_chance(chain, image) {
+      expect images_in(reply).has(image)
+      request = none
+    }
+
     expect response[0] == "     ({reading_of(typed)})"
     note = response[5].trim_prefix("     (").trim_suffix(")")
     check_link(typed, reply, note)
     notes.push(note)
     shown.append(numbered(chain.size, lines) + ["", response[2], response[3]])
     chain.push(reply)
-    expect response[6..] == invitation_after(chain)
+    expect response[6..] == invitation_after(chain, request)
     check_hint(chain, game.hear("/hint"))
   }
 
   check_word_list(edit game, lessons)
   if chain.is_empty() { return }
   printed = game.finish()
-  top = ["", "~ The finished chain ~"] + shown + ["", "~ Links and shifts ~"]
+  top = mention_of("Never used", request)
+    + ["", "~ The finished chain ~"]
+    + shown
+    + ["", "~ Links and shifts ~"]
   expect printed[..top.size] == top
   check_notes(chain, printed[top.size..])
   expect notes_on_replies(printed) == notes

@@ -19,6 +19,12 @@ if grep -A2 ' Mine: ' out | grep -E 'a leap|circles back'; then
   exit 1
 fi
 
+# The moon is asked for on every turn, so it comes each time that its rest is over.
+awk 'BEGIN { for (i = 0; i < 5000; i++) print "/ask moon\nrain\n" }' > in
+"$PROGRAM" --rounds 5000 --seed 1 < in > out
+expect_count ' Mine: .*moon' 1250
+expect_count '^Never used: moon\.$' 1
+
 # One stanza has 100,000 lines, and the next has as many words on a single line.
 awk 'BEGIN {
   for (i = 0; i < 100000; i++) print "word" i " rain"
