@@ -61,6 +61,21 @@ spec fn is_outcome(before: Poem, draft: [Text], list: WordList, after: Poem) -> 
     and after.stanzas[before.stanzas.size + 1].is_read_by(list)
 }
 
+// A request is closed exactly when a new reply has its image, and one does whenever the rests and
+// the shift allow.
+spec fn is_request_outcome(request: Image?, before: Poem, after: Poem, left_open: Image?) -> Bool {
+  image = request else return left_open is none
+  at = before.stanzas.size + 1
+  if after.stanzas.size <= at { return left_open == request }
+
+  is_ruled_out = any earlier in 0..at {
+    after.stanzas[earlier].images.has(image) and (at - earlier <= image.rest or at - earlier == 2)
+  }
+
+  after.stanzas[at].images.has(image) == not is_ruled_out
+    and if is_ruled_out { left_open == request } else { left_open is none }
+}
+
 pub fn Game.hear(edit self, typed: Str) -> List<Text> {
   claim never panics
 
@@ -78,6 +93,13 @@ pub fn Game.hear(edit self, typed: Str) -> List<Text> {
     or text.starts_with("/")
       and @book.word_list.lessons.size == (old @book.word_list.lessons).size + 1
       and (old @book.word_list.lessons).is_prefix_of(@book.word_list.lessons)
+
+  // A request is met by a reply, or stays open, unless a command says what has taken its place.
+  claim if text.starts_with("/") {
+    @request == old @request or result == [asked_for(@request)]
+  } else {
+    is_request_outcome(old @request, old @poem, @poem, @request)
+  }
 
   // A reply is shown as soon as it's made.
   claim if @poem.stanzas.size > (old @poem).stanzas.size {
@@ -107,6 +129,10 @@ pub fn Game.finish(edit self) -> List<Text> {
   claim if @poem.stanzas.size > (old @poem).stanzas.size {
     commentary.latest_reply(@poem).is_prefix_of(result)
   }
+
+  // A request that the last reply doesn't meet is reported.
+  claim is_request_outcome(old @request, old @poem, @poem, @request)
+  claim if @request is some(image) { result.has("Never used: {image.name}.") }
 
   var response = if @draft.is_empty() { List<Text>() } else { @play_draft() }
   if @request is some(image) { response.push("Never used: {image.name}.") }
@@ -181,6 +207,7 @@ fn Game.read_draft(self) -> List<Text> {
 fn Game.play_draft(edit self) -> List<Text> {
   claim never panics
   claim @draft.is_empty() and is_outcome(old @poem, old @draft, @book.word_list, @poem)
+  claim is_request_outcome(old @request, old @poem, @poem, @request)
   claim if @poem.stanzas.size > (old @poem).stanzas.size {
     result == commentary.latest_reply(@poem)
   }

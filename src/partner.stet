@@ -38,6 +38,18 @@ pub fn Partner.reply(edit self, book: Phrasebook, poem: Poem, request: Image? = 
     result.words.has(word) and result.spellings.has(last.spelling_of(word))
   }
 
+  // The image that's asked for is there, unless it's resting or has to be left behind.
+  claim if request is some(image) {
+    result.images.has(image) == (not poem.is_resting(image) and not poem.left_behind().has(image))
+  }
+
+  // No chance is passed up: if this reply doesn't have the image, no reply at all could have.
+  claim if request is some(image) and not result.images.has(image) {
+    every other: Stanza {
+      if other.images.has(image) { poem.fault(other) is not none }
+    }
+  }
+
   // The partner reads its own lines by the list that it read the human's by.
   claim if last.is_read_by(book.word_list) { result.is_read_by(book.word_list) }
 
@@ -62,6 +74,17 @@ fn Partner.choose_pair_with(
   poem: Poem,
   before: Stanza,
 ) -> (Stanza, Stanza) {
+  proved require can_be_answered(poem) and before.words.size > 0 and poem.is_fresh(image)
+  claim result.0.images.has(image) or result.1.images.has(image)
+  claim is_linked(before, result.0) or is_linked(before, result.1)
+  claim poem.has_room_for(result.0) and result.0.images.size <= max_images_in_line
+  claim poem.has_room_for(result.1) and 1 <= result.1.images.size <= max_images_in_line
+  claim if before.is_read_by(book.word_list) { result.0.is_read_by(book.word_list) }
+  claim result.1.is_read_by(book.word_list)
+  claim if word_to_quote(before) is some(word) {
+    result.0.words.has(word) and result.0.spellings.has(before.spelling_of(word))
+  }
+
   openings = having(image, book.openings)
   if has_fresh_line(linking(before, openings), poem) {
     return @choose_pair(poem, linking(before, openings), usual_closings(book, poem))
