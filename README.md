@@ -72,6 +72,23 @@ That game ends with:
 
 The built-in word list is in src/lexicon.stet, and the partner's lines are in src/phrases/.
 
+## Asking for an image
+
+    /ask moon
+
+`/ask IMAGE` asks the partner to bring that image into its reply. IMAGE is the first word of a line
+of `/words`, in any capitals. You can ask before a stanza, or while you're typing one.
+
+The partner brings it in at its first chance, in either line and by any word that names it, even if
+it's out of season. If it has no other line for it, it uses a plain one, such as "the melon is still
+here". It waits only while the image is resting, or was in its own last stanza, which it has to turn
+away from. Until a reply has the image, each of your turns begins with `Asked for: moon.`
+
+There's one request at a time. A new one replaces it, and `/ask` alone withdraws it. A malformed one
+gets `No change:` and the reason, and leaves it as it was. If the game ends with a request open,
+`Never used: moon.` is printed before the finished chain. A request isn't a lesson, so it's never
+saved, and the chain and its notes don't mention it.
+
 ## Teaching it your words
 
     /teach funeral grave
@@ -111,7 +128,7 @@ saved, the partner says so, and it holds for this game.
 
 ## What's proved, and what's tested
 
-These are proved of every game, however long, and whatever is typed, taught or forgotten:
+These are proved of every game, however long, and whatever is typed, taught, forgotten or asked for:
 - Each of the partner's stanzas links to the one just before it, by an association that two of
   their images share, or by repeating a word that was unknown in it.
 - None of the partner's stanzas shares a tagged image with the one before that.
@@ -138,18 +155,23 @@ These are proved of every game, however long, and whatever is typed, taught or f
   among your stanza's words.
 - Every reply has an image, and no link to a stanza with an image is put down to a small word, such
   as "the".
-- No command, whether a lesson or `/read`, changes a played stanza or the one that's being typed. The
-  notes are worked out from the played stanzas alone.
+- While a request is open, a reply has its image exactly when that isn't resting, and wasn't in the
+  partner's last stanza. If the reply doesn't have it, no reply that keeps the rules could have.
+- A request stays open until a reply has its image, or a command changes it and answers with an
+  "Asked for" line. One that's still open at the end gets a "Never used" line.
+- No command, whether a lesson, `/ask` or `/read`, changes a played stanza or the one that's being
+  typed. The notes are worked out from the played stanzas alone.
 - Your stanza and the reply to it are both read by the list as it stands when you play it.
 - A word names the image that the last lesson on it, or on its singular, gave it, or none if that
   was `/forget`. With no such lesson, it names its built-in image. The words that no lesson may
   change always keep their built-in meaning.
 
 **Checked as it runs.** The partner's plain lines are checked before the greeting, and the program
-won't start unless there are enough to spare, each closing has an image, and none has a word that a
-lesson could change. The proof of a reply starts from that check, and a test shows that the real
-lines pass it. A line that quotes your word is checked before it's used. If none passed, the partner
-would repeat your stanza, but no test has found a word that needs that.
+won't start unless there are enough to spare, each closing has an image, each image has a closing to
+itself, and none has a word that a lesson could change. The proof of a reply starts from that check,
+and a test shows that the real lines pass it. A line that quotes your word is checked before it's
+used. If none passed, the partner would repeat your stanza, but no test has found a word that needs
+that.
 
 **Where the proofs stop.** They take as given how a line is split into words, how the list spells a
 word and its plural, the built-in list's words, seasons, places and associations, which words are
@@ -161,6 +183,8 @@ terminal. They don't cover running out of memory, or output that can't be writte
 - Which season or place wins, when a stanza has several, and the season that a taught word sets.
 - That a typed lesson is understood, and then learned or refused, and what `/read` and `/words` show.
 - Loading and saving lessons, and that a new game with the file reads words as the last one did.
+- That a typed `/ask` is understood or refused, and is never saved. The reminder on each turn, where
+  "Never used" is printed, and that a written line is preferred to a plain one.
 - That the picked word is the one in the reply's quotation marks.
 - The rest of what the notes say, and the wording of hints, rests and refusals. Generated games
   check these against a plain model.
