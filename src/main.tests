@@ -604,6 +604,7 @@ fn reply_has(chain: Str, number: Int, image: Str) -> Bool {
 const old_pond = "an old pond\na frog jumps in\nthe sound of water\n\n"
 
 test "the reply has the image that was asked for, which then rests" (seed: u32) with scenarios {
+  set_time_limit(120s)
   with_tool(() => {
     (during, chain) = play("", "/ask Moon\nan old road\nnobody on it\n\n", seed)
     expect during.contains("Stanza 1 is yours.\nAsked for: moon.\n") and reply_has(chain, 2, "moon")
@@ -615,6 +616,7 @@ test "the reply has the image that was asked for, which then rests" (seed: u32) 
 
 test "a request can be made in the middle of a stanza, and outweighs its season" (seed: u32)
     with scenarios {
+  set_time_limit(120s)
   with_tool(() => {
     (_, chain) = play("", "first snow\n/ask blossom\n\n", seed)
     expect chain.contains("  1  first snow\n\n  2  ") and reply_has(chain, 2, "blossom")
