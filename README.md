@@ -128,55 +128,61 @@ saved, the partner says so, and it holds for this game.
 
 ## What's proved, and what's tested
 
-These are proved of every game, however long, and whatever is typed, taught, forgotten or asked for:
-- Each of the partner's stanzas links to the one just before it, by an association that two of
-  their images share, or by repeating a word that was unknown in it.
+These are proved of every game, however long, and whatever is typed, taught, forgotten or asked for.
+
+The rules of the game:
+- Each of the partner's stanzas links to the one just before it. Either an image in each shares an
+  association, or the reply repeats a word that was unknown in your stanza.
 - None of the partner's stanzas shares a tagged image with the one before that.
 - A rested image stays out for its full count of stanzas, whoever is writing, and whichever line
   it's on. The counts are those in NOTES.md.
 - Your stanza is played and answered exactly when it has a word and no resting image, so an unknown
   word is never a fault. If it's handed back, the poem stays as it was.
-- The partner always has a reply that keeps the rules, and no turn can panic.
+- The partner always has a reply that keeps the rules and has an image. No turn can crash the game.
+- If your stanza has no image, the reply repeats one of its words, and the note on the link names
+  that word. Both spell it as it first comes in your stanza.
+
+The chain and its notes:
 - The finished chain has every line of every stanza that was played, in order, and then a note on
   each. A note's link is to the stanza just before, and its shift is from the one before that.
 - A line of the chain keeps its tabs, and every character that's safe for a terminal. Any other is
   shown as U+FFFD.
-- The reply that's shown on a turn is the one in the poem, and the note under it is the one that's
-  worked out for the finished chain.
-- The N that's worked out for "back in stanza N" is exactly the first stanza that the image isn't
-  kept out of.
+- The reply that you see on a turn, and the note under it, are the same as in the finished chain.
+- A note says "a leap" exactly when the two stanzas have no link, and "circles back" exactly when
+  they share an image.
+- Repeating a small word, such as "the", never counts as a link to a stanza that has an image.
+- A stanza's place is that of one of its images, and its season is that of one of its images or
+  words.
+
+Hints and rests (how they're printed is only tested):
 - An image that's picked for a hint links, shifts and isn't resting. If there's such an image,
   besides those in the last stanza, one is picked.
-- A note on two stanzas says "a leap" exactly when they have no link, and "circles back" exactly
-  when they share an image. A link that's found is one that they have. A stanza's place is that of
-  one of its images, and its season is that of one of its images or words.
-- If your stanza has no image, the reply has the word that was picked for quoting, and the note on
-  those two stanzas names that word, whatever others they share. Both spell it as it first comes
-  among your stanza's words.
-- Every reply has an image, and no link to a stanza with an image is put down to a small word, such
-  as "the".
-- While a request is open, a reply has its image exactly when that isn't resting, and wasn't in the
-  partner's last stanza. If the reply doesn't have it, no reply that keeps the rules could have.
+- The N in "back in stanza N" is the first stanza in which the image's rest is over.
+
+Requests and lessons:
+- While a request is open, the next reply has its image, unless that's resting or was in the
+  partner's last stanza. In those two cases, no reply that keeps the rules could have it.
 - A request stays open until a reply has its image, or a command changes it and answers with an
   "Asked for" line. One that's still open at the end gets a "Never used" line.
-- No command, whether a lesson, `/ask` or `/read`, changes a played stanza or the one that's being
-  typed. The notes are worked out from the played stanzas alone.
+- No lesson, `/ask` or `/read` changes a played stanza, its notes, or the lines that you're typing.
 - Your stanza and the reply to it are both read by the list as it stands when you play it.
-- A word names the image that the last lesson on it, or on its singular, gave it, or none if that
-  was `/forget`. With no such lesson, it names its built-in image. The words that no lesson may
-  change always keep their built-in meaning.
+- A word names the image from the last lesson that covers it, or none if that was `/forget`. With no
+  such lesson, it names its built-in image. A lesson covers its word and the regular plural, so
+  `/forget wolf` leaves "wolves" alone. The words that no lesson may change keep their meaning.
 
-**Checked as it runs.** The partner's plain lines are checked before the greeting, and the program
-won't start unless there are enough to spare, each closing has an image, each image has a closing to
-itself, and none has a word that a lesson could change. The proof of a reply starts from that check,
-and a test shows that the real lines pass it. A line that quotes your word is checked before it's
-used. If none passed, the partner would repeat your stanza, but no test has found a word that needs
-that.
+**Checked as it runs.** The proof that there's always a reply starts from a check of the partner's
+plain lines, before the greeting. The program won't start unless they can answer any image and bring
+in any image, whatever you teach it. A test shows that the real lines pass. A line that quotes your
+word is checked before it's used. If none passed, the partner would repeat your stanza, but no test
+has found a word that needs that.
 
-**Where the proofs stop.** They take as given how a line is split into words, how the list spells a
-word and its plural, the built-in list's words, seasons, places and associations, which words are
-too small to link by, which words no lesson may change, and which characters are safe for a
-terminal. They don't cover running out of memory, or output that can't be written.
+**Where the proofs stop.** A stanza "has" an image if it has a word that the list gives for it, in
+any sense. That goes for the partner too, so "the bus leaves with one aboard" can meet `/ask leaf`.
+
+The proofs take as given how a line is split into words, how the list spells a word and its plural,
+the built-in list's words, seasons, places and associations, which words are too small to link by,
+which words no lesson may change, and which characters are safe for a terminal. They don't cover
+running out of memory, or output that can't be written.
 
 **Only tested:**
 - Splitting lines into words that keep their spelling, looking words up, and which words rest.
@@ -185,9 +191,10 @@ terminal. They don't cover running out of memory, or output that can't be writte
 - Loading and saving lessons, and that a new game with the file reads words as the last one did.
 - That a typed `/ask` is understood or refused, and is never saved. The reminder on each turn, where
   "Never used" is printed, and that a written line is preferred to a plain one.
-- That the picked word is the one in the reply's quotation marks.
-- The rest of what the notes say, and the wording of hints, rests and refusals. Generated games
-  check these against a plain model.
+- That the word which a reply repeats is the one in its quotation marks.
+- The rest of what the notes say, such as the words and the association that they give for a link.
+  What hints, "Resting" lines and "Not yet" lines print, including which images they name. Generated
+  games check these against a plain model.
 - The partner's taste, the commands, counting the rounds, reading the input, and that the lines
   which the game works out are the ones that reach the terminal.
 - That `/end`, Ctrl-D and Ctrl-C give the same chain.
