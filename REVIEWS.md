@@ -42,3 +42,57 @@ player. The likeliest comes first. A slash between spaces separates the lines of
    "you're a heron" gets `Link: “you're” is caught and carried on.`
 8. **A words file whose lines end in CR alone is one line.** If that begins with #, as in
    `# mine\r/teach funeral grave\r`, the game starts with none of its lessons, and no warning.
+
+## 2027-01-07, second review, at 4888df6: one small bug
+
+### What I tried
+All of it was on the built program, where the first review didn't look.
+- 600 generated games of 20 turns, two thirds of them with lessons. A separate model checked what's
+  printed: readings with their seasons and places, the words in link and shift notes, hints, `/read`,
+  and the "Resting", "Not yet" and "Asked for" lines. It agreed on all 23,212 notes.
+- The tickets' promise of the same replies for the same seed. 300 games matched a build from before
+  `/ask`, and 100 matched one from before lessons. `/hint` and `/read` changed no game's notes.
+- Words files and folders whose permissions forbid reading or writing. Dangling, looping and hard
+  links, odd file names, and options that are malformed, repeated or at their limits.
+- Input and output that are non-blocking or closed, a full output device, and a character split
+  between two reads. Arrow keys and Ctrl-S at a real terminal.
+- Capitals in other languages, plurals that collide, months, and emoji that touch a word.
+- Words with hundreds of thousands of accents, apostrophes or endings, and 3,000 each of `/read`,
+  `/hint` and `/words`. The slowest took 3 seconds.
+
+### The bug
+**An emoji that's made from a letter or a digit joins the word before it, so a resting image gets
+in.** Few players will meet this.
+- Input: `printf 'the moon\n\nthe moonℹ️\n' | tmp/main --seed 1`. The emoji is U+2139 U+FE0F.
+- The right answer: stanza 3 is handed back with `Not yet: moon is resting, and comes back in stanza
+  9.` NOTES.md says that "an emoji separates words", and its rule 3 keeps a rested image out. That's
+  what "the moon🌙" and "ℹ️moon" get.
+- What it did: it played the stanza as "words beyond my list, and welcome", and its reply quoted
+  “moonℹ,” with half of the emoji.
+- A keycap does the same. After "snow", the stanza "snow1️⃣" (1, U+FE0F, U+20E3) is played, and
+  “snow1” is quoted.
+
+### For the owner to decide
+These are besides the eight above. The likeliest comes first, and any seed is `--seed 1`.
+1. **An arrow key spoils the line.** At a terminal, typing "the mon", the left arrow and "on" puts
+   `the mon�[Don` in the chain. The up arrow and then "moon" is read as the unknown word “Amoon”.
+   There's no warning, and a line that's been entered can't be taken back.
+2. **Indentation is lost.** A haiku that's typed with stepped lines is printed flush left in the
+   chain. README.md says that a line keeps every safe character, and NOTES.md mentions trimming only
+   for tabs.
+3. **March, May and June set no season, and May can't be taught.** "snow in March" is winter, as is
+   "June frost", while the other nine months are on the list. `/teach may spring` is refused as "a
+   small word".
+4. **After a lesson, a shift can be said to leave behind a word that the stanza has.** Play "my
+   daughter leaves", give `/forget candle`, and play "candle". Stanza 4's note says both that
+   “candle” is caught and carried on, and that it leaves behind “candle” in stanza 2.
+5. **A lesson's plural can miss, or take another word.** After `/teach monarch butterfly` and `/teach
+   loch pond`, "lochs and monarchs" has no image, since NOTES.md ends those in -es. The built-in
+   "mosquitoes" and "fishermen" are unknown too. `/teach leave train` makes "fallen leaves" a train,
+   and `/forget wood` forgets "woods". The confirmation doesn't name the plural.
+6. **A second `--words` replaces the first without a word.** With `--words a.txt --words b.txt`, none
+   of a.txt's lessons apply.
+7. **Capitals do matter in a few German and Turkish words.** After `/teach Straße road`, "STRASSE" is
+   unknown. After `/teach İzmir city`, so is "izmir".
+8. **Ctrl-C loses a line that was entered while the terminal was paused.** Enter "an old pond", press
+   Ctrl-S, enter an empty line and then "rain", and press Ctrl-C. The chain doesn't have "rain".
