@@ -202,6 +202,33 @@ test "a stanza that's handed back doesn't use up a round" with scenarios {
   })
 }
 
+const not_taken = "Not taken: I can't follow arrow keys or Esc. Please type that line again."
+
+test "a line with an arrow key in it is refused at once, and the earlier lines stay"
+    with scenarios {
+  with_tool(() => {
+    process = start_command("--seed 1")
+    wait_for_text(process, "Stanza 1 is yours.\n")
+    greeting = process.stdout()
+    process.type_text("an old pond\nthe mon\u{1b}[Don\n")
+    expect becomes_true(1s, () => process.stdout() == "{greeting}{not_taken}\n")
+
+    process.type_text("the moon\n\n/end\n")
+    expect process.wait_for_exit(1s) == 0
+    expect process.stdout().contains("  1  an old pond\n     the moon\n\n")
+    expect not process.stdout().chars.any(c => c is '\u{1b}' | '\u{fffd}')
+  })
+}
+
+test "an arrow key by itself doesn't end a stanza, and a command with one isn't obeyed"
+    with scenarios {
+  with_tool(() => {
+    (during, chain) = play("", "rain\n\u{1b}[A\n/end\u{1b}[D\non the roof\n\n")
+    expect during.count(not_taken) == 2 and chain.contains("  1  rain\n     on the roof\n\n")
+    expect play("", "rain\u{7}x\n").1.contains("  1  rain\u{fffd}x\n")
+  })
+}
+
 test "control characters and stray bytes are shown as U+FFFD" with scenarios {
   with_tool(() => {
     (during, chain) = play("", concat(["rain\u{1b}c", [0xff], "x\n"]))
