@@ -76,8 +76,15 @@ spec fn is_request_outcome(request: Image?, before: Poem, after: Poem, left_open
     and if is_ruled_out { left_open == request } else { left_open is none }
 }
 
+// Arrow keys send this, and so do Home, Delete and the like. What follows it isn't what was meant.
+const escape: u8 = 0x1b
+const not_taken = "Not taken: I can't follow arrow keys or Esc. Please type that line again."
+
 pub fn Game.hear(edit self, typed: Str) -> List<Text> {
   claim never panics
+
+  // A line with an escape in it changes nothing at all, and the human is told so.
+  claim if typed.has(escape) { identical(self, old self) and result == [not_taken] }
 
   // A line of verse joins the draft, a command leaves it alone, and an empty line plays it.
   spec text = unicode.trim(typed)

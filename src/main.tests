@@ -229,6 +229,30 @@ test "an arrow key by itself doesn't end a stanza, and a command with one isn't 
   })
 }
 
+// The bytes may be anything but the end of a line.
+fn spoiled(entry: Entry, before: [u8], after: [u8]) -> List<u8> {
+  line = concat([entry.text, before, "\u{1b}", after]).filter(byte => byte != '\n')
+  concat([line, "\n"])
+}
+
+type Slips = List<(Entry, List<u8>, List<u8>, Entry)> where it.size <= 6
+
+test "a line with an escape anywhere in it is refused, and makes no other difference" (slips: Slips)
+    with scenarios {
+  set_time_limit(120s)
+  with_tool(() => {
+    var clean = "", typed = List<u8>()
+    for (slip, before, after, entry) in slips {
+      typed.extend(concat([spoiled(slip, before, after), entry.text]))
+      clean.add(entry.text)
+    }
+
+    (during, chain) = play("--rounds 20", typed)
+    expect during.count(not_taken) == slips.size
+    expect (during.replace("{not_taken}\n", ""), chain) == play("--rounds 20", clean)
+  })
+}
+
 test "control characters and stray bytes are shown as U+FFFD" with scenarios {
   with_tool(() => {
     (during, chain) = play("", concat(["rain\u{1b}c", [0xff], "x\n"]))
