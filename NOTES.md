@@ -30,6 +30,7 @@ None.
     whenever rules 2 and 3 allow that image in its reply.
 17. A request is never silently dropped: it's met, replaced, withdrawn, or reported at the end.
 18. A request isn't a lesson. It's never saved, and the finished chain and its notes don't mention it.
+19. A line with the escape character in it changes nothing, and the human is told so at once.
 
 ## Other rules
 - The human opens, and the partner has the last stanza.
@@ -78,8 +79,8 @@ None.
 - A stanza that's being typed when the game ends is played as it stands. After Ctrl-C, that's
   the lines that were entered, without one that was only begun.
 - A tab inside a line is printed as a tab. It separates words, and is trimmed from a line's ends.
-- Other control characters, line and paragraph separators, marks of writing direction and bytes that
-  aren't UTF-8 are shown as U+FFFD.
+- Line and paragraph separators, marks of writing direction and bytes that aren't UTF-8 are shown as
+  U+FFFD, as control characters are.
 - If the input can't be read, the chain so far is printed, and the exit code is 1.
 - A lesson's WORD is taken in plain lower-case letters, without a possessive or a contraction, so
   "Tulip's" teaches "tulip", and "we'll" is refused as "we" is. One with punctuation in it or around

@@ -12,6 +12,10 @@ from the one before. At the end it prints the chain, with a note on every link a
 Type a stanza, and then an empty line. Strong images, such as the moon, rest for 3, 5 or 7 stanzas
 after each use, and a stanza that names one too soon is handed back. Any other words are welcome.
 
+There's no line editor. A line that has the escape character (U+001B), which arrow keys and Esc send,
+isn't taken, even as a command. You're told so at once, and the earlier lines stay in your stanza.
+Other control characters, apart from tabs, are shown as U+FFFD.
+
 The partner can't know what you mean by a word, so a word names an image exactly when the list says
 so, in whatever sense you use it. "John Doe", "bell-bottoms" and "Frosties" are handed back during a
 rest, while "snowman" and "honeymoon" are unknown words.

@@ -86,11 +86,11 @@ pub fn Game.hear(edit self, typed: Str) -> List<Text> {
   // A line with an escape in it changes nothing at all, and the human is told so.
   claim if typed.has(escape) { identical(self, old self) and result == [not_taken] }
 
-  // A line of verse joins the draft, a command leaves it alone, and an empty line plays it.
+  // Any other line of verse joins the draft, a command leaves it alone, and an empty line plays it.
   spec text = unicode.trim(typed)
-  claim if text.is_empty() {
+  claim if not typed.has(escape) and text.is_empty() {
     @draft.is_empty() and is_outcome(old @poem, old @draft, @book.word_list, @poem)
-  } else {
+  } else if not typed.has(escape) {
     @poem == old @poem
       and @draft == if text.starts_with("/") { old @draft } else { old @draft + ["{text}"] }
   }
@@ -113,6 +113,7 @@ pub fn Game.hear(edit self, typed: Str) -> List<Text> {
     commentary.latest_reply(@poem).is_prefix_of(result)
   }
 
+  if typed.has(escape) { return [not_taken] }
   line = unicode.trim(typed)
   if line.starts_with("/") { return @obey(line) }
   if not line.is_empty() {

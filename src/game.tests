@@ -389,6 +389,11 @@ test "a quotation and its note spell the word as it was first typed, and nothing
 test "whatever is typed, a quotation is a piece of it" (text: Text, seed: Int) {
   var game = Game(100, seed)
   line = "Q{text.replace("\n", " ")}"
+  if line.has(escape) {
+    expect game.hear(line) == [not_taken] and game.hear("").is_empty()
+    return
+  }
+
   if not Stanza([line], WordList()).images.is_empty() { return }
   word = quoted_in(answer_to(edit game, line)[2]) else panic("nothing is quoted")
   visible = unicode.split_where(line, c => unicode.is_default_ignorable(c)).join("")

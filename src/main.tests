@@ -255,9 +255,9 @@ test "a line with an escape anywhere in it is refused, and makes no other differ
 
 test "control characters and stray bytes are shown as U+FFFD" with scenarios {
   with_tool(() => {
-    (during, chain) = play("", concat(["rain\u{1b}c", [0xff], "x\n"]))
+    (during, chain) = play("", concat(["rain\u{9b}c", [0xff], "x\n"]))
     expect chain.contains("  1  rain\u{fffd}c\u{fffd}x\n")
-    expect not during.has('\u{1b}') and not chain.has('\u{1b}')
+    expect not during.contains("\u{9b}") and not chain.contains("\u{9b}")
   })
 }
 
@@ -266,7 +266,7 @@ test "a tab inside a line is printed, and still separates words" with scenarios 
     (during, chain) = play("", "\tan old pond\t\ta frog\t\n")
     expect during.contains("(spring · the waterside · pond, frog)")
     expect chain.contains("  1  an old pond\t\ta frog\n")
-    expect play("", "an old pond\u{1b}a frog\n").1.contains("  1  an old pond\u{fffd}a frog\n")
+    expect play("", "an old pond\u{7}a frog\n").1.contains("  1  an old pond\u{fffd}a frog\n")
   })
 }
 
