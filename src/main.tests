@@ -684,6 +684,24 @@ test "a reply that quotes a word has the image too" with scenarios {
   })
 }
 
+test "a request is met by the thing itself, and not by a word that only looks like it"
+    with scenarios {
+  set_time_limit(120s)
+  road = "an old road\nnobody on it"
+  (image, stanza, true_lines) = each(
+    ("leaf", road, "one leaf circling/a leaf takes the long way"),
+    ("wind", road, "the wind trying/cracking in the breeze/the wind reads"),
+    ("sea", road, "the tide a long way/the sea keeps changing"),
+    ("house", "a zeppelin", "room by room/the old house"),
+  )
+  with_tool(() => {
+    for seed in 1..=40 {
+      (_, chain) = play("", "/ask {image}\n{stanza}\n", seed)
+      expect true_lines.split('/').any(line => chain.contains(line))
+    }
+  })
+}
+
 test "a request outlasts a stanza that's handed back" with scenarios {
   with_tool(() => {
     (during, chain) = play("", "{old_pond}/ask moon\na frog again\n\nthe last train\n\n", seed: 2)
