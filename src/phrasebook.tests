@@ -1,3 +1,6 @@
+import ./helpers { split_words }
+import ./lexicon { image_named, plural }
+
 test "every line has a few images, and at most one season" {
   book = Phrasebook()
   for line in book.openings + book.closings {
@@ -18,6 +21,55 @@ test "an echo has its word, and no image" {
   for line in Phrasebook().echoes("zeppelin") {
     expect line.words.has("zeppelin") and line.images.is_empty()
   }
+}
+
+// The built-in words that also have an everyday sense with nothing to do with their image, by
+// themselves or as plurals. No program can tell senses apart, so these were picked out by hand.
+const ambiguous_words = """
+  ash august bed blanket book boot bowl branch bridge brook bud carp chestnut coat coin corn cow
+  crane cricket crow doe dog duck egg elder evening fan fence fiddle field fire fox grave gull hail
+  hand harbor hedge iris key lark leaf leaves letter light loaf mail mushroom nap page palm pen pine
+  platform plum pool rock rook room root rose school screen seed shade shell shore spring stall star
+  station stream stubble swallow tear temple thrush toast trail train wave web wind wing yard
+  """
+
+// Each of these has been read, and has its ambiguous words in their images' senses, or in a figure
+// of speech. A new line that has such a word needs a phrase here, long enough to show the sense.
+const true_uses = """
+  mild evening of spring / spring mud on the temple / a lark, too high / three blue eggs
+  scent of plum / swallows back above / the empty school / a cricket behind / mushrooms where
+  the old fence / more stars than / the wind trying / a pine bent / gulls above / small shells
+  a long way from shore / corner of the field / an old carp / cooling in the stream / the key still
+  market stalls / the rope bridge / new boots / the slow train / marking the page / one crow on
+  a coat still shaped / a dog tied / the gray ash / a grave with the name / passed hand to hand
+  one leaf circling / a letter, stamped / a web mended / the unused room / a line of light
+  hands that know / a fox, gone / under the bridge
+  spring comes in / smells the spring / a lark climbs / dog hair / the old plum / the seeds keep
+  swallows stitch / the fan turns its head / across the page / room by room / one cricket keeps
+  the whole yard / a chestnut splits its green coat / evening takes / the stars come out
+  the wind reads / the pines pass / a gull stands / the hedge has grown / your side of the bed
+  one bowl too many / a coin rolls under the stall / where the bridge begins / the crows adjourn
+  the dog still waits / feed the fire / weeded the grave / one candle lights / a leaf takes
+  the light stays / your hand finds / onions for her tears
+  """
+
+fn is_ambiguous(word: Str) -> Bool {
+  image_named(word) is not none
+    and ambiguous_words.words().any(each => word == each or word == plural(each))
+}
+
+test "the written lines use each listed word in its image's sense" {
+  phrases = true_uses.replace("\n", " / ").split_text(" / ").map(phrase => "{phrase}")
+  var doubtful = List<Text>()
+  for line in opening_text.lines() + closing_text.lines() + echo_text.lines() {
+    vouched_for =
+      phrases.filter(phrase => line.contains(phrase)).flat_map(each => split_words(each))
+    if split_words(line).any(word => is_ambiguous(word) and not vouched_for.has(word)) {
+      doubtful.push(line)
+    }
+  }
+
+  expect doubtful == []
 }
 
 // So a game without lessons never needs the reserve.
