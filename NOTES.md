@@ -31,6 +31,8 @@ None.
 17. A request is never silently dropped: it's met, replaced, withdrawn, or reported at the end.
 18. A request isn't a lesson. It's never saved, and the finished chain and its notes don't mention it.
 19. A line with the escape character in it changes nothing, and the human is told so at once.
+20. No written line of the partner's uses a built-in word in a sense that's unrelated to its image.
+    A figure of speech is fine. The human's words, and taught ones, count in any sense.
 
 ## Other rules
 - The human opens, and the partner has the last stanza.

@@ -181,7 +181,8 @@ word is checked before it's used. If none passed, the partner would repeat your 
 has found a word that needs that.
 
 **Where the proofs stop.** A stanza "has" an image if it has a word that the list gives for it, in
-any sense. That goes for the partner too, so "the bus leaves with one aboard" can meet `/ask leaf`.
+any sense. That the partner's lines use the built-in words in their images' senses was checked by
+reading them. A word that you've taught counts in any sense, in the partner's lines too.
 
 The proofs take as given how a line is split into words, how the list spells a word and its plural,
 the built-in list's words, seasons, places and associations, which words are too small to link by,
@@ -199,6 +200,8 @@ running out of memory, or output that can't be written.
 - The rest of what the notes say, such as the words and the association that they give for a link.
   What hints, "Resting" lines and "Not yet" lines print, including which images they name. Generated
   games check these against a plain model.
+- That the partner's lines use an ambiguous word, such as "leaves", only in a phrase that has been
+  checked by hand. The ambiguous words were picked out by hand too.
 - The partner's taste, the commands, counting the rounds, reading the input, and that the lines
   which the game works out are the ones that reach the terminal.
 - That `/end`, Ctrl-D and Ctrl-C give the same chain.

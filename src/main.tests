@@ -191,6 +191,15 @@ test "the seed decides the replies" with scenarios {
   })
 }
 
+test "README.md's example has the replies that it shows" with scenarios {
+  with_tool(() => {
+    station = "alone at the station\nthe vending machine hums\nto the winter moon\n"
+    (_, chain) = play("--rounds 2", old_pond + station, seed: 2)
+    expect chain.contains("a heron up to its knees —\n         the seeds keep their own counsel\n")
+    expect chain.contains("the horse's trough —\n         the cold comes up through the floor\n")
+  })
+}
+
 test "a game has at least one round" with scenarios {
   with_tool(() => { expect run_command("--rounds 0").exit_code == 2 })
 }
@@ -689,10 +698,10 @@ test "a request is met by the thing itself, and not by a word that only looks li
   set_time_limit(120s)
   road = "an old road\nnobody on it"
   (image, stanza, true_lines) = each(
-    ("leaf", road, "one leaf circling/a leaf takes the long way"),
-    ("wind", road, "the wind trying/cracking in the breeze/the wind reads"),
+    ("leaf", road, "one leaf circling/a leaf takes the long way/one leaf aboard"),
+    ("wind", road, "the wind trying/cracking in the breeze/the wind reads/the wind tries on"),
     ("sea", road, "the tide a long way/the sea keeps changing"),
-    ("house", "a zeppelin", "room by room/the old house"),
+    ("house", "a zeppelin", "room by room/the old house/the spare room"),
   )
   with_tool(() => {
     for seed in 1..=40 {

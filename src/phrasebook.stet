@@ -1,5 +1,6 @@
 // The lines that the partner composes from. Any opening can be followed by any closing. They carry
-// no tags of their own: the partner reads them by the word list, just as it reads the human's.
+// no tags of their own: the partner reads them by the word list, just as it reads the human's. So a
+// line may use a listed word only in its image's sense, and a bus never "leaves".
 import ./lesson { Lesson }
 import ./lexicon { Image, every_image_is_listed, is_fixed }
 import ./link { closest_pairing, share_association }

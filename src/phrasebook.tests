@@ -50,7 +50,8 @@ const true_uses = """
   the wind reads / the pines pass / a gull stands / the hedge has grown / your side of the bed
   one bowl too many / a coin rolls under the stall / where the bridge begins / the crows adjourn
   the dog still waits / feed the fire / weeded the grave / one candle lights / a leaf takes
-  the light stays / your hand finds / onions for her tears
+  the light stays / your hand finds / onions for her tears / the wind tries on / the spare room
+  one leaf aboard
   """
 
 fn is_ambiguous(word: Str) -> Bool {

@@ -41,7 +41,7 @@ we edge our chairs to the stove
 an icicle lets go at last
 the owl keeps its own hours
 the quilt smells of cedar still
-she winds the scarf round him twice
+the wind tries on her new scarf
 snow fills in what we have said
 it begins to snow again
 the clouds go on without us
@@ -53,7 +53,7 @@ the rain says it all again
 someone runs in from the rain
 nobody claims the rainbow
 my shadow gets there before me
-the quiet has room for two
+the quiet takes the spare room
 the sky forgets what it held
 the stars come out, one by one
 the sun finds the one bald head
@@ -94,7 +94,7 @@ the radio talks to no one
 we part where the bridge begins
 the path goes on by itself
 two sets of footprints, then one
-the bus leaves with one aboard
+the bus takes one leaf aboard
 the bell goes on in the bones
 a wren has plenty to say
 the ink runs out at your name
@@ -124,7 +124,7 @@ we pour the wine, and say less
 the cold comes up through the floor
 the light stays a little longer
 your hand finds mine without looking
-the washing waves us goodbye
+the washing flaps us goodbye
 we each remember it wrong
 the teacher wipes the board clean
 I am good at being alone
