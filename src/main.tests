@@ -95,6 +95,11 @@ fn stopped_game(entries: Entries, hurried: Size, stop: Stop) -> Text {
     if at < entries.size - hurried { _ = tasks.sleep(1s) }
   }
 
+  stop_game(process, stop)
+}
+
+// Returns all that the game has printed.
+fn stop_game(process: HostProcess, stop: Stop) -> Text {
   match stop {
     :end_command => process.type_text("/end\n")
     :ctrl_d => process.close_input()
@@ -116,6 +121,40 @@ test "/end, Ctrl-D and Ctrl-C print the same, wherever a game is stopped" (
     expect ended.count("~ The finished chain ~") + ended.count("No verse today") == 1
     expect stopped_game(entries, hurried, :ctrl_d) == ended
     expect stopped_game(entries, hurried, :ctrl_c) == ended
+  })
+}
+
+test "a last stanza that has a resting image is shown, and said to be left out" with scenarios {
+  stop = each(Stop.all)
+  with_tool(() => {
+    typed = "the moon\n\n/ask moon\nmy last lines\nunder the moon\n"
+    process = start_command("--seed 1")
+    process.type_text(typed)
+    wait_for_text(process, "Asked for: moon.")
+    expect stop_game(process, stop).cut_text("Asked for: moon.\n").1 == """
+      Not yet: moon is resting, and comes back in stanza 9.
+      Left out of the chain:
+           my last lines
+           under the moon
+      Never used: moon.
+
+      ~ The finished chain ~{play("", "the moon\n").1}
+      """
+
+    (during, _) = play("", "{typed}\n/end\n")
+    expect during.contains("\nTake the stanza back, and toss me another.\n")
+    expect not during.contains("Left out")
+  })
+}
+
+test "so is a last stanza that has no word" with scenarios {
+  with_tool(() => {
+    expect play("", "...\n/end\n").0.lines().last_items(4) == [
+      "I need a word to catch. Any word will do.",
+      "Left out of the chain:",
+      "     ...",
+      "No verse today. The page will keep.",
+    ]
   })
 }
 
@@ -813,4 +852,13 @@ test "the chain is still printed if the input can't be read"
   expect main() == 1
   printed = Console.print.calls.map(call => "{call.args.t}")
   expect printed.has("  1  rain") and printed.has("  3  bread")
+}
+
+test "a last stanza is said to be left out if the input can't be read"
+    with Stdin = BrokenInput { text: "moon\n\nmoon\u{7}\n" },
+      Env = FakeEnv {},
+      Signals = FakeSignals {} {
+  expect main() == 1
+  printed = Console.print.calls.map(call => "{call.args.t}").join("\n")
+  expect printed.contains("stanza 9.\nLeft out of the chain:\n     moon\u{fffd}\n\n~ The finished")
 }
