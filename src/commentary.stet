@@ -88,7 +88,7 @@ pub fn labeled(at: Int, is_indented: Bool, lines: [Text]) -> List<Text> {
 }
 
 // A tab is a poet's pause, and does a terminal no harm.
-fn printable(line: Str) -> Text {
+pub fn printable(line: Str) -> Text {
   claim result.char_list() == line.char_list()
     .map(c => if c == '\t' or not c.is_unsafe_to_print() { c } else { '\u{fffd}' })
 

@@ -1,6 +1,6 @@
 // The conversation: it takes the human's lines one at a time, and returns the lines to print.
 import unicode
-import ./commentary
+import ./commentary { printable }
 import ./hints
 import ./lesson { Lesson, Refusal }
 import ./lexicon { Image }
@@ -108,6 +108,11 @@ pub fn Game.hear(edit self, typed: Str) -> List<Text> {
     is_request_outcome(old @request, old @poem, @poem, @request)
   }
 
+  // A draft is never dropped without a word.
+  claim if @draft.size < (old @draft).size and @poem == old @poem {
+    result.has(needs_a_word) or result.has(take_it_back)
+  }
+
   // A reply is shown as soon as it's made.
   claim if @poem.stanzas.size > (old @poem).stanzas.size {
     commentary.latest_reply(@poem).is_prefix_of(result)
@@ -136,6 +141,12 @@ pub fn Game.finish(edit self) -> List<Text> {
 
   claim if @poem.stanzas.size > (old @poem).stanzas.size {
     commentary.latest_reply(@poem).is_prefix_of(result)
+  }
+
+  // A draft that isn't played is said to be left out, and every line of it is shown.
+  claim if not (old @draft).is_empty() and @poem == old @poem {
+    result.has("Left out of the chain:")
+      and every line in old @draft { result.has("     {printable(line)}") }
   }
 
   // A request that the last reply doesn't meet is reported.
@@ -204,6 +215,7 @@ fn Game.invitation(self) -> List<Text> {
 }
 
 const needs_a_word = "I need a word to catch. Any word will do."
+const take_it_back = "Take the stanza back, and toss me another."
 
 fn Game.read_draft(self) -> List<Text> {
   if @draft.is_empty() { return ["Nothing is typed yet, so there's nothing to read."] }
@@ -224,7 +236,7 @@ fn Game.play_draft(edit self) -> List<Text> {
   if stanza.words.is_empty() { return [needs_a_word] }
   @poem.add(stanza) catch fault {
     if fault is not :resting(_) { panic("only rests bind the human") }
-    return @rests_broken_by(stanza) + ["Take the stanza back, and toss me another."]
+    return @rests_broken_by(stanza) + [take_it_back]
   }
 
   reply = @partner.reply(@book, @poem, @request)
