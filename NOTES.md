@@ -78,8 +78,9 @@ None.
 - If not even the plain quoting line could be used, the partner repeats the human's stanza, since
   stopping would lose the poem.
 - A line that begins with a slash is a command, even in the middle of a stanza.
-- A stanza that's being typed when the game ends is played as it stands. After Ctrl-C, that's
-  the lines that were entered, without one that was only begun.
+- A stanza that's being typed when the game ends is played as it stands, or else said to be left
+  out, with no offer of another try. After Ctrl-C, that's the lines that were entered, without one
+  that was only begun.
 - A tab inside a line is printed as a tab. It separates words, and is trimmed from a line's ends.
 - Line and paragraph separators, marks of writing direction and bytes that aren't UTF-8 are shown as
   U+FFFD, as control characters are.

@@ -23,7 +23,8 @@ rest, while "snowman" and "honeymoon" are unknown words.
 `/read` shows how the lines typed so far would be read, with any "Not yet" lines, and plays nothing.
 `/hint` suggests images, `/words` shows the word list, `/help` repeats the instructions, and `/end`,
 Ctrl-D or Ctrl-C finishes early, with the same chain. After Ctrl-C the shell shows status 130, and a
-second Ctrl-C stops the program at once.
+second Ctrl-C stops the program at once. If the game ends on a stanza that can't be played, you get
+the reason, and then your lines under `Left out of the chain:`.
 
 A game has six rounds, unless you give `--rounds N`, and `--seed N` makes the replies repeatable:
 
@@ -141,7 +142,10 @@ The rules of the game:
 - A rested image stays out for its full count of stanzas, whoever is writing, and whichever line
   it's on. The counts are those in NOTES.md.
 - Your stanza is played and answered exactly when it has a word and no resting image, so an unknown
-  word is never a fault. If it's handed back, the poem stays as it was.
+  word is never a fault. If it's handed back, the poem stays as it was, and you're told "Take the
+  stanza back" or "I need a word to catch".
+- If the game ends on a stanza that isn't played, you're told that it's left out, and shown every
+  line of it.
 - The partner always has a reply that keeps the rules and has an image. No turn can crash the game.
 - If your stanza has no image, the reply repeats one of its words, and the note on the link names
   that word. Both spell it as it first comes in your stanza.
@@ -204,6 +208,7 @@ running out of memory, or output that can't be written.
   checked by hand. The ambiguous words were picked out by hand too.
 - The partner's taste, the commands, counting the rounds, reading the input, and that the lines
   which the game works out are the ones that reach the terminal.
+- The reason that's given for a stanza that's left out, and the order of those lines.
 - That `/end`, Ctrl-D and Ctrl-C give the same chain.
 
 Whether the word list's tags are apt is a matter of taste, and only a few of them are tested.

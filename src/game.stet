@@ -127,11 +127,11 @@ pub fn Game.hear(edit self, typed: Str) -> List<Text> {
   }
 
   if @draft.is_empty() { return [] }
-  response = @play_draft()
+  response = @play_draft(is_ending: false)
   if @is_over() { response } else { response + [""] + @invitation() }
 }
 
-// A stanza that's still being typed is played as it stands.
+// A stanza that's still being typed is played as it stands, if it can be.
 pub fn Game.finish(edit self) -> List<Text> {
   claim never panics
   claim is_outcome(old @poem, old @draft, @book.word_list, @poem)
@@ -153,7 +153,7 @@ pub fn Game.finish(edit self) -> List<Text> {
   claim is_request_outcome(old @request, old @poem, @poem, @request)
   claim if @request is some(image) { result.has("Never used: {image.name}.") }
 
-  var response = if @draft.is_empty() { List<Text>() } else { @play_draft() }
+  var response = if @draft.is_empty() { List<Text>() } else { @play_draft(is_ending: true) }
   if @request is some(image) { response.push("Never used: {image.name}.") }
   if @poem.stanzas.is_empty() { return response + ["No verse today. The page will keep."] }
   response + commentary.finished_chain(@poem)
@@ -224,19 +224,29 @@ fn Game.read_draft(self) -> List<Text> {
   [commentary.aside(commentary.reading(stanza))] + @rests_broken_by(stanza)
 }
 
-fn Game.play_draft(edit self) -> List<Text> {
+// Once the game is ending, there's no other try to offer for a stanza that can't be played.
+fn Game.play_draft(edit self, is_ending: Bool) -> List<Text> {
   claim never panics
   claim @draft.is_empty() and is_outcome(old @poem, old @draft, @book.word_list, @poem)
   claim is_request_outcome(old @request, old @poem, @poem, @request)
   claim if @poem.stanzas.size > (old @poem).stanzas.size {
     result == commentary.latest_reply(@poem)
+  } else if is_ending {
+    result.has("Left out of the chain:")
+      and every line in old @draft { result.has("     {printable(line)}") }
+  } else {
+    result.has(needs_a_word) or result.has(take_it_back)
   }
 
   stanza = Stanza(replace(edit @draft, []), @book.word_list)
-  if stanza.words.is_empty() { return [needs_a_word] }
+  if stanza.words.is_empty() {
+    return [needs_a_word] + if is_ending { commentary.left_out(stanza.lines) } else { [] }
+  }
+
   @poem.add(stanza) catch fault {
     if fault is not :resting(_) { panic("only rests bind the human") }
-    return @rests_broken_by(stanza) + [take_it_back]
+    return @rests_broken_by(stanza)
+      + if is_ending { commentary.left_out(stanza.lines) } else { [take_it_back] }
   }
 
   reply = @partner.reply(@book, @poem, @request)
