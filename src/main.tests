@@ -318,6 +318,27 @@ test "a tab inside a line is printed, and still separates words" with scenarios 
   })
 }
 
+test "stepped lines keep their indents in the chain, and nothing else changes" with scenarios {
+  with_tool(() => {
+    (during, chain) = play("", "an old pond\n   a frog jumps in\n      the sound of water  \n  \n")
+    (flush_during, flush_chain) = play("", old_pond)
+    expect during == flush_during
+    expect chain
+      == flush_chain.replace("a frog", "   a frog").replace("the sound", "      the sound")
+    expect chain.starts_with(
+      "\n\n  1  an old pond\n        a frog jumps in\n           the sound of water\n\n"
+    )
+  })
+}
+
+test "a first line keeps its indent, of any kind, and a command can have one" with scenarios {
+  indent = each("  ", "\t", "\u{3000}")
+  with_tool(() => {
+    (_, chain) = play("", "{indent}rain\n{indent}/end\nbread\n")
+    expect chain.starts_with("\n\n  1  {indent}rain\n\n  2  ") and not chain.contains("  3  ")
+  })
+}
+
 test "a character that can't be seen doesn't split a word" with scenarios {
   with_tool(() => {
     expect play("", "moon\n\nhoney\u{ad}moon\n").1.contains("  3  honey\u{ad}moon\n")
