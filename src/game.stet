@@ -95,6 +95,9 @@ pub fn Game.hear(edit self, typed: Str) -> List<Text> {
       and @draft == if text.starts_with("/") { old @draft } else { old @draft + ["{text}"] }
   }
 
+  // A line of verse is kept as it was typed, from its very start.
+  claim if @draft.size > (old @draft).size { typed.starts_with(@draft[@draft.size - 1]) }
+
   // Only a command can add a lesson, and none is ever lost.
   claim @book.word_list.lessons == old @book.word_list.lessons
     or text.starts_with("/")

@@ -400,6 +400,76 @@ test "whatever is typed, a quotation is a piece of it" (text: Text, seed: Int) {
   expect visible.contains(word)
 }
 
+// Blank space, and how it's printed.
+table Blank | text: Str  | shown: Str {
+  nothing   | ""         | ""
+  space     | " "        | " "
+  spaces    | "   "      | "   "
+  tab       | "\t"       | "\t"
+  no_break  | "\u{a0}"   | "\u{a0}"
+  wide      | "\u{3000}" | "\u{3000}"
+  control   | "\r"       | "\u{fffd}"
+  separator | "\u{2028}" | "\u{fffd}"
+}
+
+// A line of verse, which may have no word in it, and the blank space around it.
+data SpacedLine { indent: (Blank, Blank), word: Word?, tail: Blank }
+
+fn SpacedLine.flush(self) -> Str { @word?.text else "..." }
+
+fn SpacedLine.typed(self) -> Text { "{@indent.0.text}{@indent.1.text}{@flush()}{@tail.text}" }
+
+fn SpacedLine.shown(self) -> Text { "{@indent.0.shown}{@indent.1.shown}{@flush()}" }
+
+type SpacedStanza = List<SpacedLine> where 1 <= it.size <= 3
+type SpacedStanzas = List<SpacedStanza> where it.size <= 6
+
+fn type_both(edit game: Game, edit flush_game: Game, lines: [SpacedLine]) {
+  for line in lines {
+    expect game.hear(line.typed()).is_empty() and flush_game.hear(line.flush()).is_empty()
+  }
+}
+
+fn without_blanks(lines: [Text]) -> List<Text> {
+  lines.map(line => unicode.split_where(line, c => c.is_space() or c == '\u{fffd}').join(""))
+}
+
+test "every line is in the chain with its indent, or the player is told that it isn't" (
+  stanzas: SpacedStanzas,
+  last: SpacedStanza,
+  blank: Blank,
+  seed: Int,
+) {
+  var game = Game(100, seed), flush_game = Game(100, seed), chain = List<Text>(), number = 1
+  for lines in stanzas {
+    type_both(edit game, edit flush_game, lines)
+    expect game.hear("{blank.text}/read") == flush_game.hear("/read")
+    response = game.hear(blank.text)
+    expect response == flush_game.hear("")
+    if response.has(needs_a_word) or response.has(take_it_back) { continue }
+    chain.append(numbered(number, lines.map(line => line.shown())) + response[1..4])
+    number += 2
+  }
+
+  type_both(edit game, edit flush_game, last)
+  reasons = game.hear("/read").filter(line => line == needs_a_word or line.starts_with("Not yet"))
+  printed = game.finish()
+  expect without_blanks(printed) == without_blanks(flush_game.finish())
+
+  var top = reasons + ["Left out of the chain:"] + last.map(line => "     {line.shown()}")
+  if reasons.is_empty() {
+    top = copy printed[..6]
+    chain.append(numbered(number, last.map(line => line.shown())) + printed[1..4])
+  }
+
+  if chain.is_empty() {
+    expect printed == top + ["No verse today. The page will keep."]
+  } else {
+    top.append(["", "~ The finished chain ~"] + chain + ["", "~ Links and shifts ~"])
+    expect printed.first_items(top.size) == top
+  }
+}
+
 test "a resting image is handed back under each of its words, until its rest is over" {
   set_time_limit(120s)
   new_game = Game(100, 1)
