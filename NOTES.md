@@ -1,7 +1,9 @@
 # Notes
 
 ## Open questions
-None.
+- In the middle of a game, a stanza with no word gets just "I need a word to catch. Any word will
+  do.", and its lines are dropped. That's taken to be telling the human, for rule 21. Should it say
+  "Take the stanza back" too?
 
 ## Rules that must always hold
 1. Each of the partner's stanzas links to the one just before it.
@@ -33,6 +35,8 @@ None.
 19. A line with the escape character in it changes nothing, and the human is told so at once.
 20. No written line of the partner's uses a built-in word in a sense that's unrelated to its image.
     A figure of speech is fine. The human's words, and taught ones, count in any sense.
+21. A line of verse that's read during the game is in the chain, indented as it was typed, or the
+    human is told that it isn't. An indent changes no reading, reply or note.
 
 ## Other rules
 - The human opens, and the partner has the last stanza.
@@ -77,11 +81,14 @@ None.
 - `/ask` takes IMAGE as `/teach` does, so "moons", "moon." and a taught word are refused.
 - If not even the plain quoting line could be used, the partner repeats the human's stanza, since
   stopping would lose the poem.
-- A line that begins with a slash is a command, even in the middle of a stanza.
+- A line that begins with a slash, after any blank space, is a command, even in the middle of a
+  stanza.
 - A stanza that's being typed when the game ends is played as it stands, or else said to be left
   out, with no offer of another try. After Ctrl-C, that's the lines that were entered, without one
   that was only begun.
-- A tab inside a line is printed as a tab. It separates words, and is trimmed from a line's ends.
+- A tab is printed as a tab, and separates words.
+- Blank space is whatever Unicode calls white space. In an indent it's shown as it would be inside a
+  line, so a carriage return or a form feed there is U+FFFD.
 - Line and paragraph separators, marks of writing direction and bytes that aren't UTF-8 are shown as
   U+FFFD, as control characters are.
 - If the input can't be read, the chain so far is printed, and the exit code is 1.

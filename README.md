@@ -11,6 +11,7 @@ from the one before. At the end it prints the chain, with a note on every link a
 
 Type a stanza, and then an empty line. Strong images, such as the moon, rest for 3, 5 or 7 stanzas
 after each use, and a stanza that names one too soon is handed back. Any other words are welcome.
+The chain keeps the blank space that begins a line, and drops any at its end.
 
 There's no line editor. A line that has the escape character (U+001B), which arrow keys and Esc send,
 isn't taken, even as a command. You're told so at once, and the earlier lines stay in your stanza.
@@ -153,8 +154,8 @@ The rules of the game:
 The chain and its notes:
 - The finished chain has every line of every stanza that was played, in order, and then a note on
   each. A note's link is to the stanza just before, and its shift is from the one before that.
-- A line of the chain keeps its tabs, and every character that's safe for a terminal. Any other is
-  shown as U+FFFD.
+- A line of verse loses nothing but blank space at its end. The chain keeps its indent, its other
+  tabs, and every character that's safe for a terminal. Any other is shown as U+FFFD.
 - The reply that you see on a turn, and the note under it, are the same as in the finished chain.
 - A note says "a leap" exactly when the two stanzas have no link, and "circles back" exactly when
   they share an image.
@@ -208,6 +209,8 @@ running out of memory, or output that can't be written.
   checked by hand. The ambiguous words were picked out by hand too.
 - The partner's taste, the commands, counting the rounds, reading the input, and that the lines
   which the game works out are the ones that reach the terminal.
+- That an indent changes no reading, reply or note, that all the blank space at a line's end is
+  dropped, and the chain's own margin.
 - The reason that's given for a stanza that's left out, and the order of those lines.
 - That `/end`, Ctrl-D and Ctrl-C give the same chain.
 

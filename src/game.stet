@@ -86,13 +86,16 @@ pub fn Game.hear(edit self, typed: Str) -> List<Text> {
   // A line with an escape in it changes nothing at all, and the human is told so.
   claim if typed.has(escape) { identical(self, old self) and result == [not_taken] }
 
-  // Any other line of verse joins the draft, a command leaves it alone, and an empty line plays it.
+  // Of other lines, an empty one plays the draft, a command leaves it alone, and verse joins it.
   spec text = unicode.trim(typed)
-  claim if not typed.has(escape) and text.is_empty() {
-    @draft.is_empty() and is_outcome(old @poem, old @draft, @book.word_list, @poem)
-  } else if not typed.has(escape) {
-    @poem == old @poem
-      and @draft == if text.starts_with("/") { old @draft } else { old @draft + ["{text}"] }
+  claim if not typed.has(escape) {
+    if text.is_empty() {
+      @draft.is_empty() and is_outcome(old @poem, old @draft, @book.word_list, @poem)
+    } else if text.starts_with("/") {
+      @poem == old @poem and @draft == old @draft
+    } else {
+      @poem == old @poem and @draft == old @draft + ["{without_blank_end(typed)}"]
+    }
   }
 
   // A line of verse is kept as it was typed, from its very start.
@@ -125,13 +128,21 @@ pub fn Game.hear(edit self, typed: Str) -> List<Text> {
   line = unicode.trim(typed)
   if line.starts_with("/") { return @obey(line) }
   if not line.is_empty() {
-    @draft.push(line)
+    @draft.push(without_blank_end(typed))
     return []
   }
 
   if @draft.is_empty() { return [] }
   response = @play_draft(is_ending: false)
   if @is_over() { response } else { response + [""] + @invitation() }
+}
+
+// The blank space that begins a line is the poet's indent, so that stays.
+fn without_blank_end(line: Str) -> Str {
+  claim line.starts_with(result)
+  claim every c in line[result.size..].char_list() { c.is_space() }
+
+  unicode.split_suffix_where(line, c => c.is_space()).0
 }
 
 // A stanza that's still being typed is played as it stands, if it can be.

@@ -313,7 +313,7 @@ test "a tab inside a line is printed, and still separates words" with scenarios 
   with_tool(() => {
     (during, chain) = play("", "\tan old pond\t\ta frog\t\n")
     expect during.contains("(spring · the waterside · pond, frog)")
-    expect chain.contains("  1  an old pond\t\ta frog\n")
+    expect chain.contains("  1  \tan old pond\t\ta frog\n")
     expect play("", "an old pond\u{7}a frog\n").1.contains("  1  an old pond\u{fffd}a frog\n")
   })
 }
