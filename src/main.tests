@@ -364,6 +364,33 @@ test "a resting image doesn't get in by a contraction, or in other lettering" wi
   })
 }
 
+test "a resting image doesn't get in by an emoji that's made from a letter or a digit"
+    with scenarios {
+  (first, text, refusal) = each(
+    ("the moon", "the moonℹ\u{fe0f}", "moon is resting, and comes back in stanza 9."),
+    ("the moon", "the moon\u{fe0f}", "moon is resting, and comes back in stanza 9."),
+    ("snow", "snow1\u{fe0f}\u{20e3}", "snow is resting, and comes back in stanza 7."),
+    ("snow", "snow1\u{20e3}", "snow is resting, and comes back in stanza 7."),
+  )
+  with_tool(() => {
+    (during, chain) = play("", "{first}\n\n{text}\n{each("\n", "")}")
+    expect has_line(during, "Not yet: {refusal}") and not chain.contains("  3  ")
+  })
+}
+
+test "such an emoji isn't a word or part of one, and is whole in the chain" with scenarios {
+  with_tool(() => {
+    keycap = "1\u{fe0f}\u{20e3}"
+    expect has_line(
+      play("", "{keycap} ℹ\u{fe0f}\n\n").0,
+      "I need a word to catch. Any word will do.",
+    )
+    check_first_quotation("zeppelin{keycap}", "zeppelin")
+    expect play("", "zeppelin{keycap}").1.contains("  1  zeppelin{keycap}\n")
+    check_first_quotation("zeppelin1", "zeppelin1")
+  })
+}
+
 test "a resting image doesn't get in by a plain form of its name" with scenarios {
   with_tool(() => {
     (snowy, chain) = play("", "first snow\n\nit snowed all day\n\na snowman\n")
