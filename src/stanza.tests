@@ -105,6 +105,39 @@ test "an emoji that's made from a letter or a digit doesn't hide the word after 
   expect verse(each("ℹ\u{fe0f}moon", "1\u{fe0f}\u{20e3}moon")).images == [:moon]
 }
 
+// Every character that Unicode calls an emoji.
+fn emoji_chars() -> List<Char> {
+  bounds = unicode.property_ranges("Emoji") else panic("Unicode has that property")
+  assigned_chars().filter(c => bounds.chunks(2).any(range => range[0] <= Int(c) <= range[1]))
+}
+
+test "every emoji separates words as a space does, whatever it touches" {
+  set_time_limit(120s)
+  keycaps = "0123456789#*".chars.map(key => ["{key}\u{20e3}", "{key}\u{fe0f}\u{20e3}"])
+  emojis = emoji_chars().map(c => "{c}\u{fe0f}") + keycaps.flat_map(forms => copy forms)
+  expect emojis.has("ℹ\u{fe0f}") and emojis.has("🌙\u{fe0f}")
+  sides = ["", "moon", "moon's", "12", "3:", ",5", "é"]
+  for emoji in emojis {
+    for left in sides {
+      for right in sides {
+        apart = split_spellings("{left} {right}")
+        expect split_spellings("{left}{emoji}{right}") == apart
+        expect split_spellings("{left}{emoji}{emoji}{right}") == apart
+      }
+    }
+  }
+}
+
+test "the marks that make an emoji take no other character from its word" {
+  set_time_limit(120s)
+  emojis = Set.of(emoji_chars())
+  for c in assigned_chars().filter(c => not emojis.has(c)) {
+    for mark in ["\u{fe0f}", "\u{20e3}"] {
+      expect split_spellings("q{c}{mark}q") == split_spellings("q{c} q")
+    }
+  }
+}
+
 table Written | text: Str    | word: Str {
   plain       | "moon"       | "moon"
   capitals    | "ÉTÉ"        | "été"
