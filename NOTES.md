@@ -4,12 +4,15 @@
 - In the middle of a game, a stanza with no word gets just "I need a word to catch. Any word will
   do.", and its lines are dropped. That's taken to be telling the human, for rule 21. Should it say
   "Take the stanza back" too?
+- Is ℹ (U+2139) an emoji even without its U+FE0F? For now it's a letter, an i in other lettering, so
+  "wℹllow" is a willow, and "moonℹ" is an unknown word.
 
 ## Rules that must always hold
 1. Each of the partner's stanzas links to the one just before it.
 2. None of the partner's stanzas shares a tagged image with the one before that.
 3. A rested image stays out for its full count of stanzas, whoever is writing, by every word that
-   the list has for it when the stanza is played.
+   the list has for it when the stanza is played, whatever emoji touches that word, and however
+   the game ends.
 4. A word that the partner doesn't know is never called a fault.
 5. Every stanza that has a word in it, and no resting image, gets an answer.
 6. The finished chain has every stanza that was played, in order, and its notes tell the truth
@@ -55,6 +58,8 @@
 - Words match whole, in any case or lettering (ligatures, wide or bold letters), with regular
   plurals, possessives and the contractions 'd, 'll, 're and 've. A hyphen or an emoji separates
   words.
+- An emoji that's made from a letter or a digit isn't a word or part of one. That's ℹ with U+FE0F
+  after it, or a digit from 0 to 9 with U+FE0F, U+20E3 or both.
 - A single comma, full stop or colon with a digit on each side is part of a word, so "1,000", "2.5"
   and "3:15" are one word each.
 - Characters that can't be seen, such as soft hyphens and zero-width spaces, are left out of words,

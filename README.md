@@ -195,7 +195,8 @@ which words no lesson may change, and which characters are safe for a terminal. 
 running out of memory, or output that can't be written.
 
 **Only tested:**
-- Splitting lines into words that keep their spelling, looking words up, and which words rest.
+- Splitting lines into words that keep their spelling, that every emoji separates words, looking
+  words up, and which words rest.
 - Which season or place wins, when a stanza has several, and the season that a taught word sets.
 - That a typed lesson is understood, and then learned or refused, and what `/read` and `/words` show.
 - Loading and saving lessons, and that a new game with the file reads words as the last one did.

@@ -34,14 +34,23 @@ fn from_first_letter(token: Str) -> Str {
   ""
 }
 
-// This ends an emoji, such as "ℹ️", which would otherwise be a letter of the next word.
+// Each of these ends an emoji, and so separates words.
 const emoji_mark: Char = '\u{fe0f}'
+const keycap_mark: Char = '\u{20e3}'
 
-// What can't be seen, such as a soft hyphen, is neither part of a word nor a gap between two.
+// Whether the mark makes an emoji of a letter or a digit, as in "ℹ️" and "1️⃣". No other emoji is
+// made from something that could be part of a word.
+fn makes_emoji(base: Char, mark: Char) -> Bool {
+  base is '0'..='9' or base == 'ℹ' and mark == emoji_mark
+}
+
+// What can't be seen, such as a soft hyphen, is neither part of a word nor a gap between two. An
+// emoji that's made from a letter or a digit becomes a gap.
 fn as_seen(line: Str) -> Text {
   var seen = ""
   for c in line.chars {
-    if c == emoji_mark {
+    if c == emoji_mark or c == keycap_mark {
+      if seen.pop() is some(base) and not makes_emoji(base, c) { seen.push_char(base) }
       seen.push(' ')
     } else if not unicode.is_default_ignorable(c) {
       seen.push_char(c)
