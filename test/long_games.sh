@@ -34,3 +34,13 @@ awk 'BEGIN {
 "$PROGRAM" --seed 1 < in > out
 expect_count ' Mine: ' 2
 expect_count 'word99999 rain' 1
+
+# The game ends on 100,000 indented lines, each of which has the resting moon beside a keycap.
+awk 'BEGIN {
+  print "the moon\n"
+  for (i = 0; i < 100000; i++) print "  word" i " moon1\342\203\243"
+}' > in
+"$PROGRAM" --seed 1 < in > out
+expect_count ' Mine: ' 1
+expect_count '^Left out of the chain:$' 1
+expect_count '^       word' 100000
