@@ -6,6 +6,8 @@
   "Take the stanza back" too?
 - Is ℹ (U+2139) an emoji even without its U+FE0F? For now it's a letter, an i in other lettering, so
   "wℹllow" is a willow, and "moonℹ" is an unknown word.
+- Should SIGHUP or SIGTERM end the game as Ctrl-C does? For now they stop the program at once, with
+  no chain and no "Left out" lines, so rule 21 doesn't reach them.
 
 ## Rules that must always hold
 1. Each of the partner's stanzas links to the one just before it.

@@ -154,7 +154,8 @@ The rules of the game:
 The chain and its notes:
 - The finished chain has every line of every stanza that was played, in order, and then a note on
   each. A note's link is to the stanza just before, and its shift is from the one before that.
-- A line of verse loses nothing but blank space at its end. The chain keeps its indent, its other
+- A line with the escape character changes nothing in the game, and gets just the "Not taken" line.
+- Any other line of verse loses nothing but blank space at its end. The chain keeps its indent, its
   tabs, and every character that's safe for a terminal. Any other is shown as U+FFFD.
 - The reply that you see on a turn, and the note under it, are the same as in the finished chain.
 - A note says "a leap" exactly when the two stanzas have no link, and "circles back" exactly when
