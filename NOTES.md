@@ -1,47 +1,27 @@
 # Notes
 
-## Open questions
-- In the middle of a game, a stanza with no word gets just "I need a word to catch. Any word will
-  do.", and its lines are dropped. That's taken to be telling the human, for rule 21. Should it say
-  "Take the stanza back" too?
-- Is ℹ (U+2139) an emoji even without its U+FE0F? For now it's a letter, an i in other lettering, so
-  "wℹllow" is a willow, and "moonℹ" is an unknown word.
-- Should SIGHUP or SIGTERM end the game as Ctrl-C does? For now they stop the program at once, with
-  no chain and no "Left out" lines, so rule 21 doesn't reach them.
-
 ## Rules that must always hold
-1. Each of the partner's stanzas links to the one just before it.
-2. None of the partner's stanzas shares a tagged image with the one before that.
-3. A rested image stays out for its full count of stanzas, whoever is writing, by every word that
-   the list has for it when the stanza is played, whatever emoji touches that word, and however
-   the game ends.
-4. A word that the partner doesn't know is never called a fault.
-5. Every stanza that has a word in it, and no resting image, gets an answer.
-6. The finished chain has every stanza that was played, in order, and its notes tell the truth
-   about every link and shift.
-7. When the partner quotes the human's word, its note on the link names that word, whatever other
-   words the two stanzas share.
-8. The note under a reply is the same as the finished chain's note on that link.
-9. Whether the human stops by `/end`, Ctrl-D or one Ctrl-C, the finished chain is the same.
-10. The word that the partner puts in quotation marks is one that the human typed, spelled as they
-    typed it, and its note spells it the same way.
-11. A lesson never changes how an earlier stanza was read, or its notes.
-12. Whatever is taught or forgotten, the partner still answers, links and shifts, and both poets
-    keep the rests. The partner reads its own lines by the same list as the human's.
-13. No lesson changes an image's own name, that name's regular plural, or a small word.
-14. A new game with the same `--words` file reads every word as the last game did when it ended, if
-    its lessons were saved.
-15. A lesson is added to the file before it's confirmed, and what's already there is never changed.
-    Without `--words`, no file is touched.
-16. The partner never passes up a chance to use the image that the human asked for. It has one
-    whenever rules 2 and 3 allow that image in its reply.
-17. A request is never silently dropped: it's met, replaced, withdrawn, or reported at the end.
-18. A request isn't a lesson. It's never saved, and the finished chain and its notes don't mention it.
-19. A line with the escape character in it changes nothing, and the human is told so at once.
-20. No written line of the partner's uses a built-in word in a sense that's unrelated to its image.
-    A figure of speech is fine. The human's words, and taught ones, count in any sense.
-21. A line of verse that's read during the game is in the chain, indented as it was typed, or the
-    human is told that it isn't. An indent changes no reading, reply or note.
+1. Whatever is taught or forgotten, each of the partner's stanzas links to the one just before it
+   and shares no tagged image with the one before that, and a rested image stays out for its full
+   count of stanzas, whoever is writing. Both poets are read by the same list, as it stands when the
+   stanza is played, and no emoji or way of ending the game lets a resting word in.
+2. Every stanza that has a word in it, and no resting image, gets an answer, so a word that the
+   partner doesn't know is never called a fault.
+3. The finished chain has every stanza that was played, in order, and every note tells the truth
+   about its link and shift. The note under a reply is the same as the chain's. When a reply quotes
+   a word, that's one that the human typed, and the reply and its note both spell it as they did.
+4. Whether the human stops by `/end`, Ctrl-D or one Ctrl-C, the finished chain is the same.
+5. A line of verse that's read is in the finished chain, indented as it was typed, or the human is
+   told that it isn't. A line with the escape character changes nothing, and they're told at once.
+6. No lesson changes how an earlier stanza was read, or its notes. Nor does one change an image's
+   own name, that name's regular plural, or a small word.
+7. A new game with the same `--words` file reads every word as the last game did when it ended, if
+   its lessons were saved. A lesson is added to the file before it's confirmed. Nothing but lessons
+   is added, what's already there is never changed, and no other file is touched.
+8. The partner brings in the image that was asked for as soon as rule 1 allows it. A request is
+   never silently dropped: it's met, replaced, withdrawn, or reported at the end.
+9. No written line of the partner's uses a built-in word in a sense that's unrelated to its image.
+   A figure of speech is fine.
 
 ## Other rules
 - The human opens, and the partner has the last stanza.
@@ -57,11 +37,12 @@
   rest for 5. Bell, cicada, deer, dew, frog, frost and thunder rest for 3.
 - A stanza that's handed back doesn't count towards any rest, or towards the rounds.
 - A stanza with no letters or digits is handed back too, since there's nothing in it to link to.
+  In the middle of a game, "I need a word to catch" is all that's said of it.
 - Words match whole, in any case or lettering (ligatures, wide or bold letters), with regular
   plurals, possessives and the contractions 'd, 'll, 're and 've. A hyphen or an emoji separates
   words.
 - An emoji that's made from a letter or a digit isn't a word or part of one. That's ℹ with U+FE0F
-  after it, or a digit from 0 to 9 with U+FE0F, U+20E3 or both.
+  after it, or a digit from 0 to 9 with U+FE0F, U+20E3 or both. Without U+FE0F, ℹ is a letter.
 - A single comma, full stop or colon with a digit on each side is part of a word, so "1,000", "2.5"
   and "3:15" are one word each.
 - Characters that can't be seen, such as soft hyphens and zero-width spaces, are left out of words,
@@ -98,6 +79,7 @@
   line, so a carriage return or a form feed there is U+FFFD.
 - Line and paragraph separators, marks of writing direction and bytes that aren't UTF-8 are shown as
   U+FFFD, as control characters are.
+- SIGHUP and SIGTERM stop the program at once, with no chain.
 - If the input can't be read, the chain so far is printed, and the exit code is 1.
 - A lesson's WORD is taken in plain lower-case letters, without a possessive or a contraction, so
   "Tulip's" teaches "tulip", and "we'll" is refused as "we" is. One with punctuation in it or around
