@@ -11,13 +11,38 @@ import ./notes_model { quoted_in }
 
 fn with_tool(scene: fn()) { scenarios.run(main, autostart: false, scene) }
 
-// What a game prints while it's played, and its finished chain.
-fn play(arguments: Str, input: [u8], seed: Int = 1) -> (Text, Text) {
+// What a game prints while it's played, and what follows the finished chain's heading.
+data Transcript { during: Text, chain: Text }
+
+fn play(arguments: Str, input: [u8], seed: Int = 1) -> Transcript {
   result = run_command("--seed {seed} {arguments}", input: input)
   expect result.exit_code == 0 and result.stderr == ""
   (during, chain) = result.stdout.cut_text("~ The finished chain ~")
-  (during, chain else "")
+  Transcript { during, chain: chain else "" }
 }
+
+fn wait_for_text(process: HostProcess, text: Str) {
+  expect becomes_true(1s, () => process.stdout().contains(text))
+}
+
+fn shows_line(printed: Str, line: Str) -> Bool { printed.lines().any(each => each.trim() == line) }
+
+fn link_notes(chain: Str) -> List<Text> {
+  chain.lines().map(line => "{line.trim()}").filter(line => line.starts_with("Link: "))
+}
+
+// The game ends in this round, on a reply that quotes the word. The note on the link names that
+// word, both under the reply and in the chain.
+fn check_quotation(game: Transcript, word: Str, round: Int = 1) {
+  note = "Link: “{word}” is caught and carried on."
+  lines = game.during.lines()
+  [opening, closing, "", aside, ""] = lines.last_items(5) else panic("no reply ends {game.during}")
+  expect quoted_in(opening) == word and aside == "     ({note})"
+  expect game.chain.contains("\n{opening}\n{closing}\n\n~ Links")
+  expect link_notes(game.chain).size == 2 * round - 1 and link_notes(game.chain).last() == note
+}
+
+const old_pond = "an old pond\na frog jumps in\nthe sound of water\n\n"
 
 test "it answers each stanza as it arrives, and ends after the last round" with scenarios {
   with_tool(() => {
@@ -36,14 +61,10 @@ test "it answers each stanza as it arrives, and ends after the last round" with 
 test "ending early plays the stanza that's being typed" with scenarios {
   with_tool(() => {
     for input in ["rain", "\n\nrain\r\n", "rain\n/end\nsnow\n\n"] {
-      (_, chain) = play("", input)
+      chain = play("", input).chain
       expect chain.contains("  1  rain\n\n  2  ") and not chain.contains("  3  ")
     }
   })
-}
-
-fn wait_for_text(process: HostProcess, text: Str) {
-  expect becomes_true(1s, () => process.stdout().contains(text))
 }
 
 test "Ctrl-C plays the lines that were entered, and prints what /end would" with scenarios {
@@ -138,18 +159,18 @@ test "a last stanza that has a resting image is shown, and said to be left out" 
            under the moon
       Never used: moon.
 
-      ~ The finished chain ~{play("", "the moon\n").1}
+      ~ The finished chain ~{play("", "the moon\n").chain}
       """
 
-    (during, _) = play("", "{typed}\n/end\n")
+    during = play("", "{typed}\n/end\n").during
     expect during.contains("\nTake the stanza back, and toss me another.\n")
     expect not during.contains("Left out")
   })
 }
 
-test "so is a last stanza that has no word" with scenarios {
+test "a last stanza that has no word is shown, and said to be left out" with scenarios {
   with_tool(() => {
-    expect play("", "...\n/end\n").0.lines().last_items(4) == [
+    expect play("", "...\n/end\n").during.lines().last_items(4) == [
       "I need a word to catch. Any word will do.",
       "Left out of the chain:",
       "     ...",
@@ -161,7 +182,8 @@ test "so is a last stanza that has no word" with scenarios {
 test "a resting image is handed back, and the unknown words beside it aren't blamed"
     with scenarios {
   with_tool(() => {
-    (during, chain) = play("", "moon and geese\n\nzeppelin, moonlit goose\n\nzeppelin\n")
+    Transcript { during, chain } =
+      play("", "moon and geese\n\nzeppelin, moonlit goose\n\nzeppelin\n")
     expect during.lines().filter(line => line.starts_with("Not yet")) == [
       "Not yet: moonlit is resting, and comes back in stanza 9.",
       "Not yet: goose is resting, and comes back in stanza 7.",
@@ -172,8 +194,8 @@ test "a resting image is handed back, and the unknown words beside it aren't bla
 
 test "no words make no poem" with scenarios {
   with_tool(() => {
-    expect play("", "").0.ends_with("No verse today. The page will keep.\n")
-    (during, chain) = play("", "...\n\n/dance\n")
+    expect play("", "").during.ends_with("No verse today. The page will keep.\n")
+    Transcript { during, chain } = play("", "...\n\n/dance\n")
     expect during.contains("I need a word") and during.contains("I don't have that command")
     expect chain == ""
   })
@@ -181,7 +203,7 @@ test "no words make no poem" with scenarios {
 
 test "asking for help leaves the stanza that's being typed alone" with scenarios {
   with_tool(() => {
-    (during, chain) = play("", "rain\n/hint\n/WORDS\n/help\non the roof\n")
+    Transcript { during, chain } = play("", "rain\n/hint\n/WORDS\n/help\non the roof\n")
     expect during.contains("Begin anywhere") and during.contains("goose, geese")
     expect chain.contains("  1  rain\n     on the roof\n")
   })
@@ -189,7 +211,8 @@ test "asking for help leaves the stanza that's being typed alone" with scenarios
 
 test "/read shows the reading and the rests, and plays nothing" with scenarios {
   with_tool(() => {
-    (during, chain) = play("", "snow\n\nmy daughter\n/read\nin the snow\n/READ\n\nrain\n/read\n")
+    Transcript { during, chain } =
+      play("", "snow\n\nmy daughter\n/read\nin the snow\n/READ\n\nrain\n/read\n")
     expect during.contains("""
            (no season · daughter (child))
            (winter · daughter (child), snow)
@@ -197,28 +220,28 @@ test "/read shows the reading and the rests, and plays nothing" with scenarios {
       Not yet: snow is resting, and comes back in stanza 7.
       Take the stanza back
       """)
-    expect chain == play("", "snow\n\nrain\n").1
+    expect chain == play("", "snow\n\nrain\n").chain
   })
 }
 
 test "/read says so when there's nothing to read" with scenarios {
   with_tool(() => {
-    expect play("", "rain\n\n/read\n").0.contains("\nNothing is typed yet")
-    expect play("", "...\n/read\nrain\n").0.contains("\nI need a word")
+    expect play("", "rain\n\n/read\n").during.contains("\nNothing is typed yet")
+    expect play("", "...\n/read\nrain\n").during.contains("\nI need a word")
   })
 }
 
 test "a hint says so when it has no image to offer" with scenarios {
   with_tool(() => {
     everything = Image.all.map(image => image.name).join(" ")
-    (during, _) = play("", "{everything}\n\n/hint\n")
+    during = play("", "{everything}\n\n/hint\n").during
     expect during.contains("I have no image to suggest") and not during.contains("You might answer")
   })
 }
 
 test "any bytes at all can be typed" (input: List<u8>) with scenarios {
   with_tool(() => {
-    expect play("", concat(["rain\n\n", input])).1.contains("  2  Mine: ")
+    expect play("", concat(["rain\n\n", input])).chain.contains("  2  Mine: ")
   })
 }
 
@@ -233,7 +256,7 @@ test "the seed decides the replies" with scenarios {
 test "README.md's example has the replies that it shows" with scenarios {
   with_tool(() => {
     station = "alone at the station\nthe vending machine hums\nto the winter moon\n"
-    (_, chain) = play("--rounds 2", old_pond + station, seed: 2)
+    chain = play("--rounds 2", old_pond + station, seed: 2).chain
     expect chain.contains("a heron up to its knees —\n         the seeds keep their own counsel\n")
     expect chain.contains("the horse's trough —\n         the cold comes up through the floor\n")
   })
@@ -245,7 +268,7 @@ test "a game has at least one round" with scenarios {
 
 test "a stanza that's handed back doesn't use up a round" with scenarios {
   with_tool(() => {
-    (_, chain) = play("--rounds 2", "moon\n\nmoon\n\n☀️moon\n\n❤️\n\nrain\n\nbread\n")
+    chain = play("--rounds 2", "moon\n\nmoon\n\n☀️moon\n\n❤️\n\nrain\n\nbread\n").chain
     expect chain.contains("  3  rain\n\n  4  ") and not chain.contains("  5  ")
   })
 }
@@ -271,9 +294,9 @@ test "a line with an arrow key in it is refused at once, and the earlier lines s
 test "an arrow key by itself doesn't end a stanza, and a command with one isn't obeyed"
     with scenarios {
   with_tool(() => {
-    (during, chain) = play("", "rain\n\u{1b}[A\n/end\u{1b}[D\non the roof\n\n")
+    Transcript { during, chain } = play("", "rain\n\u{1b}[A\n/end\u{1b}[D\non the roof\n\n")
     expect during.count(not_taken) == 2 and chain.contains("  1  rain\n     on the roof\n\n")
-    expect play("", "rain\u{7}x\n").1.contains("  1  rain\u{fffd}x\n")
+    expect play("", "rain\u{7}x\n").chain.contains("  1  rain\u{fffd}x\n")
   })
 }
 
@@ -295,15 +318,16 @@ test "a line with an escape anywhere in it is refused, and makes no other differ
       clean.add(entry.text)
     }
 
-    (during, chain) = play("--rounds 20", typed)
+    Transcript { during, chain } = play("--rounds 20", typed)
     expect during.count(not_taken) == slips.size
-    expect (during.replace("{not_taken}\n", ""), chain) == play("--rounds 20", clean)
+    expect Transcript { during: during.replace("{not_taken}\n", ""), chain }
+      == play("--rounds 20", clean)
   })
 }
 
 test "control characters and stray bytes are shown as U+FFFD" with scenarios {
   with_tool(() => {
-    (during, chain) = play("", concat(["rain\u{9b}c", [0xff], "x\n"]))
+    Transcript { during, chain } = play("", concat(["rain\u{9b}c", [0xff], "x\n"]))
     expect chain.contains("  1  rain\u{fffd}c\u{fffd}x\n")
     expect not during.contains("\u{9b}") and not chain.contains("\u{9b}")
   })
@@ -311,20 +335,21 @@ test "control characters and stray bytes are shown as U+FFFD" with scenarios {
 
 test "a tab inside a line is printed, and still separates words" with scenarios {
   with_tool(() => {
-    (during, chain) = play("", "\tan old pond\t\ta frog\t\n")
+    Transcript { during, chain } = play("", "\tan old pond\t\ta frog\t\n")
     expect during.contains("(spring · the waterside · pond, frog)")
     expect chain.contains("  1  \tan old pond\t\ta frog\n")
-    expect play("", "an old pond\u{7}a frog\n").1.contains("  1  an old pond\u{fffd}a frog\n")
+    expect play("", "an old pond\u{7}a frog\n").chain.contains("  1  an old pond\u{fffd}a frog\n")
   })
 }
 
 test "stepped lines keep their indents in the chain, and nothing else changes" with scenarios {
   with_tool(() => {
-    (during, chain) = play("", "an old pond\n   a frog jumps in\n      the sound of water  \n  \n")
-    (flush_during, flush_chain) = play("", old_pond)
-    expect during == flush_during
+    Transcript { during, chain } =
+      play("", "an old pond\n   a frog jumps in\n      the sound of water  \n  \n")
+    flush = play("", old_pond)
+    expect during == flush.during
     expect chain
-      == flush_chain.replace("a frog", "   a frog").replace("the sound", "      the sound")
+      == flush.chain.replace("a frog", "   a frog").replace("the sound", "      the sound")
     expect chain.starts_with(
       "\n\n  1  an old pond\n        a frog jumps in\n           the sound of water\n\n"
     )
@@ -334,31 +359,31 @@ test "stepped lines keep their indents in the chain, and nothing else changes" w
 test "a first line keeps its indent, of any kind, and a command can have one" with scenarios {
   indent = each("  ", "\t", "\u{3000}")
   with_tool(() => {
-    (_, chain) = play("", "{indent}rain\n{indent}/end\nbread\n")
+    chain = play("", "{indent}rain\n{indent}/end\nbread\n").chain
     expect chain.starts_with("\n\n  1  {indent}rain\n\n  2  ") and not chain.contains("  3  ")
   })
 }
 
 test "a character that can't be seen doesn't split a word" with scenarios {
   with_tool(() => {
-    expect play("", "moon\n\nhoney\u{ad}moon\n").1.contains("  3  honey\u{ad}moon\n")
-    expect play("", "firefly\n\nfire\u{ad}fly\n").0.contains("Not yet: firefly is resting")
-    expect link_notes(play("", "daf\u{ad}fo\u{ad}dils\n").1)
+    expect play("", "moon\n\nhoney\u{ad}moon\n").chain.contains("  3  honey\u{ad}moon\n")
+    expect play("", "firefly\n\nfire\u{ad}fly\n").during.contains("Not yet: firefly is resting")
+    expect link_notes(play("", "daf\u{ad}fo\u{ad}dils\n").chain)
       == ["Link: “daffodils” is caught and carried on."]
   })
 }
 
 test "a letter that can't be seen isn't a word, and doesn't hide one" with scenarios {
   with_tool(() => {
-    expect play("", "\u{3164}\n").0.contains("I need a word")
-    expect play("", "moon\n\nmoon\u{3164}\n").0.contains("Not yet: moon is resting")
+    expect play("", "\u{3164}\n").during.contains("I need a word")
+    expect play("", "moon\n\nmoon\u{3164}\n").during.contains("Not yet: moon is resting")
   })
 }
 
 test "a resting image doesn't get in by a contraction, or in other lettering" with scenarios {
   with_tool(() => {
     for text in ["the moon'll rise", "I dream’d", "the moonʼs edge", "a ﬁreﬂy", "ＭＯＯＮ"] {
-      (during, chain) = play("", "moon, dream, firefly\n\n{text}\n")
+      Transcript { during, chain } = play("", "moon, dream, firefly\n\n{text}\n")
       expect during.contains("Not yet: ") and not chain.contains("  3  ")
     }
   })
@@ -373,31 +398,32 @@ test "a resting image doesn't get in by an emoji that's made from a letter or a 
     ("snow", "snow1\u{20e3}", "snow is resting, and comes back in stanza 7."),
   )
   with_tool(() => {
-    (during, chain) = play("", "{first}\n\n{text}\n{each("\n", "")}")
-    expect has_line(during, "Not yet: {refusal}") and not chain.contains("  3  ")
+    Transcript { during, chain } = play("", "{first}\n\n{text}\n{each("\n", "")}")
+    expect shows_line(during, "Not yet: {refusal}") and not chain.contains("  3  ")
   })
 }
 
-test "such an emoji isn't a word or part of one, and is whole in the chain" with scenarios {
+test "an emoji that's made from a letter or a digit is in no word, and is whole in the chain"
+    with scenarios {
   with_tool(() => {
     keycap = "1\u{fe0f}\u{20e3}"
-    expect has_line(
-      play("", "{keycap} ℹ\u{fe0f}\n\n").0,
+    expect shows_line(
+      play("", "{keycap} ℹ\u{fe0f}\n\n").during,
       "I need a word to catch. Any word will do.",
     )
-    check_first_quotation("zeppelin{keycap}", "zeppelin")
-    expect play("", "zeppelin{keycap}").1.contains("  1  zeppelin{keycap}\n")
-    check_first_quotation("zeppelin1", "zeppelin1")
+    check_quotation(play("", "zeppelin{keycap}"), "zeppelin")
+    expect play("", "zeppelin{keycap}").chain.contains("  1  zeppelin{keycap}\n")
+    check_quotation(play("", "zeppelin1"), "zeppelin1")
   })
 }
 
 test "a resting image doesn't get in by a plain form of its name" with scenarios {
   with_tool(() => {
-    (snowy, chain) = play("", "first snow\n\nit snowed all day\n\na snowman\n")
-    expect snowy.contains("\nNot yet: snowed is resting, and comes back in stanza 7.\n")
+    Transcript { during, chain } = play("", "first snow\n\nit snowed all day\n\na snowman\n")
+    expect during.contains("\nNot yet: snowed is resting, and comes back in stanza 7.\n")
     expect chain.contains("  3  a snowman\n")
 
-    (moonlit, _) = play("", "two moonbeams\n\nthe moon\n")
+    moonlit = play("", "two moonbeams\n\nthe moon\n").during
     expect moonlit.contains("(autumn · moonbeams)")
     expect moonlit.contains("\nNot yet: moon is resting, and comes back in stanza 9.\n")
   })
@@ -407,99 +433,81 @@ test "a word names an image just when the list says so, whatever it means" with 
   with_tool(() => {
     opening = "deer, bell, frost, snow, moon\n\n"
     for text in ["John Doe", "bell-bottoms", "Frosties"] {
-      expect play("", opening + text).0.contains("Not yet: ")
+      expect play("", opening + text).during.contains("Not yet: ")
     }
 
     for text in ["snowman", "honeymoon"] {
-      expect play("", opening + text).0.contains("(words beyond my list, and welcome)")
+      expect play("", opening + text).during.contains("(words beyond my list, and welcome)")
     }
   })
 }
 
 const daffodils = "the daffodils\nnodding in a row\nby the garage\n\n"
 
-const pond_and_funeral = "an old pond\na frog jumps in\nthe sound of water\n\n"
-  + "after the funeral\nwe divide up\nthe good spoons\n\n"
-
-fn link_notes(chain: Str) -> List<Text> {
-  chain.lines().map(line => "{line.trim()}").filter(line => line.starts_with("Link: "))
-}
-
-// The game's last reply is this one, and its note names the word in both places.
-fn check_quotation(game: (Text, Text), reply: Str, word: Str) {
-  (during, chain) = game
-  note = "Link: “{word}” is caught and carried on."
-  expect during.contains("{reply.replace("/", "\n         ")}\n\n     ({note})\n")
-  expect link_notes(chain).last() == note
-}
+const pond_and_funeral = old_pond + "after the funeral\nwe divide up\nthe good spoons\n\n"
 
 test "the note on a reply that quotes a word names that word" with scenarios {
-  with_tool(() => {
-    check_quotation(
-      play("--rounds 1", daffodils),
-      "“daffodils,” you say, and I look up —/blossoms settle in the soup",
-      "daffodils",
-    )
-    check_quotation(
-      play("--rounds 1", "chemo day\nshe ties the headscarf\nlike a pirate\n", seed: 23),
-      "all day long, that one word, “headscarf” —/even the mule smells the spring",
+  chemo = "chemo day\nshe ties the headscarf\nlike a pirate\n"
+  (typed, rounds, seed, word, opening, closing) = each(
+    (daffodils, 1, 1, "daffodils", "“*,” you say, and I look up", "blossoms settle in the soup"),
+    (
+      chemo,
+      1,
+      23,
       "headscarf",
-    )
-    check_quotation(
-      play("--rounds 1", "the one between us\n"),
-      "“between,” you say, and I look up —/blossoms settle in the soup",
+      "all day long, that one word, “*”",
+      "even the mule smells the spring",
+    ),
+    (
+      "the one between us\n",
+      1,
+      1,
       "between",
-    )
-    check_quotation(
-      play("--rounds 2", pond_and_funeral, seed: 2),
-      "“funeral,” in faded pencil —/the woods close up behind us",
-      "funeral",
-    )
+      "“*,” you say, and I look up",
+      "blossoms settle in the soup",
+    ),
+    (pond_and_funeral, 2, 2, "funeral", "“*,” in faded pencil", "the woods close up behind us"),
+  )
+  with_tool(() => {
+    game = play("--rounds {rounds}", typed, seed)
+    check_quotation(game, word, rounds)
+    expect game.chain.contains("{opening.replace("*", word)} —\n         {closing}\n\n~ Links")
   })
-}
-
-// As a first stanza, the text has this word quoted in the reply, and named in both notes.
-fn check_first_quotation(text: Str, word: Str) {
-  (during, chain) = play("", text)
-  note = "Link: “{word}” is caught and carried on."
-  expect quoted_in(during) == word and quoted_in(chain) == word
-  expect during.contains("({note})") and link_notes(chain) == [note]
 }
 
 test "a word is quoted as it was first typed" with scenarios {
   with_tool(() => {
-    check_first_quotation("I", "I")
-    check_first_quotation("let's go", "let's")
-    check_first_quotation("(McDonald’s) again", "McDonald’s")
-    check_first_quotation("Zeppelin, zeppelin", "Zeppelin")
-    check_first_quotation("‘Daf\u{ad}fodils’", "Daffodils")
+    check_quotation(play("", "I"), "I")
+    check_quotation(play("", "let's go"), "let's")
+    check_quotation(play("", "(McDonald’s) again"), "McDonald’s")
+    check_quotation(play("", "Zeppelin, zeppelin"), "Zeppelin")
+    check_quotation(play("", "‘Daf\u{ad}fodils’"), "Daffodils")
 
     // An ending 's doesn't count towards which word is the longest.
-    check_first_quotation("Bob's Anna", "Anna")
+    check_quotation(play("", "Bob's Anna"), "Anna")
   })
 }
 
 test "a number is quoted whole" with scenarios {
   with_tool(() => {
-    check_first_quotation("1,000 to go", "1,000")
-    check_first_quotation("at 3:15.", "3:15")
-    check_first_quotation("2.5", "2.5")
-    check_first_quotation("1, 2, 3", "1")
+    check_quotation(play("", "1,000 to go"), "1,000")
+    check_quotation(play("", "at 3:15."), "3:15")
+    check_quotation(play("", "2.5"), "2.5")
+    check_quotation(play("", "1, 2, 3"), "1")
   })
 }
 
 test "only the note on a quotation keeps its capitals" with scenarios {
   with_tool(() => {
     game = play("--rounds 2", "Margaret\nare you grieving\n\nMARGARET again\n")
-    expect game.1.contains(
+    expect game.chain.contains(
       "  2      “Margaret,” you say, and I look up —\n         blossoms settle in the soup\n"
     )
-    check_quotation(
-      game,
-      "I turn “MARGARET” over and over —/the lake takes it all in stride",
-      "MARGARET",
+    expect game.chain.contains(
+      "  4      I turn “MARGARET” over and over —\n         the lake takes it all in stride\n"
     )
-    expect link_notes(game.1) == [
+    check_quotation(game, "MARGARET", round: 2)
+    expect link_notes(game.chain) == [
       "Link: “Margaret” is caught and carried on.",
       "Link: “margaret” is caught and carried on.",
       "Link: “MARGARET” is caught and carried on.",
@@ -509,34 +517,32 @@ test "only the note on a quotation keeps its capitals" with scenarios {
 
 test "a quotation makes no difference to the notes on other links" with scenarios {
   with_tool(() => {
-    expect link_notes(play("--rounds 2", pond_and_funeral, seed: 2).1)[..2] == [
+    expect link_notes(play("--rounds 2", pond_and_funeral, seed: 2).chain)[..2] == [
       "Link: “heron” answers “pond” through stillness.",
       "Link: a leap, by a thread that my word list doesn't have.",
     ]
-    expect link_notes(play("--rounds 2", daffodils + "the soup again\n").1)[1..] == [
+    expect link_notes(play("--rounds 2", daffodils + "the soup again\n").chain)[1..] == [
       "Link: “soup” is caught and carried on.",
       "Link: “apples” answers “soup” through food and drink.",
     ]
 
     // Of the words that the human repeats, the note names the reply's first, and not its longest.
-    expect link_notes(play("--rounds 2", daffodils + "settle down, I say\n").1)[1]
+    expect link_notes(play("--rounds 2", daffodils + "settle down, I say\n").chain)[1]
       == "Link: “say” is caught and carried on."
   })
 }
 
-fn has_line(printed: Str, line: Str) -> Bool { printed.lines().any(each => each.trim() == line) }
-
 test "a taught word is read, answered and listed" with scenarios {
   with_tool(() => {
-    (during, chain) =
+    Transcript { during, chain } =
       play("", "/teach Daffodil flower spring\nDaffodils\nalong the prison wire\n\n/words\n")
-    expect has_line(during, "Learned: daffodil (flower, spring).")
-    expect has_line(during, "(spring · daffodils (flower))")
+    expect shows_line(during, "Learned: daffodil (flower, spring).")
+    expect shows_line(during, "(spring · daffodils (flower))")
     expect Image.flower.associations.any(association => {
       link_notes(chain)[0].ends_with(" answers “daffodils” through {association.phrase}.")
     })
 
-    expect has_line(
+    expect shows_line(
       during,
       "flower, petal, bloom, rose, daisy, poppy, daffodil (spring): a flare of color, scent, things that don't last",
     )
@@ -553,20 +559,21 @@ test "a taught season counts as a month, until a later lesson overrides it" with
     ("/teach daffodil flower\na daffodil", "(no season · daffodil (flower))"),
   )
   with_tool(() => {
-    (during, _) = play("", "/teach daffodil flower spring\n/teach fall autumn\n{typed}\n")
-    expect has_line(during, "Learned: fall (autumn).") and has_line(during, reading)
+    during = play("", "/teach daffodil flower spring\n/teach fall autumn\n{typed}\n").during
+    expect shows_line(during, "Learned: fall (autumn).") and shows_line(during, reading)
   })
 }
 
 test "a lesson applies to the stanza that's being typed" with scenarios {
   with_tool(() => {
-    (during, chain) = play("", "my daughter leaves\n/read\n/forget leaves\n\na leaf\n/read\n")
+    Transcript { during, chain } =
+      play("", "my daughter leaves\n/read\n/forget leaves\n\na leaf\n/read\n")
     expect during.contains("""
            (no season · daughter (child), leaves (leaf))
       Forgotten: leaves.
            (no season · daughter (child))
       """)
-    expect has_line(during, "(no season · leaf)")
+    expect shows_line(during, "(no season · leaf)")
     expect chain.contains("  1  Yours: no season · daughter (child)\n")
   })
 }
@@ -574,11 +581,12 @@ test "a lesson applies to the stanza that's being typed" with scenarios {
 test "a taught word rests with its image, and a played stanza keeps its reading" with scenarios {
   with_tool(() => {
     played = "first snow\n\na snowman\n\n"
-    (during, chain) = play("", played + "/teach snowman snow\nthe snowman again\n\n/end\n")
-    expect has_line(during, "Not yet: snowman is resting, and comes back in stanza 7.")
+    Transcript { during, chain } =
+      play("", played + "/teach snowman snow\nthe snowman again\n\n/end\n")
+    expect shows_line(during, "Not yet: snowman is resting, and comes back in stanza 7.")
     expect chain.contains("  3  Yours: words beyond my list, and welcome\n")
     expect link_notes(chain)[2] == "Link: “snowman” is caught and carried on."
-    expect chain == play("", played).1
+    expect chain == play("", played).chain
   })
 }
 
@@ -594,9 +602,9 @@ const refused_lessons = [
 
 test "a refusal is one line, and a forgotten word no longer rests" with scenarios {
   with_tool(() => {
-    (during, chain) =
+    Transcript { during, chain } =
       play("", "a deer\n\nJohn Doe\n\n{refused_lessons.join("\n")}\n/forget doe\nJohn Doe\n")
-    expect has_line(during, "Not yet: doe (deer) is resting, and comes back in stanza 5.")
+    expect shows_line(during, "Not yet: doe (deer) is resting, and comes back in stanza 5.")
     answers = during.cut_text("Forgotten: doe.").0.lines().last_items(refused_lessons.size)
     expect answers.all(line => line.starts_with("No change: "))
     expect during.count("No change: ") == refused_lessons.size
@@ -607,11 +615,10 @@ test "a refusal is one line, and a forgotten word no longer rests" with scenario
 
 test "the partner reads its own lines by the lessons" with scenarios {
   with_tool(() => {
-    pond = "an old pond\na frog jumps in\nthe sound of water\n"
-    expect play("", pond, seed: 2).1.contains("  2      a heron up to its knees")
+    expect play("", old_pond, seed: 2).chain.contains("  2      a heron up to its knees")
     for seed in 0..20 {
-      (during, chain) = play("", "/teach knee frog\n{pond}", seed)
-      expect has_line(during, "Learned: knee (frog).")
+      Transcript { during, chain } = play("", "/teach knee frog\n{old_pond}", seed)
+      expect shows_line(during, "Learned: knee (frog).")
       expect chain.contains("  2  Mine: ") and not chain.contains("knees")
     }
   })
@@ -630,11 +637,11 @@ test "lessons are added to the file before they're confirmed, and the next game 
       == "# my words\n/teach funeral grave\n/forget glove\n/teach glove hand\n"
 
     typed = "gloves at the funeral\n"
-    expect has_line(
-      play("--words mine.txt", typed).0,
+    expect shows_line(
+      play("--words mine.txt", typed).during,
       "(no season · gloves (hand), funeral (grave))",
     )
-    expect has_line(play("", typed).0, "(winter · gloves (scarf))")
+    expect shows_line(play("", typed).during, "(winter · gloves (scarf))")
   })
 }
 
@@ -651,8 +658,8 @@ test "a file from another editor opens, and keeps its bytes" with scenarios {
   with_tool(() => {
     written = concat(["\u{feff}/teach tulip flower\r\n \t\r\n  # caf", [0xe9], "\r\n\n# no break"])
     write_file("mine.txt", written)
-    expect has_line(
-      play("--words mine.txt", "/forget rose\ntulips\n").0,
+    expect shows_line(
+      play("--words mine.txt", "/forget rose\ntulips\n").during,
       "(no season · tulips (flower))",
     )
     expect read_file_bytes("mine.txt") == concat([written, "\n/forget rose\n"])
@@ -687,9 +694,9 @@ test "no game starts if the file can't be read" with scenarios {
 
 test "a lesson that can't be saved holds for the game" with scenarios {
   with_tool(() => {
-    (during, chain) = play("--words nowhere/mine.txt", "/teach tulip flower\ntulips\n")
+    Transcript { during, chain } = play("--words nowhere/mine.txt", "/teach tulip flower\ntulips\n")
     expect during.contains("\nLearned: tulip (flower).\nThat lesson wasn't saved")
-    expect has_line(during, "(no season · tulips (flower))") and chain.contains("  2  Mine: ")
+    expect shows_line(during, "(no season · tulips (flower))") and chain.contains("  2  Mine: ")
   })
 }
 
@@ -705,7 +712,7 @@ test "a failing disk leaves the file as it was, and later lessons are saved" wit
     set_disk_fault(:ok)
     process.type_text("/forget rose\ntulips\n/end\n")
     expect process.wait_for_exit(1s) == 0 and process.stdout().count("wasn't saved") == 1
-    expect has_line(process.stdout(), "(no season · tulips (flower))")
+    expect shows_line(process.stdout(), "(no season · tulips (flower))")
     expect read_file("mine.txt") == "# mine\n/forget rose\n"
   })
 }
@@ -748,12 +755,10 @@ fn reply_has(chain: Str, number: Int, image: Str) -> Bool {
   })
 }
 
-const old_pond = "an old pond\na frog jumps in\nthe sound of water\n\n"
-
 test "the reply has the image that was asked for, which then rests" (seed: u32) with scenarios {
   set_time_limit(120s)
   with_tool(() => {
-    (during, chain) = play("", "/ask Moon\nan old road\nnobody on it\n\n", seed)
+    Transcript { during, chain } = play("", "/ask Moon\nan old road\nnobody on it\n\n", seed)
     expect during.contains("Stanza 1 is yours.\nAsked for: moon.\n") and reply_has(chain, 2, "moon")
     after = during.cut_text("Stanza 3 is yours.\n").1 else panic("the game goes on")
     expect after.starts_with("Resting: ") and after.contains("moon (back in stanza 10)")
@@ -765,17 +770,17 @@ test "a request can be made in the middle of a stanza, and outweighs its season"
     with scenarios {
   set_time_limit(120s)
   with_tool(() => {
-    (_, chain) = play("", "first snow\n/ask blossom\n\n", seed)
+    chain = play("", "first snow\n/ask blossom\n\n", seed).chain
     expect chain.contains("  1  first snow\n\n  2  ") and reply_has(chain, 2, "blossom")
   })
 }
 
 test "a reply that quotes a word has the image too" with scenarios {
   with_tool(() => {
-    (_, chain) = play("", "/ask moon\na zeppelin\n\n")
+    chain = play("", "/ask moon\na zeppelin\n\n").chain
     expect quoted_in(chain) == "zeppelin" and reply_has(chain, 2, "moon")
     expect link_notes(chain) == ["Link: “zeppelin” is caught and carried on."]
-    expect play("", "/forget peach\n/ask melon\na zeppelin\n\n").1
+    expect play("", "/forget peach\n/ask melon\na zeppelin\n\n").chain
       .contains("the melon is still here")
   })
 }
@@ -792,7 +797,7 @@ test "a request is met by the thing itself, and not by a word that only looks li
   )
   with_tool(() => {
     for seed in 1..=40 {
-      (_, chain) = play("", "/ask {image}\n{stanza}\n", seed)
+      chain = play("", "/ask {image}\n{stanza}\n", seed).chain
       expect true_lines.split('/').any(line => chain.contains(line))
     }
   })
@@ -800,7 +805,8 @@ test "a request is met by the thing itself, and not by a word that only looks li
 
 test "a request outlasts a stanza that's handed back" with scenarios {
   with_tool(() => {
-    (during, chain) = play("", "{old_pond}/ask moon\na frog again\n\nthe last train\n\n", seed: 2)
+    Transcript { during, chain } =
+      play("", "{old_pond}/ask moon\na frog again\n\nthe last train\n\n", seed: 2)
     expect chain.contains("  2      a heron up to its knees") and reply_has(chain, 4, "moon")
     expect during.contains("""
       Take the stanza back, and toss me another.
@@ -817,7 +823,7 @@ test "a new request replaces the old, and one that's refused doesn't" with scena
   with_tool(() => {
     refused = ["zeppelin", "geese", "moon snow", "moons", "moon.", "nothing"]
     typed = refused.map(rest => "/ask {rest}\n").join("")
-    (during, chain) = play("", "/ask moon\n /ASK\theron\n{typed}an old road\n\n/end\n")
+    Transcript { during, chain } = play("", "/ask moon\n /ASK\theron\n{typed}an old road\n\n/end\n")
     answers = (during.cut_text("Asked for: heron.\n").1 else "").lines()
     expect answers[..refused.size].all(line => line.starts_with("No change: "))
     expect answers[refused.size] == "     (no season · the road · road)"
@@ -827,16 +833,16 @@ test "a new request replaces the old, and one that's refused doesn't" with scena
 
 test "/ask alone withdraws a request, even if none is open" with scenarios {
   with_tool(() => {
-    (during, chain) = play("", each("/ask moon\n", "") + "/ask\n{old_pond}", seed: 2)
-    expect has_line(during, "Asked for: nothing.") and not during.contains("Never used")
+    Transcript { during, chain } = play("", each("/ask moon\n", "") + "/ask\n{old_pond}", seed: 2)
+    expect shows_line(during, "Asked for: nothing.") and not during.contains("Never used")
     expect chain.contains("a heron up to its knees —\n         the seeds keep their own counsel\n")
-    expect chain == play("", old_pond, seed: 2).1
+    expect chain == play("", old_pond, seed: 2).chain
   })
 }
 
 test "a request is reported if there's no poem, and isn't saved" with scenarios {
   with_tool(() => {
-    expect play("--words mine.txt", "/ask moon\n/end\n").0
+    expect play("--words mine.txt", "/ask moon\n/end\n").during
       .ends_with("\nNever used: moon.\nNo verse today. The page will keep.\n")
     expect read_file("mine.txt") is none
 
@@ -848,18 +854,18 @@ test "a request is reported if there's no poem, and isn't saved" with scenarios 
 test "a request that's still open is reported between the last reply and the chain" with scenarios {
   (arguments, ending) = each(("--rounds 1", "\n"), ("", "/end\n"), ("", ""))
   with_tool(() => {
-    (during, chain) = play(arguments, "/ask moon\nthe moon\n{ending}")
+    Transcript { during, chain } = play(arguments, "/ask moon\nthe moon\n{ending}")
     expect during.ends_with("({link_notes(chain)[0]})\nNever used: moon.\n\n")
-    expect chain == play("", "the moon\n").1
+    expect chain == play("", "the moon\n").chain
   })
 }
 
 test "a request waits until its image has rested, or has been left behind" with scenarios {
   with_tool(() => {
-    (during, chain) = play("", "/ask moon\nthe moon\n\n" + "rain\n\n".repeat(4))
+    Transcript { during, chain } = play("", "/ask moon\nthe moon\n\n" + "rain\n\n".repeat(4))
     expect during.count("Asked for: moon.") == 5 and reply_has(chain, 10, "moon")
 
-    (_, shifted) = play("", "{old_pond}/ask heron\nrain\n\nbread\n", seed: 2)
+    shifted = play("", "{old_pond}/ask heron\nrain\n\nbread\n", seed: 2).chain
     expect not reply_has(shifted, 4, "heron") and reply_has(shifted, 6, "heron")
   })
 }
@@ -869,7 +875,7 @@ test "every image can be asked for" with scenarios {
   with_tool(() => {
     expect Image.all.size == 125
     for image in Image.all {
-      expect reply_has(play("", "/ask {image.name}\nan old road\n\n").1, 2, image.name)
+      expect reply_has(play("", "/ask {image.name}\nan old road\n\n").chain, 2, image.name)
     }
   })
 }
