@@ -1,7 +1,5 @@
-// These tests run the real main on a simulated machine.
-import sockets { FakeSignals }
-import system { FakeEnv }
-import tasks
+// These tests run the real main on a simulated machine. So do those in end_to_end/, which has a
+// file for each topic, and shares the helpers here.
 import server/scenarios {
   CommandResult, HostProcess, becomes_true, read_file, read_file_bytes, set_disk_fault, run_command,
   start_command, write_file,
@@ -9,31 +7,36 @@ import server/scenarios {
 import ./lexicon { Image }
 import ./notes_model { quoted_in }
 
-fn with_tool(scene: fn()) { scenarios.run(main, autostart: false, scene) }
+pub fn with_tool(scene: fn()) { scenarios.run(main, autostart: false, scene) }
+
+// For a test that provides main's ports itself.
+pub fn run_main() -> u8 { main() }
 
 // What a game prints while it's played, and what follows the finished chain's heading.
-data Transcript { during: Text, chain: Text }
+pub data Transcript { during: Text, chain: Text }
 
-fn play(arguments: Str, input: [u8], seed: Int = 1) -> Transcript {
+pub fn play(arguments: Str, input: [u8], seed: Int = 1) -> Transcript {
   result = run_command("--seed {seed} {arguments}", input: input)
   expect result.exit_code == 0 and result.stderr == ""
   (during, chain) = result.stdout.cut_text("~ The finished chain ~")
   Transcript { during, chain: chain else "" }
 }
 
-fn wait_for_text(process: HostProcess, text: Str) {
+pub fn wait_for_text(process: HostProcess, text: Str) {
   expect becomes_true(1s, () => process.stdout().contains(text))
 }
 
-fn shows_line(printed: Str, line: Str) -> Bool { printed.lines().any(each => each.trim() == line) }
+pub fn shows_line(printed: Str, line: Str) -> Bool {
+  printed.lines().any(each => each.trim() == line)
+}
 
-fn link_notes(chain: Str) -> List<Text> {
+pub fn link_notes(chain: Str) -> List<Text> {
   chain.lines().map(line => "{line.trim()}").filter(line => line.starts_with("Link: "))
 }
 
 // The game ends in this round, on a reply that quotes the word. The note on the link names that
 // word, both under the reply and in the chain.
-fn check_quotation(game: Transcript, word: Str, round: Int = 1) {
+pub fn check_quotation(game: Transcript, word: Str, round: Int = 1) {
   note = "Link: “{word}” is caught and carried on."
   lines = game.during.lines()
   [opening, closing, "", aside, ""] = lines.last_items(5) else panic("no reply ends {game.during}")
@@ -42,7 +45,19 @@ fn check_quotation(game: Transcript, word: Str, round: Int = 1) {
   expect link_notes(game.chain).size == 2 * round - 1 and link_notes(game.chain).last() == note
 }
 
-const old_pond = "an old pond\na frog jumps in\nthe sound of water\n\n"
+pub const old_pond = "an old pond\na frog jumps in\nthe sound of water\n\n"
+
+// Something that a player might enter, for generated games.
+pub table Entry | text: Str {
+  image         | "rain\n"
+  resting       | "the moon\n"
+  unknown       | "zeppelin\n"
+  wordless      | "...\n"
+  empty         | "\n"
+  stanza        | "a frog\n\n"
+  command       | "/hint\n"
+  request       | "/ask moon\n"
+}
 
 test "it answers each stanza as it arrives, and ends after the last round" with scenarios {
   with_tool(() => {
@@ -58,127 +73,6 @@ test "it answers each stanza as it arrives, and ends after the last round" with 
   })
 }
 
-test "ending early plays the stanza that's being typed" with scenarios {
-  with_tool(() => {
-    for input in ["rain", "\n\nrain\r\n", "rain\n/end\nsnow\n\n"] {
-      chain = play("", input).chain
-      expect chain.contains("  1  rain\n\n  2  ") and not chain.contains("  3  ")
-    }
-  })
-}
-
-test "Ctrl-C plays the lines that were entered, and prints what /end would" with scenarios {
-  with_tool(() => {
-    input = "an old pond\na frog jumps in\n\nhalf a thought\n"
-    process = start_command("--seed 2")
-    process.type_text(input)
-    wait_for_text(process, "Stanza 3 is yours.")
-    process.signal(:int)
-    expect process.wait_for_exit(1s) == 130 and process.stderr() == ""
-    expect process.stdout() == run_command("--seed 2", input: "{input}/end\n").stdout
-    expect process.stdout().contains(
-      "  4      I turn “thought” over and over —\n         the clouds go on without us\n\n~ Links"
-    )
-  })
-}
-
-test "Ctrl-C straight after the greeting, which mentions it, makes no poem" with scenarios {
-  with_tool(() => {
-    process = start_command("")
-    wait_for_text(process, "Stanza 1 is yours.")
-    process.signal(:int)
-    expect process.wait_for_exit(1s) == 130
-    expect process.stdout().contains("Ctrl-C")
-    expect process.stdout().ends_with("is yours.\nNo verse today. The page will keep.\n")
-  })
-}
-
-table Entry | text: Str {
-  image     | "rain\n"
-  resting   | "the moon\n"
-  unknown   | "zeppelin\n"
-  wordless  | "...\n"
-  empty     | "\n"
-  stanza    | "a frog\n\n"
-  command   | "/hint\n"
-  request   | "/ask moon\n"
-}
-
-type Entries = List<Entry> where it.size <= 10
-type Stop = end_command | ctrl_d | ctrl_c
-
-// The last `hurried` entries are made along with the stop, before the game has had time to read.
-fn stopped_game(entries: Entries, hurried: Size, stop: Stop) -> Text {
-  process = start_command("--seed 1 --rounds 20")
-  wait_for_text(process, "Stanza 1 is yours.")
-  for at, entry in entries {
-    process.type_text(entry.text)
-    if at < entries.size - hurried { _ = tasks.sleep(1s) }
-  }
-
-  stop_game(process, stop)
-}
-
-// Returns all that the game has printed.
-fn stop_game(process: HostProcess, stop: Stop) -> Text {
-  match stop {
-    :end_command => process.type_text("/end\n")
-    :ctrl_d => process.close_input()
-    :ctrl_c => process.signal(:int)
-  }
-
-  expect process.wait_for_exit(1s) == if stop == :ctrl_c { 130 } else { 0 }
-  expect process.stderr() == ""
-  process.stdout()
-}
-
-test "/end, Ctrl-D and Ctrl-C print the same, wherever a game is stopped" (
-  entries: Entries,
-  hurried: Size,
-) with scenarios {
-  set_time_limit(120s)
-  with_tool(() => {
-    ended = stopped_game(entries, hurried, :end_command)
-    expect ended.count("~ The finished chain ~") + ended.count("No verse today") == 1
-    expect stopped_game(entries, hurried, :ctrl_d) == ended
-    expect stopped_game(entries, hurried, :ctrl_c) == ended
-  })
-}
-
-test "a last stanza that has a resting image is shown, and said to be left out" with scenarios {
-  stop = each(Stop.all)
-  with_tool(() => {
-    typed = "the moon\n\n/ask moon\nmy last lines\nunder the moon\n"
-    process = start_command("--seed 1")
-    process.type_text(typed)
-    wait_for_text(process, "Asked for: moon.")
-    expect stop_game(process, stop).cut_text("Asked for: moon.\n").1 == """
-      Not yet: moon is resting, and comes back in stanza 9.
-      Left out of the chain:
-           my last lines
-           under the moon
-      Never used: moon.
-
-      ~ The finished chain ~{play("", "the moon\n").chain}
-      """
-
-    during = play("", "{typed}\n/end\n").during
-    expect during.contains("\nTake the stanza back, and toss me another.\n")
-    expect not during.contains("Left out")
-  })
-}
-
-test "a last stanza that has no word is shown, and said to be left out" with scenarios {
-  with_tool(() => {
-    expect play("", "...\n/end\n").during.lines().last_items(4) == [
-      "I need a word to catch. Any word will do.",
-      "Left out of the chain:",
-      "     ...",
-      "No verse today. The page will keep.",
-    ]
-  })
-}
-
 test "a resting image is handed back, and the unknown words beside it aren't blamed"
     with scenarios {
   with_tool(() => {
@@ -189,15 +83,6 @@ test "a resting image is handed back, and the unknown words beside it aren't bla
       "Not yet: goose is resting, and comes back in stanza 7.",
     ]
     expect chain.contains("  3  zeppelin\n") and not chain.contains("moonlit goose")
-  })
-}
-
-test "no words make no poem" with scenarios {
-  with_tool(() => {
-    expect play("", "").during.ends_with("No verse today. The page will keep.\n")
-    Transcript { during, chain } = play("", "...\n\n/dance\n")
-    expect during.contains("I need a word") and during.contains("I don't have that command")
-    expect chain == ""
   })
 }
 
@@ -878,41 +763,4 @@ test "every image can be asked for" with scenarios {
       expect reply_has(play("", "/ask {image.name}\nan old road\n\n").chain, 2, image.name)
     }
   })
-}
-
-// It gives its text, and then fails.
-type BrokenInput { text: Text }
-
-BrokenInput is Stdin {
-  fn read(edit self, _max_bytes: Int) -> Stdin.read {
-    if @text.is_empty() { :failed(:denied) } else { :ok(replace(edit @text, "").into_bytes()) }
-  }
-
-  fn read_into(edit self, edit into: [u8]) -> Stdin.read_into {
-    text = replace(edit @text, "")
-    if text.is_empty() { return :failed(:denied) }
-    for at, byte in text.bytes { into[at] = byte }
-    :ok(text.size)
-  }
-
-  fn open_file(edit self) -> Stdin.open_file { :stream }
-  fn stat_file(self) -> Stdin.stat_file { :stream }
-}
-
-test "the chain is still printed if the input can't be read"
-    with Stdin = BrokenInput { text: "rain\n\nbread\n" },
-      Env = FakeEnv {},
-      Signals = FakeSignals {} {
-  expect main() == 1
-  printed = Console.print.calls.map(call => "{call.args.t}")
-  expect printed.has("  1  rain") and printed.has("  3  bread")
-}
-
-test "a last stanza is said to be left out if the input can't be read"
-    with Stdin = BrokenInput { text: "moon\n\nmoon\u{7}\n" },
-      Env = FakeEnv {},
-      Signals = FakeSignals {} {
-  expect main() == 1
-  printed = Console.print.calls.map(call => "{call.args.t}").join("\n")
-  expect printed.contains("stanza 9.\nLeft out of the chain:\n     moon\u{fffd}\n\n~ The finished")
 }
