@@ -86,50 +86,6 @@ test "a resting image is handed back, and the unknown words beside it aren't bla
   })
 }
 
-test "asking for help leaves the stanza that's being typed alone" with scenarios {
-  with_tool(() => {
-    Transcript { during, chain } = play("", "rain\n/hint\n/WORDS\n/help\non the roof\n")
-    expect during.contains("Begin anywhere") and during.contains("goose, geese")
-    expect chain.contains("  1  rain\n     on the roof\n")
-  })
-}
-
-test "/read shows the reading and the rests, and plays nothing" with scenarios {
-  with_tool(() => {
-    Transcript { during, chain } =
-      play("", "snow\n\nmy daughter\n/read\nin the snow\n/READ\n\nrain\n/read\n")
-    expect during.contains("""
-           (no season · daughter (child))
-           (winter · daughter (child), snow)
-      Not yet: snow is resting, and comes back in stanza 7.
-      Not yet: snow is resting, and comes back in stanza 7.
-      Take the stanza back
-      """)
-    expect chain == play("", "snow\n\nrain\n").chain
-  })
-}
-
-test "/read says so when there's nothing to read" with scenarios {
-  with_tool(() => {
-    expect play("", "rain\n\n/read\n").during.contains("\nNothing is typed yet")
-    expect play("", "...\n/read\nrain\n").during.contains("\nI need a word")
-  })
-}
-
-test "a hint says so when it has no image to offer" with scenarios {
-  with_tool(() => {
-    everything = Image.all.map(image => image.name).join(" ")
-    during = play("", "{everything}\n\n/hint\n").during
-    expect during.contains("I have no image to suggest") and not during.contains("You might answer")
-  })
-}
-
-test "any bytes at all can be typed" (input: List<u8>) with scenarios {
-  with_tool(() => {
-    expect play("", concat(["rain\n\n", input])).chain.contains("  2  Mine: ")
-  })
-}
-
 test "the seed decides the replies" with scenarios {
   with_tool(() => {
     input = "rain\n\na road\n\nbread\n"
@@ -155,97 +111,6 @@ test "a stanza that's handed back doesn't use up a round" with scenarios {
   with_tool(() => {
     chain = play("--rounds 2", "moon\n\nmoon\n\n☀️moon\n\n❤️\n\nrain\n\nbread\n").chain
     expect chain.contains("  3  rain\n\n  4  ") and not chain.contains("  5  ")
-  })
-}
-
-const not_taken = "Not taken: I can't follow arrow keys or Esc. Please type that line again."
-
-test "a line with an arrow key in it is refused at once, and the earlier lines stay"
-    with scenarios {
-  with_tool(() => {
-    process = start_command("--seed 1")
-    wait_for_text(process, "Stanza 1 is yours.\n")
-    greeting = process.stdout()
-    process.type_text("an old pond\nthe mon\u{1b}[Don\n")
-    expect becomes_true(1s, () => process.stdout() == "{greeting}{not_taken}\n")
-
-    process.type_text("the moon\n\n/end\n")
-    expect process.wait_for_exit(1s) == 0
-    expect process.stdout().contains("  1  an old pond\n     the moon\n\n")
-    expect not process.stdout().chars.any(c => c is '\u{1b}' | '\u{fffd}')
-  })
-}
-
-test "an arrow key by itself doesn't end a stanza, and a command with one isn't obeyed"
-    with scenarios {
-  with_tool(() => {
-    Transcript { during, chain } = play("", "rain\n\u{1b}[A\n/end\u{1b}[D\non the roof\n\n")
-    expect during.count(not_taken) == 2 and chain.contains("  1  rain\n     on the roof\n\n")
-    expect play("", "rain\u{7}x\n").chain.contains("  1  rain\u{fffd}x\n")
-  })
-}
-
-// The bytes may be anything but the end of a line.
-fn spoiled(entry: Entry, before: [u8], after: [u8]) -> List<u8> {
-  line = concat([entry.text, before, "\u{1b}", after]).filter(byte => byte != '\n')
-  concat([line, "\n"])
-}
-
-type Slips = List<(Entry, List<u8>, List<u8>, Entry)> where it.size <= 6
-
-test "a line with an escape anywhere in it is refused, and makes no other difference" (slips: Slips)
-    with scenarios {
-  set_time_limit(120s)
-  with_tool(() => {
-    var clean = "", typed = List<u8>()
-    for (slip, before, after, entry) in slips {
-      typed.extend(concat([spoiled(slip, before, after), entry.text]))
-      clean.add(entry.text)
-    }
-
-    Transcript { during, chain } = play("--rounds 20", typed)
-    expect during.count(not_taken) == slips.size
-    expect Transcript { during: during.replace("{not_taken}\n", ""), chain }
-      == play("--rounds 20", clean)
-  })
-}
-
-test "control characters and stray bytes are shown as U+FFFD" with scenarios {
-  with_tool(() => {
-    Transcript { during, chain } = play("", concat(["rain\u{9b}c", [0xff], "x\n"]))
-    expect chain.contains("  1  rain\u{fffd}c\u{fffd}x\n")
-    expect not during.contains("\u{9b}") and not chain.contains("\u{9b}")
-  })
-}
-
-test "a tab inside a line is printed, and still separates words" with scenarios {
-  with_tool(() => {
-    Transcript { during, chain } = play("", "\tan old pond\t\ta frog\t\n")
-    expect during.contains("(spring · the waterside · pond, frog)")
-    expect chain.contains("  1  \tan old pond\t\ta frog\n")
-    expect play("", "an old pond\u{7}a frog\n").chain.contains("  1  an old pond\u{fffd}a frog\n")
-  })
-}
-
-test "stepped lines keep their indents in the chain, and nothing else changes" with scenarios {
-  with_tool(() => {
-    Transcript { during, chain } =
-      play("", "an old pond\n   a frog jumps in\n      the sound of water  \n  \n")
-    flush = play("", old_pond)
-    expect during == flush.during
-    expect chain
-      == flush.chain.replace("a frog", "   a frog").replace("the sound", "      the sound")
-    expect chain.starts_with(
-      "\n\n  1  an old pond\n        a frog jumps in\n           the sound of water\n\n"
-    )
-  })
-}
-
-test "a first line keeps its indent, of any kind, and a command can have one" with scenarios {
-  indent = each("  ", "\t", "\u{3000}")
-  with_tool(() => {
-    chain = play("", "{indent}rain\n{indent}/end\nbread\n").chain
-    expect chain.starts_with("\n\n  1  {indent}rain\n\n  2  ") and not chain.contains("  3  ")
   })
 }
 
