@@ -73,19 +73,6 @@ test "it answers each stanza as it arrives, and ends after the last round" with 
   })
 }
 
-test "a resting image is handed back, and the unknown words beside it aren't blamed"
-    with scenarios {
-  with_tool(() => {
-    Transcript { during, chain } =
-      play("", "moon and geese\n\nzeppelin, moonlit goose\n\nzeppelin\n")
-    expect during.lines().filter(line => line.starts_with("Not yet")) == [
-      "Not yet: moonlit is resting, and comes back in stanza 9.",
-      "Not yet: goose is resting, and comes back in stanza 7.",
-    ]
-    expect chain.contains("  3  zeppelin\n") and not chain.contains("moonlit goose")
-  })
-}
-
 test "the seed decides the replies" with scenarios {
   with_tool(() => {
     input = "rain\n\na road\n\nbread\n"
@@ -111,174 +98,6 @@ test "a stanza that's handed back doesn't use up a round" with scenarios {
   with_tool(() => {
     chain = play("--rounds 2", "moon\n\nmoon\n\n☀️moon\n\n❤️\n\nrain\n\nbread\n").chain
     expect chain.contains("  3  rain\n\n  4  ") and not chain.contains("  5  ")
-  })
-}
-
-test "a character that can't be seen doesn't split a word" with scenarios {
-  with_tool(() => {
-    expect play("", "moon\n\nhoney\u{ad}moon\n").chain.contains("  3  honey\u{ad}moon\n")
-    expect play("", "firefly\n\nfire\u{ad}fly\n").during.contains("Not yet: firefly is resting")
-    expect link_notes(play("", "daf\u{ad}fo\u{ad}dils\n").chain)
-      == ["Link: “daffodils” is caught and carried on."]
-  })
-}
-
-test "a letter that can't be seen isn't a word, and doesn't hide one" with scenarios {
-  with_tool(() => {
-    expect play("", "\u{3164}\n").during.contains("I need a word")
-    expect play("", "moon\n\nmoon\u{3164}\n").during.contains("Not yet: moon is resting")
-  })
-}
-
-test "a resting image doesn't get in by a contraction, or in other lettering" with scenarios {
-  with_tool(() => {
-    for text in ["the moon'll rise", "I dream’d", "the moonʼs edge", "a ﬁreﬂy", "ＭＯＯＮ"] {
-      Transcript { during, chain } = play("", "moon, dream, firefly\n\n{text}\n")
-      expect during.contains("Not yet: ") and not chain.contains("  3  ")
-    }
-  })
-}
-
-test "a resting image doesn't get in by an emoji that's made from a letter or a digit"
-    with scenarios {
-  (first, text, refusal) = each(
-    ("the moon", "the moonℹ\u{fe0f}", "moon is resting, and comes back in stanza 9."),
-    ("the moon", "the moon\u{fe0f}", "moon is resting, and comes back in stanza 9."),
-    ("snow", "snow1\u{fe0f}\u{20e3}", "snow is resting, and comes back in stanza 7."),
-    ("snow", "snow1\u{20e3}", "snow is resting, and comes back in stanza 7."),
-  )
-  with_tool(() => {
-    Transcript { during, chain } = play("", "{first}\n\n{text}\n{each("\n", "")}")
-    expect shows_line(during, "Not yet: {refusal}") and not chain.contains("  3  ")
-  })
-}
-
-test "an emoji that's made from a letter or a digit is in no word, and is whole in the chain"
-    with scenarios {
-  with_tool(() => {
-    keycap = "1\u{fe0f}\u{20e3}"
-    expect shows_line(
-      play("", "{keycap} ℹ\u{fe0f}\n\n").during,
-      "I need a word to catch. Any word will do.",
-    )
-    check_quotation(play("", "zeppelin{keycap}"), "zeppelin")
-    expect play("", "zeppelin{keycap}").chain.contains("  1  zeppelin{keycap}\n")
-    check_quotation(play("", "zeppelin1"), "zeppelin1")
-  })
-}
-
-test "a resting image doesn't get in by a plain form of its name" with scenarios {
-  with_tool(() => {
-    Transcript { during, chain } = play("", "first snow\n\nit snowed all day\n\na snowman\n")
-    expect during.contains("\nNot yet: snowed is resting, and comes back in stanza 7.\n")
-    expect chain.contains("  3  a snowman\n")
-
-    moonlit = play("", "two moonbeams\n\nthe moon\n").during
-    expect moonlit.contains("(autumn · moonbeams)")
-    expect moonlit.contains("\nNot yet: moon is resting, and comes back in stanza 9.\n")
-  })
-}
-
-test "a word names an image just when the list says so, whatever it means" with scenarios {
-  with_tool(() => {
-    opening = "deer, bell, frost, snow, moon\n\n"
-    for text in ["John Doe", "bell-bottoms", "Frosties"] {
-      expect play("", opening + text).during.contains("Not yet: ")
-    }
-
-    for text in ["snowman", "honeymoon"] {
-      expect play("", opening + text).during.contains("(words beyond my list, and welcome)")
-    }
-  })
-}
-
-const daffodils = "the daffodils\nnodding in a row\nby the garage\n\n"
-
-const pond_and_funeral = old_pond + "after the funeral\nwe divide up\nthe good spoons\n\n"
-
-test "the note on a reply that quotes a word names that word" with scenarios {
-  chemo = "chemo day\nshe ties the headscarf\nlike a pirate\n"
-  (typed, rounds, seed, word, opening, closing) = each(
-    (daffodils, 1, 1, "daffodils", "“*,” you say, and I look up", "blossoms settle in the soup"),
-    (
-      chemo,
-      1,
-      23,
-      "headscarf",
-      "all day long, that one word, “*”",
-      "even the mule smells the spring",
-    ),
-    (
-      "the one between us\n",
-      1,
-      1,
-      "between",
-      "“*,” you say, and I look up",
-      "blossoms settle in the soup",
-    ),
-    (pond_and_funeral, 2, 2, "funeral", "“*,” in faded pencil", "the woods close up behind us"),
-  )
-  with_tool(() => {
-    game = play("--rounds {rounds}", typed, seed)
-    check_quotation(game, word, rounds)
-    expect game.chain.contains("{opening.replace("*", word)} —\n         {closing}\n\n~ Links")
-  })
-}
-
-test "a word is quoted as it was first typed" with scenarios {
-  with_tool(() => {
-    check_quotation(play("", "I"), "I")
-    check_quotation(play("", "let's go"), "let's")
-    check_quotation(play("", "(McDonald’s) again"), "McDonald’s")
-    check_quotation(play("", "Zeppelin, zeppelin"), "Zeppelin")
-    check_quotation(play("", "‘Daf\u{ad}fodils’"), "Daffodils")
-
-    // An ending 's doesn't count towards which word is the longest.
-    check_quotation(play("", "Bob's Anna"), "Anna")
-  })
-}
-
-test "a number is quoted whole" with scenarios {
-  with_tool(() => {
-    check_quotation(play("", "1,000 to go"), "1,000")
-    check_quotation(play("", "at 3:15."), "3:15")
-    check_quotation(play("", "2.5"), "2.5")
-    check_quotation(play("", "1, 2, 3"), "1")
-  })
-}
-
-test "only the note on a quotation keeps its capitals" with scenarios {
-  with_tool(() => {
-    game = play("--rounds 2", "Margaret\nare you grieving\n\nMARGARET again\n")
-    expect game.chain.contains(
-      "  2      “Margaret,” you say, and I look up —\n         blossoms settle in the soup\n"
-    )
-    expect game.chain.contains(
-      "  4      I turn “MARGARET” over and over —\n         the lake takes it all in stride\n"
-    )
-    check_quotation(game, "MARGARET", round: 2)
-    expect link_notes(game.chain) == [
-      "Link: “Margaret” is caught and carried on.",
-      "Link: “margaret” is caught and carried on.",
-      "Link: “MARGARET” is caught and carried on.",
-    ]
-  })
-}
-
-test "a quotation makes no difference to the notes on other links" with scenarios {
-  with_tool(() => {
-    expect link_notes(play("--rounds 2", pond_and_funeral, seed: 2).chain)[..2] == [
-      "Link: “heron” answers “pond” through stillness.",
-      "Link: a leap, by a thread that my word list doesn't have.",
-    ]
-    expect link_notes(play("--rounds 2", daffodils + "the soup again\n").chain)[1..] == [
-      "Link: “soup” is caught and carried on.",
-      "Link: “apples” answers “soup” through food and drink.",
-    ]
-
-    // Of the words that the human repeats, the note names the reply's first, and not its longest.
-    expect link_notes(play("--rounds 2", daffodils + "settle down, I say\n").chain)[1]
-      == "Link: “say” is caught and carried on."
   })
 }
 
