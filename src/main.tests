@@ -1,8 +1,7 @@
 // These tests run the real main on a simulated machine. So do those in end_to_end/, which has a
 // file for each topic, and shares the helpers here.
 import server/scenarios {
-  CommandResult, HostProcess, becomes_true, read_file, read_file_bytes, set_disk_fault, run_command,
-  start_command, write_file,
+  HostProcess, becomes_true, read_file, run_command, start_command, write_file,
 }
 import ./lexicon { Image }
 import ./notes_model { quoted_in }
@@ -98,220 +97,6 @@ test "a stanza that's handed back doesn't use up a round" with scenarios {
   with_tool(() => {
     chain = play("--rounds 2", "moon\n\nmoon\n\n☀️moon\n\n❤️\n\nrain\n\nbread\n").chain
     expect chain.contains("  3  rain\n\n  4  ") and not chain.contains("  5  ")
-  })
-}
-
-test "a taught word is read, answered and listed" with scenarios {
-  with_tool(() => {
-    Transcript { during, chain } =
-      play("", "/teach Daffodil flower spring\nDaffodils\nalong the prison wire\n\n/words\n")
-    expect shows_line(during, "Learned: daffodil (flower, spring).")
-    expect shows_line(during, "(spring · daffodils (flower))")
-    expect Image.flower.associations.any(association => {
-      link_notes(chain)[0].ends_with(" answers “daffodils” through {association.phrase}.")
-    })
-
-    expect shows_line(
-      during,
-      "flower, petal, bloom, rose, daisy, poppy, daffodil (spring): a flare of color, scent, things that don't last",
-    )
-  })
-}
-
-test "a taught season counts as a month, until a later lesson overrides it" with scenarios {
-  (typed, reading) = each(
-    ("snow and ice on a daffodil", "(spring · snow, ice, daffodil (flower))"),
-    ("a winter daffodil", "(winter · winter, daffodil (flower))"),
-    ("fall daffodils", "(autumn · fall (autumn), daffodils (flower))"),
-    ("a rose and a daffodil", "(spring · rose (flower))"),
-    ("/teach daffodil seed\na daffodil", "(spring · daffodil (seed))"),
-    ("/teach daffodil flower\na daffodil", "(no season · daffodil (flower))"),
-  )
-  with_tool(() => {
-    during = play("", "/teach daffodil flower spring\n/teach fall autumn\n{typed}\n").during
-    expect shows_line(during, "Learned: fall (autumn).") and shows_line(during, reading)
-  })
-}
-
-test "a lesson applies to the stanza that's being typed" with scenarios {
-  with_tool(() => {
-    Transcript { during, chain } =
-      play("", "my daughter leaves\n/read\n/forget leaves\n\na leaf\n/read\n")
-    expect during.contains("""
-           (no season · daughter (child), leaves (leaf))
-      Forgotten: leaves.
-           (no season · daughter (child))
-      """)
-    expect shows_line(during, "(no season · leaf)")
-    expect chain.contains("  1  Yours: no season · daughter (child)\n")
-  })
-}
-
-test "a taught word rests with its image, and a played stanza keeps its reading" with scenarios {
-  with_tool(() => {
-    played = "first snow\n\na snowman\n\n"
-    Transcript { during, chain } =
-      play("", played + "/teach snowman snow\nthe snowman again\n\n/end\n")
-    expect shows_line(during, "Not yet: snowman is resting, and comes back in stanza 7.")
-    expect chain.contains("  3  Yours: words beyond my list, and welcome\n")
-    expect link_notes(chain)[2] == "Link: “snowman” is caught and carried on."
-    expect chain == play("", played).chain
-  })
-}
-
-const refused_lessons = [
-  "/forget deer",
-  "/teach moons lamp",
-  "/teach the moon",
-  "/teach ice-cream melon",
-  "/teach tulip rose",
-  "/teach tulip flower monsoon",
-  "/teach tulip",
-]
-
-test "a refusal is one line, and a forgotten word no longer rests" with scenarios {
-  with_tool(() => {
-    Transcript { during, chain } =
-      play("", "a deer\n\nJohn Doe\n\n{refused_lessons.join("\n")}\n/forget doe\nJohn Doe\n")
-    expect shows_line(during, "Not yet: doe (deer) is resting, and comes back in stanza 5.")
-    answers = during.cut_text("Forgotten: doe.").0.lines().last_items(refused_lessons.size)
-    expect answers.all(line => line.starts_with("No change: "))
-    expect during.count("No change: ") == refused_lessons.size
-    expect chain.contains("  3  John Doe\n")
-      and chain.contains("  1  Yours: autumn · the hills · deer\n")
-  })
-}
-
-test "the partner reads its own lines by the lessons" with scenarios {
-  with_tool(() => {
-    expect play("", old_pond, seed: 2).chain.contains("  2      a heron up to its knees")
-    for seed in 0..20 {
-      Transcript { during, chain } = play("", "/teach knee frog\n{old_pond}", seed)
-      expect shows_line(during, "Learned: knee (frog).")
-      expect chain.contains("  2  Mine: ") and not chain.contains("knees")
-    }
-  })
-}
-
-test "lessons are added to the file before they're confirmed, and the next game has them"
-    with scenarios {
-  with_tool(() => {
-    write_file("mine.txt", "# my words\n/teach funeral grave")
-    process = start_command("--words mine.txt")
-    process.type_text("/forget glove\n/forget moon\n/teach glove hand\n")
-    wait_for_text(process, "Learned: glove (hand).")
-    process.signal(:kill)
-    expect not process.stdout().contains("funeral")
-    expect read_file("mine.txt")
-      == "# my words\n/teach funeral grave\n/forget glove\n/teach glove hand\n"
-
-    typed = "gloves at the funeral\n"
-    expect shows_line(
-      play("--words mine.txt", typed).during,
-      "(no season · gloves (hand), funeral (grave))",
-    )
-    expect shows_line(play("", typed).during, "(winter · gloves (scarf))")
-  })
-}
-
-test "a missing file is made at the first lesson that's accepted" with scenarios {
-  with_tool(() => {
-    expect play("--words mine.txt", "/forget moon\nrain\n") == play("", "/forget moon\nrain\n")
-    expect read_file("mine.txt") is none
-    _ = play("--words mine.txt", " /TEACH  Tulip's\tflower Spring\n")
-    expect read_file("mine.txt") == "/teach tulip flower spring\n"
-  })
-}
-
-test "a file from another editor opens, and keeps its bytes" with scenarios {
-  with_tool(() => {
-    written = concat(["\u{feff}/teach tulip flower\r\n \t\r\n  # caf", [0xe9], "\r\n\n# no break"])
-    write_file("mine.txt", written)
-    expect shows_line(
-      play("--words mine.txt", "/forget rose\ntulips\n").during,
-      "(no season · tulips (flower))",
-    )
-    expect read_file_bytes("mine.txt") == concat([written, "\n/forget rose\n"])
-  })
-}
-
-test "no game starts if the file has a bad line, and each is reported" with scenarios {
-  with_tool(() => {
-    written = "# mine\n\n/teach tulip flour\n/forget rose\n/end\n/forget moon\n"
-    write_file("mine.txt", written)
-    expect run_command("--words mine.txt", input: "/forget daisy\nrain\n") == CommandResult {
-      exit_code: 1,
-      stderr: """
-        aloft: mine.txt, line 3: IMAGE has to be the first word of a line of /words.
-        aloft: mine.txt, line 5: a lesson begins with /teach or /forget.
-        aloft: mine.txt, line 6: an image's own name, and that name's plural, always name it.
-
-        """,
-    }
-
-    expect read_file("mine.txt") == written
-  })
-}
-
-test "no game starts if the file can't be read" with scenarios {
-  with_tool(() => {
-    write_file("folder/mine.txt", "")
-    result = run_command("--words folder")
-    expect result.exit_code == 1 and result.stdout == "" and result.stderr.contains("\"folder\"")
-  })
-}
-
-test "a lesson that can't be saved holds for the game" with scenarios {
-  with_tool(() => {
-    Transcript { during, chain } = play("--words nowhere/mine.txt", "/teach tulip flower\ntulips\n")
-    expect during.contains("\nLearned: tulip (flower).\nThat lesson wasn't saved")
-    expect shows_line(during, "(no season · tulips (flower))") and chain.contains("  2  Mine: ")
-  })
-}
-
-test "a failing disk leaves the file as it was, and later lessons are saved" with scenarios {
-  with_tool(() => {
-    write_file("mine.txt", "# mine\n")
-    process = start_command("--words mine.txt")
-    wait_for_text(process, "Stanza 1 is yours.")
-    set_disk_fault(each(:full, :error))
-    process.type_text("/teach tulip flower\n")
-    wait_for_text(process, "Learned: tulip (flower).\nThat lesson wasn't saved")
-
-    set_disk_fault(:ok)
-    process.type_text("/forget rose\ntulips\n/end\n")
-    expect process.wait_for_exit(1s) == 0 and process.stdout().count("wasn't saved") == 1
-    expect shows_line(process.stdout(), "(no season · tulips (flower))")
-    expect read_file("mine.txt") == "# mine\n/forget rose\n"
-  })
-}
-
-test "a lesson that's entered along with Ctrl-C is saved" with scenarios {
-  with_tool(() => {
-    process = start_command("--words mine.txt")
-    wait_for_text(process, "Stanza 1 is yours.")
-    process.type_text("/teach tulip flower\n/forget rose\n/forget dai")
-    process.signal(:int)
-    expect process.wait_for_exit(1s) == 130 and not process.stdout().contains("wasn't saved")
-    expect read_file("mine.txt") == "/teach tulip flower\n/forget rose\n"
-  })
-}
-
-test "games that share a file keep each other's lessons" with scenarios {
-  with_tool(() => {
-    write_file("mine.txt", "# ours")
-    games = [
-      start_command("--words mine.txt"),
-      start_command("--words mine.txt"),
-      start_command("--words mine.txt"),
-    ]
-    for at, process in games {
-      process.type_text("/teach a{at} rain\n/forget b{at}\n/end\n")
-    }
-
-    for process in games { expect process.wait_for_exit(1s) == 0 }
-    expect (read_file("mine.txt") else "").lines().sorted().join(";")
-      == "# ours;/forget b0;/forget b1;/forget b2;/teach a0 rain;/teach a1 rain;/teach a2 rain"
   })
 }
 
