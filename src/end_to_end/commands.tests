@@ -1,4 +1,4 @@
-// The commands that only show something.
+// The commands that only show something, and those that it doesn't have.
 import server/scenarios
 import ../lexicon { Image }
 import ../main { Transcript, play, with_tool }
@@ -38,5 +38,24 @@ test "a hint says so when it has no image to offer" with scenarios {
     everything = Image.all.map(image => image.name).join(" ")
     during = play("", "{everything}\n\n/hint\n").during
     expect during.contains("I have no image to suggest") and not during.contains("You might answer")
+  })
+}
+
+test "a stanza with no word, and a command with too many, are refused and the game goes on" (
+  seed: u32,
+) with scenarios {
+  set_time_limit(120s)
+  with_tool(() => {
+    Transcript { during, chain } = play("", "...\n\nrain\n/end now\n/hint moon\n\n", seed)
+    expect during.contains("""
+      Stanza 1 is yours.
+      I need a word to catch. Any word will do.
+
+      Stanza 1 is yours.
+      I don't have that command. /help lists the ones that I do.
+      I don't have that command. /help lists the ones that I do.
+           (no season · rain)
+      """)
+    expect during.contains("Stanza 3 is yours.") and chain.contains("  1  rain\n\n  2  ")
   })
 }

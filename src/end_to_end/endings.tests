@@ -2,7 +2,8 @@
 import sockets { FakeSignals }
 import system { FakeEnv }
 import tasks
-import server/scenarios { HostProcess, run_command, start_command }
+import unix { SignalKind }
+import server/scenarios { HostProcess, read_file, run_command, start_command }
 import ../main { Entry, Transcript, play, run_main, wait_for_text, with_tool }
 
 test "ending early plays the stanza that's being typed" with scenarios {
@@ -90,6 +91,29 @@ test "/end, Ctrl-D and Ctrl-C print the same, wherever a game is stopped" (
   })
 }
 
+test "SIGHUP and SIGTERM stop the program with no chain" with scenarios {
+  (signal, status) = each((SignalKind.hup, 129), (SignalKind.term, 143))
+  with_tool(() => {
+    process = start_command("--seed 1")
+    process.type_text("rain\n\n")
+    wait_for_text(process, "Stanza 3 is yours.")
+    process.signal(signal)
+    expect process.wait_for_exit(1s) == status
+    expect not process.stdout().contains("~ The finished chain ~")
+  })
+}
+
+test "input after the last round isn't read" (seed: u32) with scenarios {
+  set_time_limit(120s)
+  with_tool(() => {
+    Transcript { during, chain } =
+      play("--rounds 1 --words new.txt", "rain\n\n/teach tulip flower\nbread\n\n", seed)
+    expect chain.contains("  2  Mine: ") and not chain.contains("  3  ")
+    expect not (during + chain).contains("Learned") and not (during + chain).contains("Left out")
+    expect read_file("new.txt") is none
+  })
+}
+
 test "a last stanza that has a resting image is shown, and said to be left out" with scenarios {
   stop = each(Stop.all)
   with_tool(() => {
@@ -110,6 +134,35 @@ test "a last stanza that has a resting image is shown, and said to be left out" 
     during = play("", "{typed}\n/end\n").during
     expect during.contains("\nTake the stanza back, and toss me another.\n")
     expect not during.contains("Left out")
+  })
+}
+
+test "every rest that a last stanza breaks is named, as /read names them" (seed: u32)
+    with scenarios {
+  set_time_limit(120s)
+  with_tool(() => {
+    during = play("", "the moon and snow\n\nmoonlight on snowdrifts\n/read\n/end\n", seed).during
+    expect during.ends_with("""
+           (autumn · moonlight, snowdrifts)
+      Not yet: moonlight is resting, and comes back in stanza 9.
+      Not yet: snowdrifts is resting, and comes back in stanza 7.
+      Not yet: moonlight is resting, and comes back in stanza 9.
+      Not yet: snowdrifts is resting, and comes back in stanza 7.
+      Left out of the chain:
+           moonlight on snowdrifts
+
+
+      """)
+  })
+}
+
+test "a last stanza is played if a lesson has forgotten its resting word" (seed: u32)
+    with scenarios {
+  set_time_limit(120s)
+  with_tool(() => {
+    Transcript { during, chain } = play("", "a deer\n\n  John Doe\n/forget doe\n/end\n", seed)
+    expect not during.contains("Left out") and chain.contains("\n  3    John Doe\n")
+    expect chain.contains("  4  Mine: ") and not chain.contains("  5  ")
   })
 }
 

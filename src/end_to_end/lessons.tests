@@ -35,6 +35,29 @@ test "a taught season counts as a month, until a later lesson overrides it" with
   })
 }
 
+test "March, May and June set no season, and May can't be taught" with scenarios {
+  with_tool(() => {
+    typed = "March\nMay, June\n/read\n/teach may spring\n/teach march spring\n/read\n"
+    expect play("", typed).during.contains("""
+           (words beyond my list, and welcome)
+      No change: a small word, such as “the”, stays as it is.
+      Learned: march (spring).
+           (spring · march (spring))
+      """)
+  })
+}
+
+test "a lesson's plural is made by rule, so one on monarch misses monarchs" with scenarios {
+  with_tool(() => {
+    typed = "/teach monarch butterfly\nmonarchs\n/read\n/teach monarchs butterfly\n/read\n"
+    expect play("", typed).during.contains("""
+           (words beyond my list, and welcome)
+      Learned: monarchs (butterfly).
+           (spring · the garden · monarchs (butterfly))
+      """)
+  })
+}
+
 test "a lesson applies to the stanza that's being typed" with scenarios {
   with_tool(() => {
     Transcript { during, chain } =

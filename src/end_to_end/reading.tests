@@ -92,3 +92,21 @@ test "an emoji that's made from a letter or a digit is in no word, and is whole 
     check_quotation(play("", "zeppelin1"), "zeppelin1")
   })
 }
+
+test "ℹ without U+FE0F is a letter" (seed: u32) with scenarios {
+  set_time_limit(120s)
+  with_tool(() => {
+    check_quotation(play("", "the moon\n\nmoonℹ\n", seed), "moonℹ", round: 2)
+  })
+}
+
+test "an unknown word links only if it's repeated, and its plural is another word" (seed: u32)
+    with scenarios {
+  set_time_limit(120s)
+  with_tool(() => {
+    expect link_notes(play("", "a zeppelin\n\nzeppelins\n", seed).chain)[1]
+      == "Link: a leap, by a thread that my word list doesn't have."
+    expect link_notes(play("", "a zeppelin\n\nzeppelin\n", seed).chain)[1]
+      == "Link: “zeppelin” is caught and carried on."
+  })
+}

@@ -34,6 +34,17 @@ test "a missing file is made at the first lesson that's accepted" with scenarios
   })
 }
 
+test "if --words is given twice, the last wins" with scenarios {
+  with_tool(() => {
+    write_file("a.txt", "/teach tulip flower\n")
+    write_file("b.txt", "/teach aster flower\n")
+    during = play("--words a.txt --words b.txt", "tulip, aster\n/read\n/forget rose\n").during
+    expect during.contains("     (no season · aster (flower))\nForgotten: rose.\n")
+    expect read_file("a.txt") == "/teach tulip flower\n"
+    expect read_file("b.txt") == "/teach aster flower\n/forget rose\n"
+  })
+}
+
 test "a file from another editor opens, and keeps its bytes" with scenarios {
   with_tool(() => {
     written = concat(["\u{feff}/teach tulip flower\r\n \t\r\n  # caf", [0xe9], "\r\n\n# no break"])
