@@ -1,5 +1,5 @@
 import ./helpers { poem_of, verse }
-import ./notes_model { Played, check_link, reading_of, shift_of }
+import ./model { Played, check_link, reading_of, shift_of }
 
 test "the finished chain has every stanza, and a note on every link and shift" {
   poem = poem_of([

@@ -1,10 +1,11 @@
-// Plays generated games, and judges what's printed by a plain model of the rules.
-import ./helpers { promised_rest, resting_words, split_words }
+// Plays generated games, and judges what's printed by the plain model in model.tests.
+import ./helpers { resting_words, split_words }
 import ./lesson_file
 import ./lexicon { Season, image_named }
-import ./notes_model {
-  Given, Played, Subject, check_link, images_in, listed_words, plain_words, quoted_in, reading_of,
-  shift_of,
+import ./model {
+  Given, Played, Subject, breaks_a_rest, check_hint, check_link, check_notes, has_a_chance,
+  images_in, invitation_after, listed_words, mention_of, numbered, quoted_in, reading_of,
+  refusal_of, rests_broken_by, touches,
 }
 
 // A small vocabulary, so that images often come back while they're still resting.
@@ -48,41 +49,6 @@ type TaughtTurns = List<(Few, Lessons)> where it.size <= 16
 type Wish = mistaken | withdrawn | for_any(u8) | for_typed | for_last_reply
 type WishfulTurns = List<(Few, Lessons, Wish?)> where it.size <= 16
 
-fn is_resting(chain: [Played], image: Image) -> Bool {
-  chain.last_items(promised_rest(image.name)).any(past => images_in(past).has(image))
-}
-
-fn breaks_a_rest(chain: [Played], stanza: Played) -> Bool {
-  images_in(stanza).any(image => is_resting(chain, image))
-}
-
-// Finds when an image may come back by trying it, after more and more blank stanzas.
-fn first_allowed(chain: [Played], image: Image) -> Int {
-  var longer = copy chain
-  while is_resting(longer, image) { longer.push(Played { text: "" }) }
-  longer.size + 1
-}
-
-// What's said after a stanza has been answered or handed back.
-fn invitation_after(chain: [Played], request: Image?) -> List<Text> {
-  turn = "Stanza {chain.size + 1} is yours."
-  rests = Image.all
-    .filter(image => is_resting(chain, image))
-    .map(image => "{image.name} (back in stanza {first_allowed(chain, image)})")
-  if rests.is_empty() { return ["", turn] + mention_of("Asked for", request) }
-  ["", turn, "Resting: {rests.join(", ")}."] + mention_of("Asked for", request)
-}
-
-fn mention_of(label: Str, request: Image?) -> List<Text> {
-  if request is some(image) { ["{label}: {image.name}."] } else { [] }
-}
-
-// Whether any reply at all could have the image.
-fn has_a_chance(chain: [Played], image: Image) -> Bool {
-  looks_back = chain.size >= 2 and images_in(chain[chain.size - 2]).has(image)
-  not is_resting(chain, image) and not looks_back
-}
-
 // Returns the request that's open afterwards.
 fn ask(edit game: Game, wish: Wish, open: Image?, chain: [Played], typed: Played) -> Image? {
   wanted: Image? = match wish {
@@ -98,76 +64,6 @@ fn ask(edit game: Game, wish: Wish, open: Image?, chain: [Played], typed: Played
 
   expect game.hear("/ask {wanted?.name else ""}") == ["Asked for: {wanted?.name else "nothing"}."]
   wanted
-}
-
-// Each resting image is named once, and nothing else is.
-fn rests_broken_by(chain: [Played], stanza: Played) -> List<Text> {
-  var lines = List<Text>(), named = List<Image>()
-  for word in plain_words(stanza.text) {
-    [image] = images_in(stanza.with_text(word)) else continue
-    if named.has(image) or not is_resting(chain, image) { continue }
-    named.push(image)
-    shown = if word.starts_with(image.name) { word } else { "{word} ({image.name})" }
-    lines.push(
-      "Not yet: {shown} is resting, and comes back in stanza {first_allowed(chain, image)}."
-    )
-  }
-
-  lines
-}
-
-fn refusal_of(chain: [Played], stanza: Played) -> List<Text> {
-  rests_broken_by(chain, stanza) + ["Take the stanza back, and toss me another."]
-}
-
-fn touches(before: Played, after: Played) -> Bool {
-  if images_in(before).is_empty() {
-    return plain_words(before.text).any(word => after.text.lower_ascii().contains("“{word}"))
-  }
-
-  called_up = images_in(before).flat_map(image => copy image.associations)
-  images_in(after).any(image => image.associations.any(each => called_up.has(each)))
-}
-
-fn check_hint(chain: [Played], hint: [Text]) {
-  for line in hint[1..] {
-    (phrase, some(names)) = line.trim().cut_text(": ") else panic("not a hint: {line}")
-    expect calls_up(chain[chain.size - 1], phrase)
-    for name in names.split_text(", ") {
-      offer = Played { text: name }
-      expect calls_up(offer, phrase) and not breaks_a_rest(chain, offer)
-      expect not chain.last_items(2).any(past => images_in(past).has(images_in(offer)[0]))
-    }
-  }
-}
-
-fn calls_up(stanza: Played, phrase: Str) -> Bool {
-  images_in(stanza).any(image => image.associations.any(each => each.phrase == phrase))
-}
-
-// The lines of a stanza or a note, under its number.
-fn numbered(number: Int, lines: [Text]) -> List<Text> {
-  ["", "{"{number}".pad_start(3)}  {lines[0]}"] + lines[1..].map(line => "     {line}")
-}
-
-// `printed` is all that follows the notes' heading.
-fn check_notes(chain: [Played], printed: [Text]) {
-  var expected = List<Text>()
-  for at, stanza in chain {
-    var note: List<Text> = ["{if at % 2 == 0 { "Yours" } else { "Mine" }}: {reading_of(stanza)}"]
-    if at == 0 {
-      note.push("It sets the verse aloft.")
-    } else {
-      link = printed[expected.size + 2].trim()
-      check_link(chain[at - 1], stanza, link)
-      note.push(link)
-      note.append(shift_of(chain, at))
-    }
-
-    expected.append(numbered(at + 1, note))
-  }
-
-  expect printed == expected
 }
 
 // What the finished chain says of each of the partner's links.

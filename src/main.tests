@@ -1,7 +1,7 @@
 // These tests run the real main on a simulated machine. So do those in end_to_end/, which has a
 // file for each topic, and shares the helpers here.
 import server/scenarios { HostProcess, becomes_true, run_command, start_command }
-import ./notes_model { quoted_in }
+import ./model { quoted_in }
 
 pub fn with_tool(scene: fn()) { scenarios.run(main, autostart: false, scene) }
 

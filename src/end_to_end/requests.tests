@@ -2,7 +2,7 @@
 import server/scenarios { read_file, run_command, write_file }
 import ../lexicon { Image }
 import ../main { Transcript, link_notes, old_pond, play, shows_line, with_tool }
-import ../notes_model { quoted_in }
+import ../model { quoted_in }
 
 // Whether the finished chain's note on the partner's stanza with this number lists the image.
 fn reply_has(chain: Str, number: Int, image: Str) -> Bool {

@@ -1,5 +1,7 @@
-// A plain model of what the notes may say about ASCII stanzas. It works from their text, and shares
-// only the built-in word list with the program.
+// A plain model of a game with ASCII stanzas: how they're read, what the notes may say, and what
+// the rules allow next. It works from their text, and shares only the built-in word list with the
+// program.
+import ./helpers { promised_rest }
 import ./lexicon { Image, Season, image_named }
 
 // Words to give lessons on, with the plural that a lesson covers. Some are the partner's own.
@@ -36,7 +38,7 @@ fn Played.image_of(self, word: Str) -> Image? {
 // Another text, read by the same lessons.
 pub fn Played.with_text(self, text: Str) -> Played { Played { text, lessons: @lessons } }
 
-pub fn plain_words(text: Str) -> List<Text> {
+fn plain_words(text: Str) -> List<Text> {
   letters = text.lower_ascii().replace("'s", "").bytes.map(b => if b.is_letter() { b } else { ' ' })
   letters.utf8_lossy().words().map(word => "{word}")
 }
@@ -203,4 +205,109 @@ pub fn listed_words(image: Image, lessons: [Given]) -> List<Text> {
   }
 
   words
+}
+
+fn is_resting(chain: [Played], image: Image) -> Bool {
+  chain.last_items(promised_rest(image.name)).any(past => images_in(past).has(image))
+}
+
+pub fn breaks_a_rest(chain: [Played], stanza: Played) -> Bool {
+  images_in(stanza).any(image => is_resting(chain, image))
+}
+
+// Finds when an image may come back by trying it, after more and more blank stanzas.
+fn first_allowed(chain: [Played], image: Image) -> Int {
+  var longer = copy chain
+  while is_resting(longer, image) { longer.push(Played { text: "" }) }
+  longer.size + 1
+}
+
+// What's said after a stanza has been answered or handed back.
+pub fn invitation_after(chain: [Played], request: Image?) -> List<Text> {
+  turn = "Stanza {chain.size + 1} is yours."
+  rests = Image.all
+    .filter(image => is_resting(chain, image))
+    .map(image => "{image.name} (back in stanza {first_allowed(chain, image)})")
+  if rests.is_empty() { return ["", turn] + mention_of("Asked for", request) }
+  ["", turn, "Resting: {rests.join(", ")}."] + mention_of("Asked for", request)
+}
+
+pub fn mention_of(label: Str, request: Image?) -> List<Text> {
+  if request is some(image) { ["{label}: {image.name}."] } else { [] }
+}
+
+// Whether any reply at all could have the image.
+pub fn has_a_chance(chain: [Played], image: Image) -> Bool {
+  looks_back = chain.size >= 2 and images_in(chain[chain.size - 2]).has(image)
+  not is_resting(chain, image) and not looks_back
+}
+
+// Each resting image is named once, and nothing else is.
+pub fn rests_broken_by(chain: [Played], stanza: Played) -> List<Text> {
+  var lines = List<Text>(), named = List<Image>()
+  for word in plain_words(stanza.text) {
+    [image] = images_in(stanza.with_text(word)) else continue
+    if named.has(image) or not is_resting(chain, image) { continue }
+    named.push(image)
+    shown = if word.starts_with(image.name) { word } else { "{word} ({image.name})" }
+    lines.push(
+      "Not yet: {shown} is resting, and comes back in stanza {first_allowed(chain, image)}."
+    )
+  }
+
+  lines
+}
+
+pub fn refusal_of(chain: [Played], stanza: Played) -> List<Text> {
+  rests_broken_by(chain, stanza) + ["Take the stanza back, and toss me another."]
+}
+
+pub fn touches(before: Played, after: Played) -> Bool {
+  if images_in(before).is_empty() {
+    return plain_words(before.text).any(word => after.text.lower_ascii().contains("“{word}"))
+  }
+
+  called_up = images_in(before).flat_map(image => copy image.associations)
+  images_in(after).any(image => image.associations.any(each => called_up.has(each)))
+}
+
+pub fn check_hint(chain: [Played], hint: [Text]) {
+  for line in hint[1..] {
+    (phrase, some(names)) = line.trim().cut_text(": ") else panic("not a hint: {line}")
+    expect calls_up(chain[chain.size - 1], phrase)
+    for name in names.split_text(", ") {
+      offer = Played { text: name }
+      expect calls_up(offer, phrase) and not breaks_a_rest(chain, offer)
+      expect not chain.last_items(2).any(past => images_in(past).has(images_in(offer)[0]))
+    }
+  }
+}
+
+fn calls_up(stanza: Played, phrase: Str) -> Bool {
+  images_in(stanza).any(image => image.associations.any(each => each.phrase == phrase))
+}
+
+// The lines of a stanza or a note, under its number.
+pub fn numbered(number: Int, lines: [Text]) -> List<Text> {
+  ["", "{"{number}".pad_start(3)}  {lines[0]}"] + lines[1..].map(line => "     {line}")
+}
+
+// `printed` is all that follows the notes' heading.
+pub fn check_notes(chain: [Played], printed: [Text]) {
+  var expected = List<Text>()
+  for at, stanza in chain {
+    var note: List<Text> = ["{if at % 2 == 0 { "Yours" } else { "Mine" }}: {reading_of(stanza)}"]
+    if at == 0 {
+      note.push("It sets the verse aloft.")
+    } else {
+      link = printed[expected.size + 2].trim()
+      check_link(chain[at - 1], stanza, link)
+      note.push(link)
+      note.append(shift_of(chain, at))
+    }
+
+    expected.append(numbered(at + 1, note))
+  }
+
+  expect printed == expected
 }
