@@ -30,7 +30,6 @@ table Word  | text: Str {
 }
 
 type Few = List<Word> where 1 <= it.size <= 5
-type Turns = List<Few> where it.size <= 16
 
 // With few images to teach, a taught word often rests, or is a season.
 table Aim | image: Image? {
@@ -43,11 +42,57 @@ table Aim | image: Image? {
 }
 
 type Lessons = List<(Subject, Aim, Season?)> where it.size <= 4
-type TaughtTurns = List<(Few, Lessons)> where it.size <= 16
 
 // An image that's in the stanza being typed may have to wait, and one from the last reply has to.
 type Wish = mistaken | withdrawn | for_any(u8) | for_typed | for_last_reply
-type WishfulTurns = List<(Few, Lessons, Wish?)> where it.size <= 16
+
+// A turn's lessons and its wish are given while its stanza is being typed.
+data Turn { words: Few, lessons: Lessons = [], wish: Wish? = none }
+
+type PlainTurns = List<Few> where it.size <= 16
+type TaughtTurns = List<(Few, Lessons)> where it.size <= 16
+type WishfulTurns = List<Turn> where it.size <= 16
+
+table Layout    | separator: Str {
+  one_line      | " "
+  word_per_line | "\n"
+}
+
+// What's printed when a stanza is answered, taken apart.
+data Answer {
+  reading: Text,  // Of the human's stanza.
+  opening: Text,
+  closing: Text,
+  as_in_chain: List<Text>,  // A blank line, and then those two with their margin.
+  note: Text,
+  rest: List<Text>,  // Whatever is printed after the note.
+}
+
+fn Answer.new(printed: [Text]) -> Answer {
+  [reading, "", first, second, "", note, ..] = printed else panic("not an answer: {printed}")
+  Answer {
+    reading: inside_aside(reading),
+    opening: without_margin(first),
+    closing: without_margin(second),
+    as_in_chain: ["", first, second],
+    note: inside_aside(note),
+    rest: printed[6..],
+  }
+}
+
+fn inside_aside(line: Str) -> Str {
+  line.strip_prefix("     (")?.strip_suffix(")") else panic("not an aside: {line}")
+}
+
+// The partner's lines are set in this far, which leaves room for the stanza's number.
+const reply_margin = 9
+
+fn without_margin(line: Str) -> Str { line[reply_margin..] }
+
+fn play_stanza(edit game: Game, text: Str) -> List<Text> {
+  for line in text.lines() { expect game.hear(line).is_empty() }
+  game.hear("")
+}
 
 // Returns the request that's open afterwards.
 fn ask(edit game: Game, wish: Wish, open: Image?, chain: [Played], typed: Played) -> Image? {
@@ -99,68 +144,19 @@ fn check_word_list(edit game: Game, lessons: [Given]) {
   expect lesson_file.parse(saved) == game.book.word_list
 }
 
-test "whole games keep the rules, and the chain and its notes are true" (
-  turns: Turns,
-  is_word_a_line: Bool,
-  seed: Int,
-) {
-  no_lessons: Lessons = []
-  check_game(turns.map(words => (words, no_lessons)), is_word_a_line, seed)
-}
-
-test "so do games with lessons, in which each stanza keeps the reading that it was played with" (
-  turns: TaughtTurns,
-  is_word_a_line: Bool,
-  seed: Int,
-) {
-  set_time_limit(120s)
-  check_game(turns, is_word_a_line, seed)
-}
-
-test "so do games with requests, each of which is met at its first chance" (
-  turns: WishfulTurns,
-  seed: Int,
-) {
-  set_time_limit(120s)
-  wishes = turns.map(((_, _, wish)) => wish)
-  check_game(turns.map(((words, lessons, _)) => (words, lessons)), false, seed, wishes)
-}
-
-// Drawn games seldom have a word by itself, just before and after a lesson on it.
-test "a word is played alone before and after each pair of lessons on it" {
-  set_time_limit(120s)
-  word = each(Word.all)
-  for subject in Subject.all.filter(subject => word.text.lower_ascii().starts_with(subject.name)) {
-    for first in Aim.all {
-      for second in [Aim.forget, :moon] {
-        check_game(
-          [
-            ([word], []),
-            ([word], [(subject, first, :summer)]),
-            ([word, :snow], []),
-            ([word], [(subject, second, none)]),
-          ],
-          false,
-          Int(first),
-        )
-      }
-    }
-  }
-}
-
-// A turn's lessons and its wish are given while its stanza is being typed.
-fn check_game(turns: [(Few, Lessons)], is_word_a_line: Bool, seed: Int, wishes: [Wish?] = []) {
+fn check_game(turns: [Turn], layout: Layout, seed: Int) {
   var game = Game(100, seed), chain = List<Played>(), shown = List<Text>(), notes = List<Text>()
   var lessons = List<Given>(), request: Image? = none
-  for turn, (words, to_give) in turns {
-    text = words.map(word => word.text).join(if is_word_a_line { "\n" } else { " " })
+  for turn in turns {
+    text = turn.words.map(word => word.text).join(layout.separator)
     lines = text.lines().map(line => "{line}")
     for line in lines { expect game.hear(line).is_empty() }
-    for (subject, aim, season) in to_give { lessons.push(give(edit game, subject, aim, season)) }
-    typed = Played { text, lessons }
-    if wishes.get(turn) is some(some(wish)) {
-      request = ask(edit game, wish, request, chain, typed)
+    for (subject, aim, season) in turn.lessons {
+      lessons.push(give(edit game, subject, aim, season))
     }
+
+    typed = Played { text, lessons }
+    if turn.wish is some(wish) { request = ask(edit game, wish, request, chain, typed) }
 
     expect game.hear("/read") == ["     ({reading_of(typed)})"] + rests_broken_by(chain, typed)
     response = game.hear("")
@@ -170,7 +166,8 @@ fn check_game(turns: [(Few, Lessons)], is_word_a_line: Bool, seed: Int, wishes: 
     }
 
     chain.push(typed)
-    reply = typed.with_text("{response[2][9..]} {response[3][9..]}")
+    answer = Answer(response)
+    reply = typed.with_text("{answer.opening} {answer.closing}")
     expect touches(typed, reply) and not breaks_a_rest(chain, reply)
     if chain.get(chain.size - 2) is some(left_behind) {
       expect not images_in(reply).any(image => images_in(left_behind).has(image))
@@ -181,13 +178,12 @@ fn check_game(turns: [(Few, Lessons)], is_word_a_line: Bool, seed: Int, wishes: 
       request = none
     }
 
-    expect response[0] == "     ({reading_of(typed)})"
-    note = response[5].trim_prefix("     (").trim_suffix(")")
-    check_link(typed, reply, note)
-    notes.push(note)
-    shown.append(numbered(chain.size, lines) + ["", response[2], response[3]])
+    expect answer.reading == reading_of(typed)
+    check_link(typed, reply, answer.note)
+    notes.push(answer.note)
+    shown.append(numbered(chain.size, lines) + answer.as_in_chain)
     chain.push(reply)
-    expect response[6..] == invitation_after(chain, request)
+    expect answer.rest == invitation_after(chain, request)
     check_hint(chain, game.hear("/hint"))
   }
 
@@ -203,6 +199,50 @@ fn check_game(turns: [(Few, Lessons)], is_word_a_line: Bool, seed: Int, wishes: 
   expect notes_on_replies(printed) == notes
 }
 
+test "whole games keep the rules, and the chain and its notes are true" (
+  turns: PlainTurns,
+  layout: Layout,
+  seed: Int,
+) {
+  check_game(turns.map(words => Turn { words }), layout, seed)
+}
+
+test "games with lessons keep the rules, and each stanza keeps the reading that it was played with" (
+  turns: TaughtTurns,
+  layout: Layout,
+  seed: Int,
+) {
+  set_time_limit(120s)
+  check_game(turns.map(((words, lessons)) => Turn { words, lessons }), layout, seed)
+}
+
+test "games with requests keep the rules, and each request is met at its first chance" (
+  turns: WishfulTurns,
+  seed: Int,
+) {
+  set_time_limit(120s)
+  check_game(turns, :one_line, seed)
+}
+
+// Drawn games seldom have a word by itself, just before and after a lesson on it.
+test "a word is played alone before and after each pair of lessons on it" {
+  set_time_limit(120s)
+  word = each(Word.all)
+  for subject in Subject.all.filter(subject => word.text.lower_ascii().starts_with(subject.name)) {
+    for first in Aim.all {
+      for second in [Aim.forget, :moon] {
+        turns = [
+          Turn { words: [word] },
+          Turn { words: [word], lessons: [(subject, first, :summer)] },
+          Turn { words: [word, :snow] },
+          Turn { words: [word], lessons: [(subject, second, none)] },
+        ]
+        check_game(turns, :one_line, seed: Int(first))
+      }
+    }
+  }
+}
+
 // Stanzas with no image, made of the partner's own words, so that a reply shares more with them
 // than the word that it quotes. Any text at all may come after those.
 test "a reply's note names the word that it quotes, whatever else the stanzas share" (
@@ -216,11 +256,10 @@ test "a reply's note names the word that it quotes, whatever else the stanzas sh
     unknown = words.filter(word => image_named(word) is none)
     if unknown.is_empty() { continue }
 
-    expect game.hear(unknown.join(" ")).is_empty()
-    response = game.hear("")
-    word = quoted_in(response[2]) else panic("nothing is quoted in {response[2]}")
+    answer = Answer(play_stanza(edit game, unknown.join(" ")))
+    word = quoted_in(answer.opening) else panic("nothing is quoted in {answer.opening}")
     note = "Link: “{word}” is caught and carried on."
-    expect unknown.has(word) and response[5] == "     ({note})"
+    expect unknown.has(word) and answer.note == note
     notes.push(note)
   }
 
@@ -256,11 +295,6 @@ table Between | text: Str {
 type TypedStanza = List<(Typed, Between)> where 1 <= it.size <= 4
 type TypedStanzas = List<TypedStanza> where it.size <= 6
 
-fn answer_to(edit game: Game, text: Str) -> List<Text> {
-  for line in text.lines() { expect game.hear(line).is_empty() }
-  game.hear("")
-}
-
 test "a quotation and its note spell the word as it was first typed, and nothing else changes" (
   stanzas: TypedStanzas,
   seed: Int,
@@ -270,12 +304,13 @@ test "a quotation and its note spell the word as it was first typed, and nothing
     picked = parts.map(((typed, _)) => typed).max_by(typed => typed.word.char_count())
       else panic("a stanza has a word")
     text = parts.map(((typed, between)) => "{typed.text}{between.text}").join("")
-    response = answer_to(edit game, text)
+    response = play_stanza(edit game, text)
     note = "Link: “{picked.quoted}” is caught and carried on."
-    expect quoted_in(response[2]) == picked.quoted and response[5] == "     ({note})"
+    answer = Answer(response)
+    expect quoted_in(answer.opening) == picked.quoted and answer.note == note
     notes.push(note)
 
-    plain = answer_to(edit plain_game, parts.map(((typed, _)) => typed.word).join(" "))
+    plain = play_stanza(edit plain_game, parts.map(((typed, _)) => typed.word).join(" "))
     expect response == plain.map(line => line.replace("“{picked.word}", "“{picked.quoted}"))
   }
 
@@ -291,7 +326,7 @@ test "whatever is typed, a quotation is a piece of it" (text: Text, seed: Int) {
   }
 
   if not Stanza([line], WordList()).images.is_empty() { return }
-  word = quoted_in(answer_to(edit game, line)[2]) else panic("nothing is quoted")
+  word = quoted_in(Answer(play_stanza(edit game, line)).opening) else panic("nothing is quoted")
   visible = unicode.split_where(line, c => unicode.is_default_ignorable(c)).join("")
   expect visible.contains(word)
 }
@@ -343,7 +378,7 @@ test "every line is in the chain with its indent, or the player is told that it 
     response = game.hear(blank.text)
     expect response == flush_game.hear("")
     if response.has(needs_a_word) or response.has(take_it_back) { continue }
-    chain.append(numbered(number, lines.map(line => line.shown())) + response[1..4])
+    chain.append(numbered(number, lines.map(line => line.shown())) + Answer(response).as_in_chain)
     number += 2
   }
 
@@ -354,8 +389,9 @@ test "every line is in the chain with its indent, or the player is told that it 
 
   var top = reasons + ["Left out of the chain:"] + last.map(line => "     {line.shown()}")
   if reasons.is_empty() {
-    top = copy printed[..6]
-    chain.append(numbered(number, last.map(line => line.shown())) + printed[1..4])
+    answer = Answer(printed)
+    top = copy printed[..printed.size - answer.rest.size]
+    chain.append(numbered(number, last.map(line => line.shown())) + answer.as_in_chain)
   }
 
   if chain.is_empty() {
@@ -374,13 +410,13 @@ test "a resting image is handed back under each of its words, until its rest is 
       image = image_named(word) else panic("{word} isn't on the list")
       expect word.contains(image.name) or other_names.has((word, image))
       var game = copy new_game
-      _ = answer_to(edit game, image.name)
+      _ = play_stanza(edit game, image.name)
       while game.poem.stanzas.size <= rest {
-        expect answer_to(edit game, word)[0].ends_with("comes back in stanza {rest + 2}.")
-        _ = answer_to(edit game, "hmm")
+        expect play_stanza(edit game, word)[0].ends_with("comes back in stanza {rest + 2}.")
+        _ = play_stanza(edit game, "hmm")
       }
 
-      expect answer_to(edit game, word)[0] == "     ({reading_of(Played { text: word })})"
+      expect Answer(play_stanza(edit game, word)).reading == reading_of(Played { text: word })
     }
   }
 }
