@@ -46,6 +46,8 @@ pub fn promised_rest(word: Str) -> Size {
   rest
 }
 
+pub const small_words: Str = embed "small_words.txt"
+
 pub fn assigned_chars() -> List<Char> {
   var chars = List<Char>()
   for code in 0..=0xe01ef {

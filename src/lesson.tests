@@ -1,8 +1,8 @@
-import ./helpers { assigned_chars }
+import ./helpers { assigned_chars, small_words }
 
-fn answer_to(line: Str) -> Text { Lesson.parse(line).confirmation() }
+fn confirmation_of(line: Str) -> Text { Lesson.parse(line).confirmation() }
 
-test answer_to {
+test confirmation_of {
   "/teach Daffodil flower spring"      => "Learned: daffodil (flower, spring)."
   "/TEACH\tfuneral\u{a0} Grave"        => "Learned: funeral (grave)."
   "/teach ＴＵＬＩＰ’ll flower SPRING" => "Learned: tulip (flower, spring)."
@@ -21,8 +21,6 @@ test "a malformed lesson is refused, with its reason" {
   word = each("ice-cream", "...", "c++", "caf\u{fffd}", "'", "ʼ", "\u{3164}", "a\u{1b}")
   expect Lesson.parse("/teach {word} melon") fails :not_one_word
 }
-
-const small_words: Str = embed "small_words.txt"
 
 test "an image's name, its plural and a small word are refused, however they're spelled" {
   command = each("/forget *", "/teach * lamp")

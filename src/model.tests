@@ -1,7 +1,7 @@
 // A plain model of a game with ASCII stanzas: how they're read, what the notes may say, and what
 // the rules allow next. It works from their text, and shares only the built-in word list with the
 // program.
-import ./helpers { promised_rest }
+import ./helpers { promised_rest, small_words }
 import ./lexicon { Image, Season, image_named }
 
 // Words to give lessons on, with the plural that a lesson covers. Some are the partner's own.
@@ -146,8 +146,6 @@ pub fn check_link(before: Played, after: Played, note: Str) {
 
   expect truths.has(note)
 }
-
-const small_words: Str = embed "small_words.txt"
 
 fn listed(words: [Text]) -> Text {
   var text = ""

@@ -5,6 +5,10 @@ import ./link { find_link }
 import ./splitting { word_of }
 import ./word_list { WordList }
 
+// A stanza that sets every image resting that can rest.
+const all_resting: Text =
+  Image.all.filter(image => image.rest > 0).map(image => image.name).join(" ")
+
 test "every image gets a reply that links by a different image, in a season that agrees" {
   book = Phrasebook()
   for image in Image.all {
@@ -33,7 +37,6 @@ test "any text with a word in it gets a reply" (text: Text, seed: Int) {
 
 test "there's a reply while every image that can rest is resting" {
   book = Phrasebook()
-  all_resting = Image.all.filter(image => image.rest > 0).map(image => image.name).join(" ")
   for image in Image.all.filter(image => image.rest == 0) {
     var poem = poem_of([all_resting]), partner = Partner(Int(image))
     poem.add(partner.reply(book, poem))
@@ -100,7 +103,6 @@ fn book_after_every(command: Str) -> Phrasebook {
 test "there's a reply to every image, whatever has become of the partner's own words" {
   set_time_limit(120s)
   book = book_after_every(each("/forget *", "/teach * moon", "/teach * rain"))
-  all_resting = Image.all.filter(image => image.rest > 0).map(image => image.name).join(" ")
   for image in Image.all.filter(image => image.rest == 0) {
     var poem = poem_of(["rain {all_resting}"]), partner = Partner(Int(image))
     poem.add(partner.reply(book, poem))
@@ -162,7 +164,6 @@ test "a request changes nothing while its image is resting, or is to be left beh
 test "any image can be asked for, whatever has become of the partner's own words" {
   set_time_limit(120s)
   book = book_after_every(each("/forget *", "/teach * moon", "/teach * rain"))
-  all_resting = Image.all.filter(image => image.rest > 0).map(image => image.name).join(" ")
   for text in ["a cat", "a zeppelin"] {
     poem = poem_of(["rain {all_resting}", "a river", text])
     for image in Image.all {

@@ -117,7 +117,7 @@ test "a reserve that a lesson could change is refused" {
   expect Reserve.of(reserve.openings, reserve.closings + line) is none
 }
 
-fn has_line(lines: [Stanza], start: Str) -> Bool {
+fn has_line_starting(lines: [Stanza], start: Str) -> Bool {
   lines.any(line => line.lines[0].starts_with(start))
 }
 
@@ -127,7 +127,9 @@ test "a line is set aside while lessons give it too many images, or leave a clos
     book.learn(Lesson.parse(line))
   }
 
-  expect not has_line(book.openings, "three blue eggs") and not has_line(book.closings, "morning")
+  expect not has_line_starting(book.openings, "three blue eggs")
+    and not has_line_starting(book.closings, "morning")
   for line in ["/forget three", "/teach talking voice"] { book.learn(Lesson.parse(line)) }
-  expect has_line(book.openings, "three blue eggs") and has_line(book.closings, "morning")
+  expect has_line_starting(book.openings, "three blue eggs")
+    and has_line_starting(book.closings, "morning")
 }

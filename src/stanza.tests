@@ -38,11 +38,11 @@ test "a season that's named outright wins over a month before it" {
   expect verse("October, and already winter").season() == :winter
 }
 
-fn season_of(text: Str) -> Season? {
+fn season_after_lessons(text: Str) -> Season? {
   verse(text, taught("/teach daffodil flower spring; /teach fall autumn")).season()
 }
 
-test season_of {
+test season_after_lessons {
   "snow and ice on a daffodil"       => :spring
   "a rose and a daffodil"            => :spring
   "a daffodil in winter"             => :winter

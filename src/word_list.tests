@@ -1,28 +1,28 @@
 import ./helpers { taught }
 
-fn image_of(list: WordList, word: Str) -> Image? { list.meaning_of(word)?.image }
+fn image_in(list: WordList, word: Str) -> Image? { list.meaning_of(word)?.image }
 
 test "a lesson covers its word and the plural, in any lettering and with any ending" {
   word = each("tulip", "tulips", "tulip'll", "tulipʼs", "ｔｕｌｉｐｓ", "glove", "gloves'd")
-  expect image_of(taught("/teach tulip hand; /teach glove hand"), word) == :hand
-  expect image_of(taught("/teach tulip hand; /forget tulip; /forget glove"), word) is none
+  expect image_in(taught("/teach tulip hand; /teach glove hand"), word) == :hand
+  expect image_in(taught("/teach tulip hand; /forget tulip; /forget glove"), word) is none
 }
 
 test "a lesson on a plural leaves the singular alone" {
   list = taught("/forget leaves; /teach roses love")
-  expect image_of(list, "leaves") is none and image_of(list, "leaf") == :leaf
-  expect image_of(list, "roses") == :love and image_of(list, "rose") == :flower
+  expect image_in(list, "leaves") is none and image_in(list, "leaf") == :leaf
+  expect image_in(list, "roses") == :love and image_in(list, "rose") == :flower
 }
 
 test "a fixed word isn't changed as another word's plural" {
   list = taught("/teach hi sun; /teach doe deer; /forget lotu; /teach foxe dog")
-  expect image_of(list, each("his", "does")) is none
-  expect image_of(list, "lotus") == :lotus and image_of(list, "foxes") == :fox
+  expect image_in(list, each("his", "does")) is none
+  expect image_in(list, "lotus") == :lotus and image_in(list, "foxes") == :fox
 }
 
-fn season_set_by(lessons: Str) -> Season? { taught(lessons).meaning_of("falls")?.season }
+fn season_of_falls(lessons: Str) -> Season? { taught(lessons).meaning_of("falls")?.season }
 
-test season_set_by {
+test season_of_falls {
   "/teach fall autumn"                          => :autumn
   "/teach fall river spring"                    => :spring
   "/teach fall autumn spring"                   => :spring
