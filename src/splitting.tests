@@ -1,6 +1,26 @@
 import ./helpers { assigned_chars, split_words, verse }
 import ./lexicon { Image }
 
+fn three_forms(typed: Str) -> Text {
+  split_spellings(typed)
+    .map(spelling => "{spelling} {word_of(spelling)} {stem_of(word_of(spelling))}")
+    .join(" / ")
+}
+
+// Extra apostrophes are dropped only with an 's that has no contraction after it.
+test three_forms {
+  "“Moon’s,”"   => "Moon’s moon moon"
+  "Ｍoon’ll"    => "Ｍoon’ll ｍoon'll moon"
+  "moonʼs"      => "moonʼs moonʼs moon"
+  "moon's'd've" => "moon's'd've moon's'd've moon"
+  "moon'll'S"   => "moon'll'S moon'll moon"
+  "moon''s"     => "moon''s moon moon"
+  "moonʼʼs"     => "moonʼʼs moonʼʼs moon"
+  "moon''ll"    => "moon''ll moon''ll moon'"
+  "moon''s'll"  => "moon''s'll moon''s'll moon'"
+  "o'clock"     => "o'clock o'clock o'clock"
+}
+
 test "capitals, punctuation and possessives don't hide an image" {
   text = each("MOON!", "the moon's edge", "the moon’s edge", "'moon'", "half-moon", "“moons”")
   expect verse(text).images == [:moon]
