@@ -1,13 +1,14 @@
 // The conversation: it takes the human's lines one at a time, and returns the lines to print.
 import unicode
+import ./command { Command }
 import ./commentary { printable }
 import ./hints
-import ./lesson { Lesson, Refusal }
+import ./lesson { Lesson }
 import ./lexicon { Image }
 import ./partner { Partner }
 import ./phrasebook { Phrasebook, max_images_in_reply }
 import ./poem { Poem }
-import ./splitting { split_command, split_spellings, word_of }
+import ./splitting { split_spellings, word_of }
 import ./stanza { Stanza }
 import ./word_list { WordList }
 
@@ -173,48 +174,30 @@ pub fn Game.finish(edit self) -> List<Text> {
   response + commentary.finished_chain(@poem)
 }
 
-fn Game.obey(edit self, command: Str) -> List<Text> {
-  lowered = command.lower_ascii()
-  match split_command(lowered) {
-    ["/end"] => {
+fn Game.obey(edit self, line: Str) -> List<Text> {
+  command = Command.parse(line) catch refusal { return ["No change: {refusal.reason}"] }
+  match command {
+    :end => {
       @was_ended = true
       []
     }
-    ["/hint"] => hints.suggestions(@poem)
-    ["/read"] => @read_draft()
-    ["/words"] => hints.listing(@book.word_list)
-    ["/help"] => [help]
-    ["/ask"] => [@set_request(none)]
-    ["/ask", name] => [@ask_for(name)]
-    ["/ask", ..] => ["No change: write /ask IMAGE, or /ask alone to withdraw a request."]
-    else => [@take_lesson(command)]
+    :hint => hints.suggestions(@poem)
+    :read => @read_draft()
+    :words => hints.listing(@book.word_list)
+    :help => [help]
+    :ask(request) => {
+      @request = request
+      [asked_for(request)]
+    }
+    :learn(lesson) => {
+      @book.learn(lesson)
+      [lesson.confirmation()]
+    }
+    :unknown => ["I don't have that command. /help lists the ones that I do."]
   }
-}
-
-fn Game.ask_for(edit self, name: Str) -> Text {
-  image = Image.from_name(name) else return "No change: {Refusal.no_such_image.reason}"
-  @set_request(image)
-}
-
-fn Game.set_request(edit self, request: Image?) -> Text {
-  @request = request
-  asked_for(request)
 }
 
 fn asked_for(request: Image?) -> Text { "Asked for: {request?.name else "nothing"}." }
-
-fn Game.take_lesson(edit self, command: Str) -> Text {
-  lesson = Lesson.parse(command) catch refusal {
-    if refusal is :not_a_lesson {
-      return "I don't have that command. /help lists the ones that I do."
-    }
-
-    return "No change: {refusal.reason}"
-  }
-
-  @book.learn(lesson)
-  lesson.confirmation()
-}
 
 fn Game.invitation(self) -> List<Text> {
   is_last = @poem.stanzas.size / 2 + 1 == @rounds

@@ -1,5 +1,5 @@
 import unicode
-import ./lesson { Lesson }
+import ./command { parse_lesson }
 import ./poem { Poem }
 import ./splitting { split_spellings, word_of }
 import ./stanza { Stanza }
@@ -8,7 +8,7 @@ import ./word_list { WordList }
 // Semicolons separate the lessons.
 pub fn taught(lessons: Str) -> WordList {
   var list = WordList()
-  for line in lessons.split(';') { list.learn(Lesson.parse(line)) }
+  for line in lessons.split(';') { list.learn(parse_lesson(line)) }
   list
 }
 

@@ -1,7 +1,8 @@
 // A /teach or /forget command. Whether one is accepted depends on its text alone, so lessons can be
 // kept in a file and edited in any order.
 import ./lexicon { Image, Season, is_fixed, is_small, plural }
-import ./splitting { sole_word, split_command, stem_of }
+import ./refusal { Refusal }
+import ./splitting { sole_word, stem_of }
 
 pub data Teaching { image: Image, season: Season? }
 
@@ -12,41 +13,7 @@ pub type Lesson {
 }
   claim not is_fixed(@stem)
 
-pub table Refusal | reason: Str {
-  not_a_lesson    | "a lesson begins with /teach or /forget."
-  bad_teach       | "write /teach WORD IMAGE, or /teach WORD IMAGE SEASON."
-  bad_forget      | "write /forget WORD."
-  not_one_word    | "WORD has to be one word, with no hyphen or other punctuation."
-  own_name        | "an image's own name, and that name's plural, always name it."
-  small_word      | "a small word, such as “the”, stays as it is."
-  no_such_image   | "IMAGE has to be the first word of a line of /words."
-  no_such_season  | "SEASON has to be spring, summer, autumn or winter."
-}
-
-pub fn Lesson.parse(line: Str) -> Lesson {
-  parts = split_command(line)
-  command = parts.first() else fail Refusal.not_a_lesson
-  match command.lower_ascii() {
-    "/teach" => {
-      if not (3 <= parts.size <= 4) { fail Refusal.bad_teach }
-      Lesson.on(parts[1], parse_teaching(parts[2], parts.get(3)))
-    }
-    "/forget" => {
-      if parts.size != 2 { fail Refusal.bad_forget }
-      Lesson.on(parts[1], none)
-    }
-    else => fail Refusal.not_a_lesson
-  }
-}
-
-fn parse_teaching(image_name: Str, season_name: Str?) -> Teaching {
-  image = Image.from_name(image_name.lower_ascii()) else fail Refusal.no_such_image
-  name = season_name else return Teaching { image, season: none }
-  season = Season.from_name(name.lower_ascii()) else fail Refusal.no_such_season
-  Teaching { image, season }
-}
-
-fn Lesson.on(typed: Str, teaching: Teaching?) -> Lesson {
+pub fn Lesson.on(typed: Str, teaching: Teaching?) -> Lesson {
   word = sole_word(typed) else fail Refusal.not_one_word
   stem = stem_of(word)
   if stem.is_empty() { fail Refusal.not_one_word }

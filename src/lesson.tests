@@ -1,6 +1,7 @@
+import ./command { parse_lesson }
 import ./helpers { assigned_chars, small_words }
 
-fn confirmation_of(line: Str) -> Text { Lesson.parse(line).confirmation() }
+fn confirmation_of(line: Str) -> Text { parse_lesson(line).confirmation() }
 
 test confirmation_of {
   "/teach Daffodil flower spring"      => "Learned: daffodil (flower, spring)."
@@ -12,31 +13,21 @@ test confirmation_of {
   "/forget zeppelin"                   => "Forgotten: zeppelin."
 }
 
-test "a malformed lesson is refused, with its reason" {
-  expect Lesson.parse(each("", "tulip", "/teacher tulip flower", "/words")) fails :not_a_lesson
-  expect Lesson.parse(each("/teach", "/teach tulip", "/teach a b c d")) fails :bad_teach
-  expect Lesson.parse(each("/forget", "/forget tulip flower")) fails :bad_forget
-  expect Lesson.parse("/teach tulip {each("rose", "flowers", "flour")}") fails :no_such_image
-  expect Lesson.parse("/teach tulip flower {each("monsoon", "april")}") fails :no_such_season
-  word = each("ice-cream", "...", "c++", "caf\u{fffd}", "'", "ʼ", "\u{3164}", "a\u{1b}")
-  expect Lesson.parse("/teach {word} melon") fails :not_one_word
-}
-
 test "an image's name, its plural and a small word are refused, however they're spelled" {
   command = each("/forget *", "/teach * lamp")
   ending = each("", "'", "’s", "'ll", "ʼd")
   for image in Image.all {
     for word in ["{image.name}", plural(image.name), image.name.upper_ascii()] {
-      expect Lesson.parse(command.replace("*", word + ending)) fails :own_name
+      expect parse_lesson(command.replace("*", word + ending)) fails :own_name
     }
   }
 
   for word in small_words.words().list() + ["ＴＨＥ", "can’t"] {
-    expect Lesson.parse(command.replace("*", word + ending)) fails :small_word
+    expect parse_lesson(command.replace("*", word + ending)) fails :small_word
   }
 }
 
-fn plural_of(word: Str) -> Text? { Lesson.parse("/forget {word}").covered_plural() }
+fn plural_of(word: Str) -> Text? { parse_lesson("/forget {word}").covered_plural() }
 
 test plural_of {
   "tulip"     => "tulips"
@@ -52,8 +43,8 @@ test plural_of {
 }
 
 fn check_round_trip(line: Str) {
-  lesson = Lesson.parse(line) catch _ { return }
-  expect lesson.command().lines().size == 1 and Lesson.parse(lesson.command()) == lesson
+  lesson = parse_lesson(line) catch _ { return }
+  expect lesson.command().lines().size == 1 and parse_lesson(lesson.command()) == lesson
   expect not lesson.confirmation().chars.any(c => c.is_unsafe_to_print())
 }
 

@@ -2,7 +2,9 @@
 import io
 import tasks
 import unicode
-import ./lesson { Lesson, Refusal }
+import ./command { parse_lesson }
+import ./lesson { Lesson }
+import ./refusal { Refusal }
 import ./word_list { WordList }
 
 pub data BadLine { number: Int, refusal: Refusal }
@@ -18,7 +20,7 @@ pub fn parse(text: Str) -> WordList {
   for at, written in text.lines() {
     line = unicode.trim(written)
     if line.is_empty() or line.starts_with("#") { continue }
-    list.learn(Lesson.parse(line)) catch refusal { bad.push(BadLine { number: at + 1, refusal }) }
+    list.learn(parse_lesson(line)) catch refusal { bad.push(BadLine { number: at + 1, refusal }) }
   }
 
   if not bad.is_empty() { fail BadLines { lines: bad } }

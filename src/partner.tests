@@ -1,5 +1,5 @@
+import ./command { parse_lesson }
 import ./helpers { poem_of, taught, verse }
-import ./lesson { Lesson }
 import ./lexicon { is_fixed }
 import ./link { find_link }
 import ./splitting { word_of }
@@ -94,7 +94,7 @@ fn book_after_every(command: Str) -> Phrasebook {
   for word in (book.openings + book.closings + book.echoes("the")).flat_map(
     line => copy line.words
   ) {
-    if not is_fixed(word) { list.learn(Lesson.parse(command.replace("*", word))) }
+    if not is_fixed(word) { list.learn(parse_lesson(command.replace("*", word))) }
   }
 
   Phrasebook(list)

@@ -1,3 +1,4 @@
+import ./command { parse_lesson }
 import ./helpers { split_words }
 import ./lexicon { image_named, plural }
 
@@ -124,12 +125,12 @@ fn has_line_starting(lines: [Stanza], start: Str) -> Bool {
 test "a line is set aside while lessons give it too many images, or leave a closing with none" {
   var book = Phrasebook()
   for line in ["/teach blue sky", "/teach three star", "/forget morning"] {
-    book.learn(Lesson.parse(line))
+    book.learn(parse_lesson(line))
   }
 
   expect not has_line_starting(book.openings, "three blue eggs")
     and not has_line_starting(book.closings, "morning")
-  for line in ["/forget three", "/teach talking voice"] { book.learn(Lesson.parse(line)) }
+  for line in ["/forget three", "/teach talking voice"] { book.learn(parse_lesson(line)) }
   expect has_line_starting(book.openings, "three blue eggs")
     and has_line_starting(book.closings, "morning")
 }

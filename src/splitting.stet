@@ -125,8 +125,3 @@ pub fn sole_word(text: Str) -> Text? {
   if tokens(as_seen(text)).size > 1 { return none }
   word_of(try split_spellings(text).first())
 }
-
-// A command's name, and then its arguments.
-pub fn split_command(line: Str) -> List<Str> {
-  unicode.split_where(line, c => c.is_space()).filter(part => not part.is_empty())
-}
