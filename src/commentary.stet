@@ -65,11 +65,6 @@ pub fn latest_reply(poem: Poem) -> List<Text> {
     + ["", aside(link_note(before, reply))]
 }
 
-// What's shown when the game ends on a stanza that can't be played.
-pub fn left_out(lines: [Text]) -> List<Text> {
-  ["Left out of the chain:"] + lines.map(line => "     {printable(line)}")
-}
-
 pub fn aside(text: Str) -> Text { "     ({text})" }
 
 fn owner(at: Int) -> Str {

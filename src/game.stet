@@ -5,6 +5,7 @@ import ./commentary { printable }
 import ./hints
 import ./lesson { Lesson }
 import ./lexicon { Image }
+import ./messages { asked_for, needs_a_word, not_taken, take_it_back }
 import ./partner { Partner }
 import ./phrasebook { Phrasebook, max_images_in_reply }
 import ./poem { Poem }
@@ -31,8 +32,6 @@ pub type Game {
     if at % 2 == 1 { 1 <= stanza.images.size <= max_images_in_reply }
   }
 
-const help: Str = embed "help.txt"
-
 pub fn Game.new(rounds: Rounds, seed: Int, take word_list: WordList = WordList()) -> Game {
   Game { poem: Poem(), partner: Partner(seed), book: Phrasebook(word_list), rounds }
 }
@@ -40,7 +39,7 @@ pub fn Game.new(rounds: Rounds, seed: Int, take word_list: WordList = WordList()
 // Every lesson that it has accepted, or began with, in order.
 pub fn Game.lessons(self) -> [Lesson] { @book.word_list.lessons }
 
-pub fn Game.greeting(self) -> List<Text> { ["~ Keep the Verse Aloft ~", "", help] + @invitation() }
+pub fn Game.greeting(self) -> List<Text> { [messages.title, "", messages.help] + @invitation() }
 
 pub fn Game.is_over(self) -> Bool { @was_ended or @poem.stanzas.size / 2 >= @rounds }
 
@@ -79,7 +78,6 @@ spec fn is_request_outcome(request: Image?, before: Poem, after: Poem, left_open
 
 // Arrow keys send this, and so do Home, Delete and the like. What follows it isn't what was meant.
 const escape: u8 = 0x1b
-const not_taken = "Not taken: I can't follow arrow keys or Esc. Please type that line again."
 
 pub fn Game.hear(edit self, typed: Str) -> List<Text> {
   claim never panics
@@ -134,7 +132,11 @@ pub fn Game.hear(edit self, typed: Str) -> List<Text> {
   }
 
   if @draft.is_empty() { return [] }
-  response = @play_draft(is_ending: false)
+  response = match @play_draft() {
+    :answered => commentary.latest_reply(@poem)
+    :refused(stanza) => messages.handed_back(@poem, stanza)
+  }
+
   if @is_over() { response } else { response + [""] + @invitation() }
 }
 
@@ -168,23 +170,30 @@ pub fn Game.finish(edit self) -> List<Text> {
   claim is_request_outcome(old @request, old @poem, @poem, @request)
   claim if @request is some(image) { result.has("Never used: {image.name}.") }
 
-  var response = if @draft.is_empty() { List<Text>() } else { @play_draft(is_ending: true) }
-  if @request is some(image) { response.push("Never used: {image.name}.") }
-  if @poem.stanzas.is_empty() { return response + ["No verse today. The page will keep."] }
+  var response = List<Text>()
+  if not @draft.is_empty() {
+    response = match @play_draft() {
+      :answered => commentary.latest_reply(@poem)
+      :refused(stanza) => messages.left_out(@poem, stanza)
+    }
+  }
+
+  if @request is some(image) { response.push(messages.never_used(image)) }
+  if @poem.stanzas.is_empty() { return response + [messages.no_verse] }
   response + commentary.finished_chain(@poem)
 }
 
 fn Game.obey(edit self, line: Str) -> List<Text> {
-  command = Command.parse(line) catch refusal { return ["No change: {refusal.reason}"] }
+  command = Command.parse(line) catch refusal { return [messages.no_change(refusal)] }
   match command {
     :end => {
       @was_ended = true
       []
     }
     :hint => hints.suggestions(@poem)
-    :read => @read_draft()
+    :read => messages.preview(@poem, Stanza(@draft, @book.word_list))
     :words => hints.listing(@book.word_list)
-    :help => [help]
+    :help => [messages.help]
     :ask(request) => {
       @request = request
       [asked_for(request)]
@@ -193,68 +202,34 @@ fn Game.obey(edit self, line: Str) -> List<Text> {
       @book.learn(lesson)
       [lesson.confirmation()]
     }
-    :unknown => ["I don't have that command. /help lists the ones that I do."]
+    :unknown => [messages.no_such_command]
   }
 }
 
-fn asked_for(request: Image?) -> Text { "Asked for: {request?.name else "nothing"}." }
-
 fn Game.invitation(self) -> List<Text> {
-  is_last = @poem.stanzas.size / 2 + 1 == @rounds
-  turn = "Stanza {@poem.stanzas.size + 1} is yours{if is_last { ", and your last" } else { "" }}."
-  rests = Image.all
-    .filter(image => @poem.rest_left(image) > 0)
-    .map(image => "{image.name} (back in stanza {@poem.back_at(image)})")
-  var lines: List<Text> = [turn]
-  if not rests.is_empty() { lines.push("Resting: {rests.join(", ")}.") }
-  if @request is not none { lines.push(asked_for(@request)) }
-  lines
+  messages.invitation(@poem, is_last: @poem.stanzas.size / 2 + 1 == @rounds, request: @request)
 }
 
-const needs_a_word = "I need a word to catch. Any word will do."
-const take_it_back = "Take the stanza back, and toss me another."
+type Outcome = answered | refused(Stanza)
 
-fn Game.read_draft(self) -> List<Text> {
-  if @draft.is_empty() { return ["Nothing is typed yet, so there's nothing to read."] }
-  stanza = Stanza(@draft, @book.word_list)
-  if stanza.words.is_empty() { return [needs_a_word] }
-  [commentary.aside(commentary.reading(stanza))] + @rests_broken_by(stanza)
-}
-
-// Once the game is ending, there's no other try to offer for a stanza that can't be played.
-fn Game.play_draft(edit self, is_ending: Bool) -> List<Text> {
+fn Game.play_draft(edit self) -> Outcome {
   claim never panics
   claim @draft.is_empty() and is_outcome(old @poem, old @draft, @book.word_list, @poem)
   claim is_request_outcome(old @request, old @poem, @poem, @request)
-  claim if @poem.stanzas.size > (old @poem).stanzas.size {
-    result == commentary.latest_reply(@poem)
-  } else if is_ending {
-    result.has("Left out of the chain:")
-      and every line in old @draft { result.has("     {printable(line)}") }
-  } else {
-    result.has(needs_a_word) or result.has(take_it_back)
+  claim match result {
+    :answered => @poem.stanzas.size > (old @poem).stanzas.size
+    :refused(stanza) => @poem == old @poem and stanza.lines == old @draft
   }
 
   stanza = Stanza(replace(edit @draft, []), @book.word_list)
-  if stanza.words.is_empty() {
-    return [needs_a_word] + if is_ending { commentary.left_out(stanza.lines) } else { [] }
-  }
-
+  if stanza.words.is_empty() { return :refused(stanza) }
   @poem.add(stanza) catch fault {
     if fault is not :resting(_) { panic("only rests bind the human") }
-    return @rests_broken_by(stanza)
-      + if is_ending { commentary.left_out(stanza.lines) } else { [take_it_back] }
+    return :refused(stanza)
   }
 
   reply = @partner.reply(@book, @poem, @request)
   if @request is some(image) and reply.images.has(image) { @request = none }
   @poem.add(reply) catch fault { panic("the partner's reply broke a rule: {fault}") }
-  commentary.latest_reply(@poem)
-}
-
-// Names every resting image at once, so that one more try is enough.
-fn Game.rests_broken_by(self, stanza: Stanza) -> List<Text> {
-  stanza.images.filter(image => @poem.rest_left(image) > 0).map(image => {
-    "Not yet: {commentary.mention(stanza, image)} is resting, and comes back in stanza {@poem.back_at(image)}."
-  })
+  :answered
 }
