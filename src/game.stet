@@ -36,8 +36,10 @@ pub fn Game.new(rounds: Rounds, seed: Int, take word_list: WordList = WordList()
   Game { poem: Poem(), partner: Partner(seed), book: Phrasebook(word_list), rounds }
 }
 
-// Every lesson that it has accepted, or began with, in order.
-pub fn Game.lessons(self) -> [Lesson] { @book.word_list.lessons }
+pub data Response {
+  lines: List<Text> = [],  // These are to be printed.
+  lesson: Lesson? = none,  // The one that the game has just accepted, which the caller may save.
+}
 
 pub fn Game.greeting(self) -> List<Text> { [messages.title, "", messages.help] + @invitation() }
 
@@ -79,11 +81,11 @@ spec fn is_request_outcome(request: Image?, before: Poem, after: Poem, left_open
 // Arrow keys send this, and so do Home, Delete and the like. What follows it isn't what was meant.
 const escape: u8 = 0x1b
 
-pub fn Game.hear(edit self, typed: Str) -> List<Text> {
+pub fn Game.hear(edit self, typed: Str) -> Response {
   claim never panics
 
   // A line with an escape in it changes nothing at all, and the human is told so.
-  claim if typed.has(escape) { identical(self, old self) and result == [not_taken] }
+  claim if typed.has(escape) { identical(self, old self) and result.lines == [not_taken] }
 
   // Of other lines, an empty one plays the draft, a command leaves it alone, and verse joins it.
   spec text = unicode.trim(typed)
@@ -100,44 +102,45 @@ pub fn Game.hear(edit self, typed: Str) -> List<Text> {
   // A line of verse is kept as it was typed, from its very start.
   claim if @draft.size > (old @draft).size { typed.starts_with(@draft[@draft.size - 1]) }
 
-  // Only a command can add a lesson, and none is ever lost.
-  claim @book.word_list.lessons == old @book.word_list.lessons
-    or text.starts_with("/")
-      and @book.word_list.lessons.size == (old @book.word_list.lessons).size + 1
-      and (old @book.word_list.lessons).is_prefix_of(@book.word_list.lessons)
+  // Only a command can add a lesson, the response has the one that it adds, and none is ever lost.
+  claim match result.lesson {
+    some(lesson) =>
+      text.starts_with("/") and @book.word_list.lessons == old @book.word_list.lessons + [lesson]
+    none => @book.word_list.lessons == old @book.word_list.lessons
+  }
 
   // A request is met by a reply, or stays open, unless a command says what has taken its place.
   claim if text.starts_with("/") {
-    @request == old @request or result == [asked_for(@request)]
+    @request == old @request or result.lines == [asked_for(@request)]
   } else {
     is_request_outcome(old @request, old @poem, @poem, @request)
   }
 
   // A draft is never dropped without a word.
   claim if @draft.size < (old @draft).size and @poem == old @poem {
-    result.has(needs_a_word) or result.has(take_it_back)
+    result.lines.has(needs_a_word) or result.lines.has(take_it_back)
   }
 
   // A reply is shown as soon as it's made.
   claim if @poem.stanzas.size > (old @poem).stanzas.size {
-    commentary.latest_reply(@poem).is_prefix_of(result)
+    commentary.latest_reply(@poem).is_prefix_of(result.lines)
   }
 
-  if typed.has(escape) { return [not_taken] }
+  if typed.has(escape) { return Response { lines: [not_taken] } }
   line = unicode.trim(typed)
   if line.starts_with("/") { return @obey(line) }
   if not line.is_empty() {
     @draft.push(without_blank_end(typed))
-    return []
+    return Response {}
   }
 
-  if @draft.is_empty() { return [] }
-  response = match @play_draft() {
+  if @draft.is_empty() { return Response {} }
+  lines = match @play_draft() {
     :answered => commentary.latest_reply(@poem)
     :refused(stanza) => messages.handed_back(@poem, stanza)
   }
 
-  if @is_over() { response } else { response + [""] + @invitation() }
+  Response { lines: if @is_over() { lines } else { lines + [""] + @invitation() } }
 }
 
 // The blank space that begins a line is the poet's indent, so that stays.
@@ -183,26 +186,29 @@ pub fn Game.finish(edit self) -> List<Text> {
   response + commentary.finished_chain(@poem)
 }
 
-fn Game.obey(edit self, line: Str) -> List<Text> {
-  command = Command.parse(line) catch refusal { return [messages.no_change(refusal)] }
+fn Game.obey(edit self, line: Str) -> Response {
+  command = Command.parse(line) catch refusal {
+    return Response { lines: [messages.no_change(refusal)] }
+  }
+
   match command {
     :end => {
       @was_ended = true
-      []
+      Response {}
     }
-    :hint => hints.suggestions(@poem)
-    :read => messages.preview(@poem, Stanza(@draft, @book.word_list))
-    :words => hints.listing(@book.word_list)
-    :help => [messages.help]
+    :hint => Response { lines: hints.suggestions(@poem) }
+    :read => Response { lines: messages.preview(@poem, Stanza(@draft, @book.word_list)) }
+    :words => Response { lines: hints.listing(@book.word_list) }
+    :help => Response { lines: [messages.help] }
     :ask(request) => {
       @request = request
-      [asked_for(request)]
+      Response { lines: [asked_for(request)] }
     }
     :learn(lesson) => {
       @book.learn(lesson)
-      [lesson.confirmation()]
+      Response { lines: [lesson.confirmation()], lesson }
     }
-    :unknown => [messages.no_such_command]
+    :unknown => Response { lines: [messages.no_such_command] }
   }
 }
 

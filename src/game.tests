@@ -89,16 +89,19 @@ const reply_margin = 9
 
 fn without_margin(line: Str) -> Str { line[reply_margin..] }
 
+// Returns what's printed.
+fn Game.enter(edit self, line: Str) -> List<Text> { @hear(line).lines }
+
 fn play_stanza(edit game: Game, text: Str) -> List<Text> {
-  for line in text.lines() { expect game.hear(line).is_empty() }
-  game.hear("")
+  for line in text.lines() { expect game.enter(line).is_empty() }
+  game.enter("")
 }
 
 // Returns the request that's open afterwards.
 fn ask(edit game: Game, wish: Wish, open: Image?, chain: [Played], typed: Played) -> Image? {
   wanted: Image? = match wish {
     :mistaken => {
-      expect game.hear("/ask moonlight") is [line] and line.starts_with("No change: ")
+      expect game.enter("/ask moonlight") is [line] and line.starts_with("No change: ")
       return open
     }
     :withdrawn => none
@@ -107,7 +110,7 @@ fn ask(edit game: Game, wish: Wish, open: Image?, chain: [Played], typed: Played
     :for_last_reply => images_in(chain.last() else typed).first()
   }
 
-  expect game.hear("/ask {wanted?.name else ""}") == ["Asked for: {wanted?.name else "nothing"}."]
+  expect game.enter("/ask {wanted?.name else ""}") == ["Asked for: {wanted?.name else "nothing"}."]
   wanted
 }
 
@@ -124,23 +127,23 @@ fn notes_on_replies(printed: [Text]) -> List<Text> {
 fn give(edit game: Game, subject: Subject, aim: Aim, season: Season?) -> Given {
   word = subject.name
   image = aim.image else {
-    expect game.hear("/forget {word}") == ["Forgotten: {word}."]
+    expect game.enter("/forget {word}") == ["Forgotten: {word}."]
     return Given { subject, image: none, season: none }
   }
 
   tags = "{image.name} {season?.name else ""}".words().list()
-  expect game.hear("/teach {word} {tags.join(" ")}") == ["Learned: {word} ({tags.join(", ")})."]
+  expect game.enter("/teach {word} {tags.join(" ")}") == ["Learned: {word} ({tags.join(", ")})."]
   Given { subject, image, season }
 }
 
 // /words is as the lessons have left it, and a game that began with them would read every word
 // alike.
 fn check_word_list(edit game: Game, lessons: [Given]) {
-  expect game.hear("/words").map(line => "{line.cut(':').0}")
+  expect game.enter("/words").map(line => "{line.cut(':').0}")
     == Image.all
       .sorted_by(image => image.name)
       .map(image => listed_words(image, lessons).join(", "))
-  saved = game.lessons().map(lesson => "{lesson.command()}\n").join("")
+  saved = game.book.word_list.lessons.map(lesson => "{lesson.command()}\n").join("")
   expect lesson_file.parse(saved) == game.book.word_list
 }
 
@@ -150,7 +153,7 @@ fn check_game(turns: [Turn], layout: Layout, seed: Int) {
   for turn in turns {
     text = turn.words.map(word => word.text).join(layout.separator)
     lines = text.lines().map(line => "{line}")
-    for line in lines { expect game.hear(line).is_empty() }
+    for line in lines { expect game.enter(line).is_empty() }
     for (subject, aim, season) in turn.lessons {
       lessons.push(give(edit game, subject, aim, season))
     }
@@ -158,8 +161,8 @@ fn check_game(turns: [Turn], layout: Layout, seed: Int) {
     typed = Played { text, lessons }
     if turn.wish is some(wish) { request = ask(edit game, wish, request, chain, typed) }
 
-    expect game.hear("/read") == ["     ({reading_of(typed)})"] + rests_broken_by(chain, typed)
-    response = game.hear("")
+    expect game.enter("/read") == ["     ({reading_of(typed)})"] + rests_broken_by(chain, typed)
+    response = game.enter("")
     if breaks_a_rest(chain, typed) {
       expect response == refusal_of(chain, typed) + invitation_after(chain, request)
       continue
@@ -184,7 +187,7 @@ fn check_game(turns: [Turn], layout: Layout, seed: Int) {
     shown.append(numbered(chain.size, lines) + answer.as_in_chain)
     chain.push(reply)
     expect answer.rest == invitation_after(chain, request)
-    check_hint(chain, game.hear("/hint"))
+    check_hint(chain, game.enter("/hint"))
   }
 
   check_word_list(edit game, lessons)
@@ -321,7 +324,7 @@ test "whatever is typed, a quotation is a piece of it" (text: Text, seed: Int) {
   var game = Game(100, seed)
   line = "Q{text.replace("\n", " ")}"
   if line.has(escape) {
-    expect game.hear(line) == [not_taken] and game.hear("").is_empty()
+    expect game.enter(line) == [not_taken] and game.enter("").is_empty()
     return
   }
 
@@ -357,7 +360,7 @@ type SpacedStanzas = List<SpacedStanza> where it.size <= 6
 
 fn type_both(edit game: Game, edit flush_game: Game, lines: [SpacedLine]) {
   for line in lines {
-    expect game.hear(line.typed()).is_empty() and flush_game.hear(line.flush()).is_empty()
+    expect game.enter(line.typed()).is_empty() and flush_game.enter(line.flush()).is_empty()
   }
 }
 
@@ -374,16 +377,16 @@ test "every line is in the chain with its indent, or the player is told that it 
   var game = Game(100, seed), flush_game = Game(100, seed), chain = List<Text>(), number = 1
   for lines in stanzas {
     type_both(edit game, edit flush_game, lines)
-    expect game.hear("{blank.text}/read") == flush_game.hear("/read")
-    response = game.hear(blank.text)
-    expect response == flush_game.hear("")
+    expect game.enter("{blank.text}/read") == flush_game.enter("/read")
+    response = game.enter(blank.text)
+    expect response == flush_game.enter("")
     if response.has(needs_a_word) or response.has(take_it_back) { continue }
     chain.append(numbered(number, lines.map(line => line.shown())) + Answer(response).as_in_chain)
     number += 2
   }
 
   type_both(edit game, edit flush_game, last)
-  reasons = game.hear("/read").filter(line => line == needs_a_word or line.starts_with("Not yet"))
+  reasons = game.enter("/read").filter(line => line == needs_a_word or line.starts_with("Not yet"))
   printed = game.finish()
   expect without_blanks(printed) == without_blanks(flush_game.finish())
 

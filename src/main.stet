@@ -24,15 +24,14 @@ fn say(lines: [Text]) {
 
 // A lesson is saved before it's confirmed.
 fn respond(edit game: Game, line: Str, words: Path?) -> List<Text> {
-  known = game.lessons().size
   response = game.hear(line)
-  if words is some(path) and game.lessons().get(known) is some(lesson) {
+  if words is some(path) and response.lesson is some(lesson) {
     lesson_file.add(path, lesson) catch e {
-      return response + ["That lesson wasn't saved, so it holds for this game only: {e}."]
+      return response.lines + ["That lesson wasn't saved, so it holds for this game only: {e}."]
     }
   }
 
-  response
+  response.lines
 }
 
 // After Ctrl-C, this hears the whole lines that the reader already has, and then returns.
