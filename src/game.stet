@@ -22,7 +22,6 @@ pub type Game {
   book: Phrasebook,
   rounds: Rounds,
   draft: List<Text> = [],  // The lines of the stanza that's being typed.
-  request: Image? = none,  // What the human has asked for, until a reply has it.
   was_ended: Bool = false,
 }
   // Every stanza that the human has played has been answered.
@@ -111,9 +110,9 @@ pub fn Game.hear(edit self, typed: Str) -> Response {
 
   // A request is met by a reply, or stays open, unless a command says what has taken its place.
   claim if text.starts_with("/") {
-    @request == old @request or result.lines == [asked_for(@request)]
+    @partner.request == old @partner.request or result.lines == [asked_for(@partner.request)]
   } else {
-    is_request_outcome(old @request, old @poem, @poem, @request)
+    is_request_outcome(old @partner.request, old @poem, @poem, @partner.request)
   }
 
   // A draft is never dropped without a word.
@@ -170,8 +169,8 @@ pub fn Game.finish(edit self) -> List<Text> {
   }
 
   // A request that the last reply doesn't meet is reported.
-  claim is_request_outcome(old @request, old @poem, @poem, @request)
-  claim if @request is some(image) { result.has("Never used: {image.name}.") }
+  claim is_request_outcome(old @partner.request, old @poem, @poem, @partner.request)
+  claim if @partner.request is some(image) { result.has("Never used: {image.name}.") }
 
   var response = List<Text>()
   if not @draft.is_empty() {
@@ -181,7 +180,7 @@ pub fn Game.finish(edit self) -> List<Text> {
     }
   }
 
-  if @request is some(image) { response.push(messages.never_used(image)) }
+  if @partner.request is some(image) { response.push(messages.never_used(image)) }
   if @poem.stanzas.is_empty() { return response + [messages.no_verse] }
   response + commentary.finished_chain(@poem)
 }
@@ -201,7 +200,7 @@ fn Game.obey(edit self, line: Str) -> Response {
     :words => Response { lines: hints.listing(@book.word_list) }
     :help => Response { lines: [messages.help] }
     :ask(request) => {
-      @request = request
+      @partner.ask(request)
       Response { lines: [asked_for(request)] }
     }
     :learn(lesson) => {
@@ -213,7 +212,11 @@ fn Game.obey(edit self, line: Str) -> Response {
 }
 
 fn Game.invitation(self) -> List<Text> {
-  messages.invitation(@poem, is_last: @poem.stanzas.size / 2 + 1 == @rounds, request: @request)
+  messages.invitation(
+    @poem,
+    is_last: @poem.stanzas.size / 2 + 1 == @rounds,
+    request: @partner.request,
+  )
 }
 
 type Outcome = answered | refused(Stanza)
@@ -221,7 +224,7 @@ type Outcome = answered | refused(Stanza)
 fn Game.play_draft(edit self) -> Outcome {
   claim never panics
   claim @draft.is_empty() and is_outcome(old @poem, old @draft, @book.word_list, @poem)
-  claim is_request_outcome(old @request, old @poem, @poem, @request)
+  claim is_request_outcome(old @partner.request, old @poem, @poem, @partner.request)
   claim match result {
     :answered => @poem.stanzas.size > (old @poem).stanzas.size
     :refused(stanza) => @poem == old @poem and stanza.lines == old @draft
@@ -234,8 +237,7 @@ fn Game.play_draft(edit self) -> Outcome {
     return :refused(stanza)
   }
 
-  reply = @partner.reply(@book, @poem, @request)
-  if @request is some(image) and reply.images.has(image) { @request = none }
+  reply = @partner.reply(@book, @poem)
   @poem.add(reply) catch fault { panic("the partner's reply broke a rule: {fault}") }
   :answered
 }

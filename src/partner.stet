@@ -11,6 +11,7 @@ import ./poem { Poem, poet_of }
 import ./stanza { Stanza }
 
 pub type Partner {
+  pub readonly request: Image? = none,  // What the human has asked for, until a reply has it.
   rng: random.Rng,
   line_uses: Map<List<Text>, Int>,  // By words, so that new capitals don't make a new line.
   image_uses: Map<Image, Int>,
@@ -20,6 +21,9 @@ pub fn Partner.new(seed: Int) -> Partner {
   Partner { rng: random.new(seed), line_uses: Map(), image_uses: Map() }
 }
 
+// This replaces any earlier request.
+pub fn Partner.ask(edit self, request: Image?) { @request = request }
+
 // It's the partner's turn, there's a word to catch, and what's to be left behind is no more than
 // one of its own replies could hold.
 pub spec fn can_be_answered(poem: Poem) -> Bool {
@@ -28,7 +32,7 @@ pub spec fn can_be_answered(poem: Poem) -> Bool {
     and poem.left_behind().size <= max_images_in_reply
 }
 
-pub fn Partner.reply(edit self, book: Phrasebook, poem: Poem, request: Image? = none) -> Stanza {
+pub fn Partner.reply(edit self, book: Phrasebook, poem: Poem) -> Stanza {
   require poet_of(poem.stanzas.size) == :partner
   proved require can_be_answered(poem)
   claim poem.fault(result) is none
@@ -39,22 +43,26 @@ pub fn Partner.reply(edit self, book: Phrasebook, poem: Poem, request: Image? = 
   }
 
   // The image that's asked for is there, unless it's resting or has to be left behind.
-  claim if request is some(image) {
+  claim if (old @request) is some(image) {
     result.images.has(image) == (not poem.is_resting(image) and not poem.left_behind().has(image))
   }
 
   // No chance is passed up: if this reply doesn't have the image, no reply at all could have.
-  claim if request is some(image) and not result.images.has(image) {
+  claim if (old @request) is some(image) and not result.images.has(image) {
     every other: Stanza {
       if other.images.has(image) { poem.fault(other) is not none }
     }
   }
 
+  // A request stays open until a reply has its image.
+  claim @request
+    == if (old @request) is some(image) and result.images.has(image) { none } else { old @request }
+
   // The partner reads its own lines by the list that it read the human's by.
   claim if last.is_read_by(book.word_list) { result.is_read_by(book.word_list) }
 
   before = poem.stanzas[poem.stanzas.size - 1]
-  (opening, closing) = match request {
+  (opening, closing) = match @request {
     some(image) if poem.is_fresh(image) => @choose_pair_with(image, book, poem, before)
     else => @choose_pair(poem, linking_openings(book, poem, before), usual_closings(book, poem))
   }
@@ -63,6 +71,7 @@ pub fn Partner.reply(edit self, book: Phrasebook, poem: Poem, request: Image? = 
   prove reply.images.has(closing.images[0])
   prove is_linked(before, reply)
   prove poem.has_room_for(reply)
+  if @request is some(image) and reply.images.has(image) { @request = none }
   reply
 }
 

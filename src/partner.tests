@@ -125,8 +125,9 @@ test "the partner falls back on plain lines, and still quotes" {
 
 fn reply_with(image: Image, texts: [Str], list: WordList = WordList(), seed: Int = 1) -> Stanza {
   var poem = poem_of(texts), partner = Partner(seed)
-  reply = partner.reply(Phrasebook(list), poem, image)
-  expect reply.images.has(image) and poem.fault(reply) is none
+  partner.ask(image)
+  reply = partner.reply(Phrasebook(list), poem)
+  expect reply.images.has(image) and poem.fault(reply) is none and partner.request is none
   reply
 }
 
@@ -158,7 +159,9 @@ test "a request changes nothing while its image is resting, or is to be left beh
   book = Phrasebook()
   poem = poem_of(["the moon", "a lamp", "a window"])
   var partner = Partner(seed), unasked = Partner(seed)
-  expect partner.reply(book, poem, each(Image.moon, :lamp)) == unasked.reply(book, poem)
+  image = each(Image.moon, :lamp)
+  partner.ask(image)
+  expect partner.reply(book, poem) == unasked.reply(book, poem) and partner.request == image
 }
 
 test "any image can be asked for, whatever has become of the partner's own words" {
@@ -168,7 +171,8 @@ test "any image can be asked for, whatever has become of the partner's own words
     poem = poem_of(["rain {all_resting}", "a river", text])
     for image in Image.all {
       var partner = Partner(Int(image))
-      reply = partner.reply(book, poem, image)
+      partner.ask(image)
+      reply = partner.reply(book, poem)
       expect reply.images.has(image) == (image.rest == 0 and image != :river)
       expect poem.fault(reply) is none and reply == verse(reply.lines.join("/"), book.word_list)
     }
