@@ -2,6 +2,7 @@
 import ./helpers { resting_words, split_words }
 import ./lesson_file
 import ./lexicon { Season, image_named }
+import ./messages { needs_a_word, not_taken, take_it_back }
 import ./model {
   Given, Played, Subject, breaks_a_rest, check_hint, check_link, check_notes, has_a_chance,
   images_in, invitation_after, listed_words, mention_of, numbered, quoted_in, reading_of,

@@ -43,8 +43,16 @@ pub fn handed_back(poem: Poem, stanza: Stanza) -> List<Text> {
   if stanza.words.is_empty() { [needs_a_word] } else { not_yet(poem, stanza) + [take_it_back] }
 }
 
-// For one that the game ends on, when there's no other try to offer.
+// Whether a draft is said to be left out, and every line of it is shown.
+pub spec fn says_left_out(printed: [Text], draft: [Text]) -> Bool {
+  printed.has("Left out of the chain:")
+    and every line in draft { printed.has("     {printable(line)}") }
+}
+
+// For a stanza that can't be played at the game's end, when there's no other try to offer.
 pub fn left_out(poem: Poem, stanza: Stanza) -> List<Text> {
+  claim says_left_out(result, stanza.lines)
+
   reasons: List<Text> = if stanza.words.is_empty() { [needs_a_word] } else { not_yet(poem, stanza) }
   reasons + ["Left out of the chain:"] + stanza.lines.map(line => "     {printable(line)}")
 }
