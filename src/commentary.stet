@@ -156,7 +156,7 @@ pub fn link_note(before: Stanza, after: Stanza) -> Text {
       if earlier == later { return "Link: “{later}” is caught and carried on." }
       "Link: “{later}” answers “{earlier}” through {pairing.association.phrase}."
     }
-    some(:echoed(word)) => {
+    some(:repeated(word)) => {
       shown = if word_to_quote(before) == word { before.spelling_of(word) } else { word }
       "Link: “{shown}” is caught and carried on."
     }

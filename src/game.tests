@@ -254,7 +254,8 @@ test "a reply's note names the word that it quotes, whatever else the stanzas sh
   seed: Int,
 ) {
   var game = Game(100, seed), notes = List<Text>()
-  own_words = (game.book.echoes("zeppelin") + game.book.closings).flat_map(line => copy line.words)
+  own_words =
+    (game.book.quotations("zeppelin") + game.book.closings).flat_map(line => copy line.words)
   for (picks, extra) in stanzas.first_items(4) {
     words = picks.map(pick => own_words[pick % own_words.size]) + split_words(extra)
     unknown = words.filter(word => image_named(word) is none)

@@ -7,7 +7,7 @@ pub data Pairing { earlier: Image, later: Image, association: Association }
 
 pub type Link =
   | paired(Pairing)
-  | echoed(Text)  // Both stanzas have this word, which was unknown in the earlier one.
+  | repeated(Text)  // Both stanzas have this word, which was unknown in the earlier one.
 
 // The rule for a link, as the claims use it.
 pub spec fn is_linked(before: Stanza, after: Stanza) -> Bool {
@@ -34,21 +34,21 @@ spec fn is_pairing_of(pairing: Pairing, before: [Image], after: [Image]) -> Bool
 pub fn find_link(before: Stanza, after: Stanza) -> Link? {
   claim (result is not none) == is_linked(before, after)
   claim if result is some(:paired(pairing)) { is_pairing_of(pairing, before.images, after.images) }
-  claim if result is some(:echoed(word)) { before.words.has(word) and after.words.has(word) }
+  claim if result is some(:repeated(word)) { before.words.has(word) and after.words.has(word) }
 
   // The earlier stanza didn't know the word, and if it has an image, it's never said to be linked
   // by a word such as "the".
-  claim if result is some(:echoed(word)) {
+  claim if result is some(:repeated(word)) {
     (any at, each in before.words { each == word and before.meanings[at] is none })
       and (before.images.is_empty() or not is_small(word))
   }
 
-  if word_to_quote(before) is some(word) and after.words.has(word) { return :echoed(word) }
+  if word_to_quote(before) is some(word) and after.words.has(word) { return :repeated(word) }
   if closest_pairing(before.images, after.images) is some(pairing) { return :paired(pairing) }
 
   later_words = Set.of(after.words)
   for at, word in before.words {
-    if later_words.has(word) and is_catchword(before, at) { return :echoed(word) }
+    if later_words.has(word) and is_catchword(before, at) { return :repeated(word) }
   }
 
   none

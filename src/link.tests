@@ -20,12 +20,12 @@ test "a repeated image is a link if there's no other" {
 }
 
 test "a repeated unknown word is a link" {
-  expect find_link(verse("a Zeppelin in the rain"), verse("the zeppelin")) == :echoed("zeppelin")
+  expect find_link(verse("a Zeppelin in the rain"), verse("the zeppelin")) == :repeated("zeppelin")
 }
 
 test "a small word links only to a stanza without images" {
   expect find_link(verse("the frog"), verse("the quilt")) is none
-  expect find_link(verse("and so it is"), verse("so much snow")) == :echoed("so")
+  expect find_link(verse("and so it is"), verse("so much snow")) == :repeated("so")
 }
 
 test "nothing links to a stanza without words" { expect find_link(verse("…"), verse("…")) is none }
@@ -34,7 +34,7 @@ test "a repeated word is a link just if it was unknown in the earlier stanza" {
   list = taught("/teach snowman snow; /forget doe")
   word = each("snowman", "snowman'll", "ｓｎｏｗｍａｎ")
   expect find_link(verse("rain on a {word}"), verse(word, taught("/teach snowman cat")))
-    == :echoed(word)
+    == :repeated(word)
   expect find_link(verse("a snowman", list), verse("a snowman")) is none
   expect find_link(verse("a doe"), verse("a doe", list)) is none
 }

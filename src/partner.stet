@@ -109,7 +109,7 @@ fn Partner.choose_pair_with(
     return @choose_pair(poem, openings, linking(before, book.closings))
   }
 
-  @choose_pair(poem, linking_openings(book, poem, before), having(image, book.reserve.closings))
+  @choose_pair(poem, linking_openings(book, poem, before), having(image, book.plain.closings))
 }
 
 fn Partner.choose_pair(
@@ -149,15 +149,20 @@ fn linking_openings(book: Phrasebook, poem: Poem, before: Stanza) -> List<Stanza
 
   if word_to_quote(before) is some(word) {
     spelling = before.spelling_of(word)
-    return checked_echoes(before, word, book.echoes(spelling), book.plain_echo(spelling))
+    return checked_quotations(
+      before,
+      word,
+      book.quotations(spelling),
+      book.plain_quotation(spelling),
+    )
   }
 
   var lines = linking(before, book.openings)
   if not has_fresh_line(lines, poem) {
-    lines = linking(before, book.reserve.openings)
+    lines = linking(before, book.plain.openings)
 
-    // The reserve has lines to spare for any one image, and these include those for the first.
-    prove never_runs_out(linking_to(before.images[0], book.reserve.openings))
+    // There are plain lines to spare for any one image, and these include those for the first.
+    prove never_runs_out(linking_to(before.images[0], book.plain.openings))
     prove never_runs_out(lines)
   }
 
@@ -171,7 +176,7 @@ fn usual_closings(book: Phrasebook, poem: Poem) -> [Stanza] {
     1 <= line.images.size <= max_images_in_line and line.is_read_by(book.word_list)
   }
 
-  if has_fresh_line(book.closings, poem) { book.closings } else { book.reserve.closings }
+  if has_fresh_line(book.closings, poem) { book.closings } else { book.plain.closings }
 }
 
 fn linking(before: Stanza, lines: [Stanza]) -> List<Stanza> {
@@ -188,9 +193,9 @@ fn has_fresh_line(lines: [Stanza], poem: Poem) -> Bool {
   lines.any(line => line.images.all(image => poem.is_fresh(image)))
 }
 
-// Lessons may have given every written echo an image. And that a quoted word reads back as itself
-// is only tested. If it ever didn't, repeating the whole stanza would still be a link.
-fn checked_echoes(before: Stanza, word: Text, lines: [Stanza], plain: Stanza) -> List<Stanza> {
+// Lessons may have given every written quotation an image. And that a quoted word reads back as
+// itself is only tested. If it ever didn't, repeating the whole stanza would still be a link.
+fn checked_quotations(before: Stanza, word: Text, lines: [Stanza], plain: Stanza) -> List<Stanza> {
   require before.words.has(word)
   claim result.size > 0
   claim every line in result { lines.has(line) or line == plain or line == before }
@@ -202,12 +207,12 @@ fn checked_echoes(before: Stanza, word: Text, lines: [Stanza], plain: Stanza) ->
   }
 
   spelling = before.spelling_of(word)
-  quoting = lines.filter(line => is_echo_of(spelling, line))
+  quoting = lines.filter(line => is_quotation_of(spelling, line))
   if not quoting.is_empty() { return quoting }
-  if is_echo_of(spelling, plain) { [plain] } else { [before] }
+  if is_quotation_of(spelling, plain) { [plain] } else { [before] }
 }
 
-fn is_echo_of(spelling: Text, line: Stanza) -> Bool {
+fn is_quotation_of(spelling: Text, line: Stanza) -> Bool {
   line.spellings.has(spelling) and line.images.is_empty()
 }
 

@@ -68,22 +68,22 @@ test "a human who keeps saying the same thing hears no line twice" (seed: u8) {
   expect lines.size == 12
 }
 
-test "an echo that loses its word or its spelling, or gains an image isn't used" {
+test "a quotation that loses its word or its spelling, or gains an image isn't used" {
   before = verse("zeppelin")
   good = verse("“zeppelin,” you say")
   bad = [verse("zeppelins"), verse("Zeppelin"), verse("zeppelin moon")]
-  expect checked_echoes(before, "zeppelin", bad + [good], bad[0]) == [good]
-  expect checked_echoes(before, "zeppelin", bad, good) == [good]
-  expect checked_echoes(before, "zeppelin", bad, each(bad)) == [before]
+  expect checked_quotations(before, "zeppelin", bad + [good], bad[0]) == [good]
+  expect checked_quotations(before, "zeppelin", bad, good) == [good]
+  expect checked_quotations(before, "zeppelin", bad, each(bad)) == [before]
 }
 
-test "every echo of any word passes the check" (text: Text) {
+test "every quotation of any word passes the check" (text: Text) {
   book = Phrasebook()
   for spelling in verse(text).spellings.filter(spelling => verse(spelling).images.is_empty()) {
-    echoes = book.echoes(spelling)
-    plain = book.plain_echo(spelling)
-    expect checked_echoes(verse(spelling), word_of(spelling), echoes, plain) == echoes
-    expect checked_echoes(verse(spelling), word_of(spelling), [], plain) == [plain]
+    quotations = book.quotations(spelling)
+    plain = book.plain_quotation(spelling)
+    expect checked_quotations(verse(spelling), word_of(spelling), quotations, plain) == quotations
+    expect checked_quotations(verse(spelling), word_of(spelling), [], plain) == [plain]
   }
 }
 
@@ -91,7 +91,7 @@ test "every echo of any word passes the check" (text: Text) {
 fn book_after_every(command: Str) -> Phrasebook {
   book = Phrasebook()
   var list = WordList()
-  for word in (book.openings + book.closings + book.echoes("the")).flat_map(
+  for word in (book.openings + book.closings + book.quotations("the")).flat_map(
     line => copy line.words
   ) {
     if not is_fixed(word) { list.learn(parse_lesson(command.replace("*", word))) }

@@ -10,7 +10,7 @@ import ./word_list { WordList, built_in_meaning }
 
 const opening_text: Str = embed "phrases/openings.txt"
 const closing_text: Str = embed "phrases/closings.txt"
-const echo_text: Str = embed "phrases/echoes.txt"
+const quotation_text: Str = embed "phrases/quotations.txt"
 
 pub const max_images_in_line = 3
 pub const max_images_in_reply = 2 * max_images_in_line
@@ -20,7 +20,7 @@ pub type Phrasebook {
   pub readonly word_list: WordList,     // Both poets are read by this.
   pub readonly openings: List<Stanza>,  // Each of these sets a scene, and has no main verb.
   pub readonly closings: List<Stanza>,  // Each of these is a whole sentence.
-  pub readonly reserve: Reserve,
+  pub readonly plain: PlainLines,
 }
   claim every line in @openings { line.images.size <= max_images_in_line }
   claim every line in @closings { 1 <= line.images.size <= max_images_in_line }
@@ -28,8 +28,8 @@ pub type Phrasebook {
   claim every line in @openings { line.is_read_by(@word_list) }
   claim every line in @closings { line.is_read_by(@word_list) }
 
-// Plain lines for when the partner has no other. They have only words that no lesson changes.
-pub type Reserve { pub readonly openings: List<Stanza>, pub readonly closings: List<Stanza> }
+// Lines for when the partner has no other. They have only words that no lesson changes.
+pub type PlainLines { pub readonly openings: List<Stanza>, pub readonly closings: List<Stanza> }
   claim every line in @openings { line.images.size <= max_images_in_line }
   claim every line in @closings { 1 <= line.images.size <= max_images_in_line }
   // This is why the partner is never stuck. At worst, every image that can rest is resting, and the
@@ -45,15 +45,15 @@ spec fn is_beyond_lessons(line: Stanza) -> Bool {
   every list: WordList { line.is_read_by(list) }
 }
 
-// This checks the reserve before the game begins, while there's no poem to lose.
+// This checks the plain lines before the game begins, while there's no poem to lose.
 pub fn Phrasebook.new(take word_list: WordList = WordList()) -> Phrasebook {
-  reserve = Reserve.of(
+  plain = PlainLines.of(
     Image.all.map(image => opening_of("nothing but the {image.name}", word_list)),
     Image.all.map(image => closing_of("the {image.name} is still here", word_list)),
   ) else panic("the phrasebook could run out of lines")
   openings = read_openings(word_list)
   closings = read_closings(word_list)
-  Phrasebook { word_list, openings, closings, reserve }
+  Phrasebook { word_list, openings, closings, plain }
 }
 
 pub fn Phrasebook.learn(edit self, take lesson: Lesson) {
@@ -64,13 +64,13 @@ pub fn Phrasebook.learn(edit self, take lesson: Lesson) {
   @closings = read_closings(@word_list)
 }
 
-fn Reserve.of(take openings: List<Stanza>, take closings: List<Stanza>) -> Reserve? {
+fn PlainLines.of(take openings: List<Stanza>, take closings: List<Stanza>) -> PlainLines? {
   if not openings.all(line => is_usable_opening(line) and has_fixed_words(line)) { return none }
   if not closings.all(line => is_usable_closing(line) and has_fixed_words(line)) { return none }
   if not has_spares(closings) { return none }
   if not answers_every_image(openings) { return none }
   if not has_every_image_alone(closings) { return none }
-  Reserve { openings, closings }
+  PlainLines { openings, closings }
 }
 
 fn is_usable_opening(line: Stanza) -> Bool { line.images.size <= max_images_in_line }
@@ -103,12 +103,12 @@ fn has_every_image_alone(lines: [Stanza]) -> Bool {
 }
 
 // Openings that quote a word. It's only ever quoted, since its part of speech isn't known.
-pub fn Phrasebook.echoes(self, word: Str) -> List<Stanza> {
-  echo_text.replace("*", word).lines().map(line => opening_of(line, @word_list))
+pub fn Phrasebook.quotations(self, word: Str) -> List<Stanza> {
+  quotation_text.replace("*", word).lines().map(line => opening_of(line, @word_list))
 }
 
 // Its other words are small ones, so no lesson can give it an image.
-pub fn Phrasebook.plain_echo(self, word: Str) -> Stanza {
+pub fn Phrasebook.plain_quotation(self, word: Str) -> Stanza {
   opening_of("“{word},” once again", @word_list)
 }
 

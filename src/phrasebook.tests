@@ -18,8 +18,8 @@ test "every image has an opening and a closing" {
   }
 }
 
-test "an echo has its word, and no image" {
-  for line in Phrasebook().echoes("zeppelin") {
+test "a quotation has its word, and no image" {
+  for line in Phrasebook().quotations("zeppelin") {
     expect line.words.has("zeppelin") and line.images.is_empty()
   }
 }
@@ -63,7 +63,7 @@ fn is_ambiguous(word: Str) -> Bool {
 test "the written lines use each listed word in its image's sense" {
   phrases = true_uses.replace("\n", " / ").split_text(" / ").map(phrase => "{phrase}")
   var doubtful = List<Text>()
-  for line in opening_text.lines() + closing_text.lines() + echo_text.lines() {
+  for line in opening_text.lines() + closing_text.lines() + quotation_text.lines() {
     vouched_for =
       phrases.filter(phrase => line.contains(phrase)).flat_map(each => split_words(each))
     if split_words(line).any(word => is_ambiguous(word) and not vouched_for.has(word)) {
@@ -74,7 +74,7 @@ test "the written lines use each listed word in its image's sense" {
   expect doubtful == []
 }
 
-// So a game without lessons never needs the reserve.
+// So a game without lessons never needs the plain lines.
 test "the written lines are all usable, and never run out" {
   book = Phrasebook()
   expect book.openings.size == opening_text.lines().size and answers_every_image(book.openings)
@@ -83,39 +83,39 @@ test "the written lines are all usable, and never run out" {
 
 fn lines_of(text: Str) -> List<Stanza> { text.lines().map(line => closing_of(line, WordList())) }
 
-test "a reserve that could run out is refused" {
-  reserve = Phrasebook().reserve
+test "plain lines that could run out are refused" {
+  plain = Phrasebook().plain
   six = lines_of("rain\nroad\ncat\ndog\ntea\nsea")
   too_few = six + lines_of(each("moon", "bread and tea"))
   expect has_spares(six + lines_of("bread")) and not has_spares(too_few)
-  expect Reserve.of(reserve.openings, reserve.closings) is not none
-  expect Reserve.of(reserve.openings, too_few) is none
+  expect PlainLines.of(plain.openings, plain.closings) is not none
+  expect PlainLines.of(plain.openings, too_few) is none
 
-  without_cold = reserve.openings.filter(line => closest_pairing([:winter], line.images) is none)
-  expect Reserve.of(without_cold, reserve.closings) is none
+  without_cold = plain.openings.filter(line => closest_pairing([:winter], line.images) is none)
+  expect PlainLines.of(without_cold, plain.closings) is none
 
   crowded = lines_of("rain road cat dog")
-  expect Reserve.of(reserve.openings + crowded, reserve.closings) is none
-  expect Reserve.of(reserve.openings, reserve.closings + crowded) is none
+  expect PlainLines.of(plain.openings + crowded, plain.closings) is none
+  expect PlainLines.of(plain.openings, plain.closings + crowded) is none
 }
 
-test "a reserve is refused unless each image has a closing to itself" {
-  reserve = Phrasebook().reserve
-  others = reserve.closings.filter(line => not line.images.has(:moon))
-  expect Reserve.of(reserve.openings, others + lines_of("the moon")) is not none
-  expect Reserve.of(reserve.openings, others + lines_of(each("", "the moon and the cat"))) is none
+test "plain lines are refused unless each image has a closing to itself" {
+  plain = Phrasebook().plain
+  others = plain.closings.filter(line => not line.images.has(:moon))
+  expect PlainLines.of(plain.openings, others + lines_of("the moon")) is not none
+  expect PlainLines.of(plain.openings, others + lines_of(each("", "the moon and the cat"))) is none
 }
 
 test "a closing with no image is refused" {
-  reserve = Phrasebook().reserve
-  expect Reserve.of(reserve.openings, reserve.closings + lines_of("and so it is")) is none
+  plain = Phrasebook().plain
+  expect PlainLines.of(plain.openings, plain.closings + lines_of("and so it is")) is none
 }
 
-test "a reserve that a lesson could change is refused" {
-  reserve = Phrasebook().reserve
+test "plain lines that a lesson could change are refused" {
+  plain = Phrasebook().plain
   line = lines_of(each("the drizzle", "rain falls"))
-  expect Reserve.of(reserve.openings + line, reserve.closings) is none
-  expect Reserve.of(reserve.openings, reserve.closings + line) is none
+  expect PlainLines.of(plain.openings + line, plain.closings) is none
+  expect PlainLines.of(plain.openings, plain.closings + line) is none
 }
 
 fn has_line_starting(lines: [Stanza], start: Str) -> Bool {
