@@ -23,6 +23,13 @@ pub spec fn share_association(before: [Image], after: [Image]) -> Bool {
   }
 }
 
+// A line that links still does as part of a longer stanza.
+pub proof fn link_is_kept(before: Stanza, line: Stanza, whole: Stanza) {
+  require every image in line.images { whole.images.has(image) }
+  require every word in line.words { whole.words.has(word) }
+  claim if is_linked(before, line) { is_linked(before, whole) }
+}
+
 spec fn is_pairing_of(pairing: Pairing, before: [Image], after: [Image]) -> Bool {
   before.has(pairing.earlier)
     and pairing.earlier.associations.has(pairing.association)

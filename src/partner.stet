@@ -3,7 +3,7 @@
 // chooses among the rest.
 import random
 import ./lexicon { Image, every_image_is_listed }
-import ./link { closeness, closest_pairing, is_catchword, is_linked, word_to_quote }
+import ./link { closeness, closest_pairing, is_catchword, is_linked, link_is_kept, word_to_quote }
 import ./phrasebook {
   Phrasebook, linking_to, max_images_in_line, max_images_in_reply, never_runs_out,
 }
@@ -28,8 +28,14 @@ pub fn Partner.ask(edit self, request: Image?) { @request = request }
 // one of its own replies could hold.
 pub spec fn can_be_answered(poem: Poem) -> Bool {
   poem.stanzas.size % 2 == 1
-    and poem.stanzas[poem.stanzas.size - 1].words.size > 0
+    and poem.last().words.size > 0
     and poem.left_behind().size <= max_images_in_reply
+}
+
+// If the stanza before has no image to answer, the line quotes its word, as that was typed.
+spec fn quotes_if_needed(before: Stanza, line: Stanza) -> Bool {
+  word = word_to_quote(before) else return true
+  line.words.has(word) and line.spellings.has(before.spelling_of(word))
 }
 
 pub fn Partner.reply(edit self, book: Phrasebook, poem: Poem) -> Stanza {
@@ -37,10 +43,7 @@ pub fn Partner.reply(edit self, book: Phrasebook, poem: Poem) -> Stanza {
   proved require can_be_answered(poem)
   claim poem.fault(result) is none
   claim 1 <= result.images.size <= max_images_in_reply
-  spec last = poem.stanzas[poem.stanzas.size - 1]
-  claim if word_to_quote(last) is some(word) {
-    result.words.has(word) and result.spellings.has(last.spelling_of(word))
-  }
+  claim quotes_if_needed(poem.last(), result)
 
   // The image that's asked for is there, unless it's resting or has to be left behind.
   claim if (old @request) is some(image) {
@@ -59,17 +62,18 @@ pub fn Partner.reply(edit self, book: Phrasebook, poem: Poem) -> Stanza {
     == if (old @request) is some(image) and result.images.has(image) { none } else { old @request }
 
   // The partner reads its own lines by the list that it read the human's by.
-  claim if last.is_read_by(book.word_list) { result.is_read_by(book.word_list) }
+  claim if poem.last().is_read_by(book.word_list) { result.is_read_by(book.word_list) }
 
-  before = poem.stanzas[poem.stanzas.size - 1]
   (opening, closing) = match @request {
-    some(image) if poem.is_fresh(image) => @choose_pair_with(image, book, poem, before)
-    else => @choose_pair(poem, linking_openings(book, poem, before), usual_closings(book, poem))
+    some(image) if poem.is_fresh(image) => @choose_pair_with(image, book, poem)
+    else => @choose_pair(poem, linking_openings(book, poem), usual_closings(book, poem))
   }
 
   reply = opening.followed_by(closing)
   prove reply.images.has(closing.images[0])
-  prove is_linked(before, reply)
+  proof link_is_kept(poem.last(), opening, reply)
+  proof link_is_kept(poem.last(), closing, reply)
+  prove is_linked(poem.last(), reply)
   prove poem.has_room_for(reply)
   if @request is some(image) and reply.images.has(image) { @request = none }
   reply
@@ -81,35 +85,34 @@ fn Partner.choose_pair_with(
   image: Image,
   book: Phrasebook,
   poem: Poem,
-  before: Stanza,
 ) -> (Stanza, Stanza) {
-  proved require can_be_answered(poem) and before.words.size > 0 and poem.is_fresh(image)
+  proved require can_be_answered(poem) and poem.is_fresh(image)
+  spec last = poem.last()
   claim result.0.images.has(image) or result.1.images.has(image)
-  claim is_linked(before, result.0) or is_linked(before, result.1)
+  claim is_linked(last, result.0) or is_linked(last, result.1)
   claim poem.has_room_for(result.0) and result.0.images.size <= max_images_in_line
   claim poem.has_room_for(result.1) and 1 <= result.1.images.size <= max_images_in_line
-  claim if before.is_read_by(book.word_list) { result.0.is_read_by(book.word_list) }
+  claim if last.is_read_by(book.word_list) { result.0.is_read_by(book.word_list) }
   claim result.1.is_read_by(book.word_list)
-  claim if word_to_quote(before) is some(word) {
-    result.0.words.has(word) and result.0.spellings.has(before.spelling_of(word))
-  }
+  claim quotes_if_needed(last, result.0)
 
+  to_answer = poem.last().images
   openings = having(image, book.openings)
-  if has_fresh_line(linking(before, openings), poem) {
-    return @choose_pair(poem, linking(before, openings), usual_closings(book, poem))
+  if has_fresh_line(linking_to(to_answer, openings), poem) {
+    return @choose_pair(poem, linking_to(to_answer, openings), usual_closings(book, poem))
   }
 
   closings = having(image, book.closings)
   if has_fresh_line(closings, poem) {
-    return @choose_pair(poem, linking_openings(book, poem, before), closings)
+    return @choose_pair(poem, linking_openings(book, poem), closings)
   }
 
   // An opening that doesn't link will still do, if the closing makes the link for it.
-  if has_fresh_line(openings, poem) and has_fresh_line(linking(before, book.closings), poem) {
-    return @choose_pair(poem, openings, linking(before, book.closings))
+  if has_fresh_line(openings, poem) and has_fresh_line(linking_to(to_answer, book.closings), poem) {
+    return @choose_pair(poem, openings, linking_to(to_answer, book.closings))
   }
 
-  @choose_pair(poem, linking_openings(book, poem, before), having(image, book.plain.closings))
+  @choose_pair(poem, linking_openings(book, poem), having(image, book.plain.closings))
 }
 
 fn Partner.choose_pair(
@@ -124,45 +127,34 @@ fn Partner.choose_pair(
   claim openings.has(result.0) and poem.has_room_for(result.0)
   claim closings.has(result.1) and poem.has_room_for(result.1)
 
-  before = poem.stanzas[poem.stanzas.size - 1]
+  before = poem.last()
   opening = @choose(openings, poem, line => 3 * affinity(before, line))
   closing = @choose(closings, poem, line => affinity(before, line) + fit(opening, line))
   (opening, closing)
 }
 
-fn linking_openings(book: Phrasebook, poem: Poem, before: Stanza) -> List<Stanza> {
-  proved require can_be_answered(poem) and before.words.size > 0
+fn linking_openings(book: Phrasebook, poem: Poem) -> List<Stanza> {
+  proved require can_be_answered(poem)
   claim any line in result { poem.has_room_for(line) }
-  claim every line in result {
-    is_linked(before, line) and line.images.size <= max_images_in_line
-  }
-
-  claim if before.is_read_by(book.word_list) {
+  claim every line in result { line.images.size <= max_images_in_line }
+  claim every line in result { is_linked(poem.last(), line) }
+  claim every line in result { quotes_if_needed(poem.last(), line) }
+  claim if poem.last().is_read_by(book.word_list) {
     every line in result { line.is_read_by(book.word_list) }
   }
 
-  claim if word_to_quote(before) is some(word) {
-    every line in result {
-      line.words.has(word) and line.spellings.has(before.spelling_of(word))
-    }
+  last = poem.last()
+  if word_to_quote(last) is some(word) {
+    spelling = last.spelling_of(word)
+    return checked_quotations(last, word, book.quotations(spelling), book.plain_quotation(spelling))
   }
 
-  if word_to_quote(before) is some(word) {
-    spelling = before.spelling_of(word)
-    return checked_quotations(
-      before,
-      word,
-      book.quotations(spelling),
-      book.plain_quotation(spelling),
-    )
-  }
-
-  var lines = linking(before, book.openings)
+  var lines = linking_to(last.images, book.openings)
   if not has_fresh_line(lines, poem) {
-    lines = linking(before, book.plain.openings)
+    lines = linking_to(last.images, book.plain.openings)
 
     // There are plain lines to spare for any one image, and these include those for the first.
-    prove never_runs_out(linking_to(before.images[0], book.plain.openings))
+    prove never_runs_out(linking_to([last.images[0]], book.plain.openings))
     prove never_runs_out(lines)
   }
 
@@ -177,10 +169,6 @@ fn usual_closings(book: Phrasebook, poem: Poem) -> [Stanza] {
   }
 
   if has_fresh_line(book.closings, poem) { book.closings } else { book.plain.closings }
-}
-
-fn linking(before: Stanza, lines: [Stanza]) -> List<Stanza> {
-  lines.filter(line => closest_pairing(before.images, line.images) is not none)
 }
 
 fn having(image: Image, lines: [Stanza]) -> List<Stanza> {
@@ -288,7 +276,7 @@ fn movement(poem: Poem, line: Stanza) -> Int {
   require poem.stanzas.size > 0
   claim -1000 <= result <= 1000
 
-  before = poem.stanzas[poem.stanzas.size - 1]
+  before = poem.last()
   var points = 0
   if differ(before.season(), line.season()) { points -= blunder }
   if differ(hour(before), hour(line)) { points -= 10 }

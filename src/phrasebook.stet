@@ -35,7 +35,7 @@ pub type PlainLines { pub readonly openings: List<Stanza>, pub readonly closings
   // This is why the partner is never stuck. At worst, every image that can rest is resting, and the
   // stanza to be left behind is one of its own replies.
   claim never_runs_out(@closings)
-  claim every image: Image { never_runs_out(linking_to(image, @openings)) }
+  claim every image: Image { never_runs_out(linking_to([image], @openings)) }
   // An image that's asked for can always come in by itself, so no other image can keep it out.
   claim every image: Image { @closings.any(line => line.images == [image]) }
   claim every line in @openings { is_beyond_lessons(line) }
@@ -86,11 +86,11 @@ fn has_fixed_words(line: Stanza) -> Bool {
 
 fn answers_every_image(openings: [Stanza]) -> Bool {
   claim if result {
-    every image: Image { never_runs_out(linking_to(image, openings)) }
+    every image: Image { never_runs_out(linking_to([image], openings)) }
   }
 
   proof every_image_is_listed()
-  Image.all.all(image => has_spares(linking_to(image, openings)))
+  Image.all.all(image => has_spares(linking_to([image], openings)))
 }
 
 fn has_every_image_alone(lines: [Stanza]) -> Bool {
@@ -124,10 +124,10 @@ fn opening_of(line: Str, list: WordList) -> Stanza { Stanza(["{line} —"], list
 
 fn closing_of(line: Str, list: WordList) -> Stanza { Stanza(["{line}"], list) }
 
-pub fn linking_to(image: Image, lines: [Stanza]) -> List<Stanza> {
-  claim every line in result { lines.has(line) and share_association([image], line.images) }
+pub fn linking_to(images: [Image], lines: [Stanza]) -> List<Stanza> {
+  claim every line in result { lines.has(line) and share_association(images, line.images) }
 
-  lines.filter(line => closest_pairing([image], line.images) is not none)
+  lines.filter(line => closest_pairing(images, line.images) is not none)
 }
 
 // Whether the line has none of these images, and none that could be resting.

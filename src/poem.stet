@@ -34,6 +34,13 @@ pub type Poem { pub readonly stanzas: List<Stanza> }
 
 pub fn Poem.new() -> Poem { Poem { stanzas: [] } }
 
+// The stanza that the next one has to link to.
+pub fn Poem.last(self) -> read Stanza {
+  require @stanzas.size > 0
+
+  @stanzas[@stanzas.size - 1]
+}
+
 // The stanza that the next one has to turn away from.
 pub fn Poem.last_but_one(self) -> read Stanza? { @stanzas.get(@stanzas.size - 2) }
 
