@@ -1,25 +1,21 @@
 // Composes the partner's stanzas: an opening that links to the human's stanza, and a closing that
-// carries the poem on. The rules decide which lines can be used, a request narrows those, and taste
-// chooses among the rest.
-import random
+// carries the poem on. The rules decide which lines can be used, a request narrows those, and
+// taste.stet chooses among the rest.
 import ./lexicon { Image, every_image_is_listed }
-import ./link { closeness, closest_pairing, is_catchword, is_linked, link_is_kept, word_to_quote }
+import ./link { is_linked, link_is_kept, word_to_quote }
 import ./phrasebook {
   Phrasebook, linking_to, max_images_in_line, max_images_in_reply, never_runs_out,
 }
 import ./poem { Poem, poet_of }
 import ./stanza { Stanza }
+import ./taste { Taste, closing_merit, opening_merit }
 
 pub type Partner {
   pub readonly request: Image? = none,  // What the human has asked for, until a reply has it.
-  rng: random.Rng,
-  line_uses: Map<List<Text>, Int>,  // By words, so that new capitals don't make a new line.
-  image_uses: Map<Image, Int>,
+  taste: Taste,
 }
 
-pub fn Partner.new(seed: Int) -> Partner {
-  Partner { rng: random.new(seed), line_uses: Map(), image_uses: Map() }
-}
+pub fn Partner.new(seed: Int) -> Partner { Partner { taste: Taste(seed) } }
 
 // This replaces any earlier request.
 pub fn Partner.ask(edit self, request: Image?) { @request = request }
@@ -127,10 +123,36 @@ fn Partner.choose_pair(
   claim openings.has(result.0) and poem.has_room_for(result.0)
   claim closings.has(result.1) and poem.has_room_for(result.1)
 
-  before = poem.last()
-  opening = @choose(openings, poem, line => 3 * affinity(before, line))
-  closing = @choose(closings, poem, line => affinity(before, line) + fit(opening, line))
+  last = poem.last()
+  opening = @choose(openings, poem, line => opening_merit(last, line))
+  closing = @choose(closings, poem, line => closing_merit(last, opening, line))
   (opening, closing)
+}
+
+// Of the lines that keep the rests and the shift, returns the one that scores highest.
+fn Partner.choose(edit self, lines: [Stanza], poem: Poem, merit: fn(Stanza) -> Int) -> Stanza {
+  proved require can_be_answered(poem) and any line in lines { poem.has_room_for(line) }
+  claim lines.has(result) and poem.has_room_for(result)
+
+  ruled_out = Set.of(Image.all.filter(image => not poem.is_fresh(image)))
+  proof every_image_is_listed()
+
+  var scored = List<(Int, i128)>()
+  for at, line in lines {
+    invariant every entry in scored {
+      0 <= entry.0 < lines.size and poem.has_room_for(lines[entry.0])
+    }
+
+    invariant scored.size > 0 or every i in 0..at { not poem.has_room_for(lines[i]) }
+
+    if line.images.any(image => ruled_out.has(image)) { continue }
+    scored.push((at, @taste.score(poem, line, merit(line))))
+  }
+
+  (best, _) =
+    scored.max_by(((_, score)) => score) else panic("the phrasebook always has a line left")
+  @taste.record_use(lines[best])
+  lines[best]
 }
 
 fn linking_openings(book: Phrasebook, poem: Poem) -> List<Stanza> {
@@ -202,107 +224,4 @@ fn checked_quotations(before: Stanza, word: Text, lines: [Stanza], plain: Stanza
 
 fn is_quotation_of(spelling: Text, line: Stanza) -> Bool {
   line.spellings.has(spelling) and line.images.is_empty()
-}
-
-// Merit is counted in points, and chance adds fewer than this many to each line.
-const whim = 9
-
-// What a line loses for a plain blunder, such as snow in a summer stanza. It outweighs any link.
-const blunder = 40
-
-fn Partner.choose(edit self, lines: [Stanza], poem: Poem, merit: fn(Stanza) -> Int) -> Stanza {
-  proved require can_be_answered(poem) and any line in lines { poem.has_room_for(line) }
-  claim lines.has(result) and poem.has_room_for(result)
-
-  ruled_out = Set.of(Image.all.filter(image => not poem.is_fresh(image)))
-  proof every_image_is_listed()
-
-  var scored = List<(Int, i128)>()
-  for at, line in lines {
-    invariant every entry in scored {
-      0 <= entry.0 < lines.size and poem.has_room_for(lines[entry.0])
-    }
-
-    invariant scored.size > 0 or every i in 0..at { not poem.has_room_for(lines[i]) }
-
-    if line.images.any(image => ruled_out.has(image)) { continue }
-    score = merit(line) + movement(poem, line) - @staleness(line) + @rng.below(whim)
-    scored.push((at, score))
-  }
-
-  (best, _) =
-    scored.max_by(((_, score)) => score) else panic("the phrasebook always has a line left")
-  @line_uses.increment(lines[best].words)
-  for image in lines[best].images { @image_uses.increment(image) }
-  lines[best]
-}
-
-// An i128 has room for this, however often the line has been used.
-fn Partner.staleness(self, line: Stanza) -> i128 {
-  blunder * i128(@line_uses.get(line.words) else 0)
-    + 8 * line.images.count(image => @image_uses.has(image))
-}
-
-// How close a line's main image, its first, is to a stanza. Parroting the stanza counts against it.
-fn affinity(stanza: Stanza, line: Stanza) -> Int {
-  claim -10 <= result <= 101
-
-  if line.images.any(image => stanza.images.has(image)) { return -10 }
-  main_image = line.images.first() else return 0
-
-  // One close tie is worth more than several loose ones.
-  ties = stanza.images.map(image => closeness(image, main_image))
-  (ties.max() else 0) + if ties.count(tie => tie > 0) > 1 { 1 } else { 0 }
-}
-
-// How well two lines make one scene.
-fn fit(opening: Stanza, closing: Stanza) -> Int {
-  claim -1000 <= result <= 1000
-
-  clashes = [
-    differ(opening.season(), closing.season()),
-    differ(opening.place(), closing.place()),
-    differ(hour(opening), hour(closing)),
-    opening.words.any(word => closing.words.find(word) is some(at) and is_catchword(closing, at)),
-  ]
-  2 * affinity(opening, closing) - blunder * clashes.count(clash => clash)
-}
-
-// A season holds for this many stanzas, and then the partner lets it go.
-const season_run = 3
-
-// How well a line keeps the season of the last stanza, while it turns from the one before.
-fn movement(poem: Poem, line: Stanza) -> Int {
-  require poem.stanzas.size > 0
-  claim -1000 <= result <= 1000
-
-  before = poem.last()
-  var points = 0
-  if differ(before.season(), line.season()) { points -= blunder }
-  if differ(hour(before), hour(line)) { points -= 10 }
-  if agree(before.place(), line.place()) { points += 2 }
-  if agree(before.season(), line.season()) {
-    run = poem.stanzas.last_items(season_run).count(stanza => stanza.season() == line.season())
-    points += if run < season_run { 4 } else { -blunder }
-  }
-
-  left_behind = poem.last_but_one() else return points
-  if agree(left_behind.place(), line.place()) { points -= 8 }
-  if before.season() is none and agree(left_behind.season(), line.season()) { points -= 8 }
-  if closest_pairing(left_behind.images, line.images) is not none { points -= 5 }
-  points
-}
-
-fn agree<T: Equal>(a: T?, b: T?) -> Bool { a is not none and a == b }
-
-fn differ<T: Equal>(a: T?, b: T?) -> Bool { a is not none and b is not none and a != b }
-
-type Hour = day | night
-
-fn hour(stanza: Stanza) -> Hour? { stanza.images.filter_map(image => hour_of(image)).first() }
-
-table hour_of(image: Image) -> Hour? {
-  :moon or :star or :night or :dusk or :firefly or :owl or :moth or :lamp => :night
-  :sun or :dawn or :rainbow or :lark or :butterfly or :bee or :kite => :day
-  else => none
 }

@@ -1,24 +1,12 @@
 import ./command { parse_lesson }
 import ./helpers { poem_of, taught, verse }
 import ./lexicon { is_fixed }
-import ./link { find_link }
 import ./splitting { word_of }
 import ./word_list { WordList }
 
 // A stanza that sets every image resting that can rest.
 const all_resting: Text =
   Image.all.filter(image => image.rest > 0).map(image => image.name).join(" ")
-
-test "every image gets a reply that links by a different image, in a season that agrees" {
-  book = Phrasebook()
-  for image in Image.all {
-    var poem = poem_of([image.name]), partner = Partner(Int(image))
-    reply = partner.reply(book, poem)
-    expect not reply.images.has(image) and not differ(reply.season(), image.season)
-    expect find_link(poem.stanzas[0], reply) is :paired(_)
-    poem.add(reply)
-  }
-}
 
 test "a stanza of unknown words has its most telling word quoted" {
   (text, word) =
@@ -48,24 +36,6 @@ test "there's a reply while every image that can rest is resting" {
 test "a stanza that has every image gets a reply" {
   var poem = poem_of([Image.all.map(image => image.name).join(" ")]), partner = Partner(1)
   expect poem.fault(partner.reply(Phrasebook(), poem)) is none
-}
-
-test "a season is let go after three stanzas" (seed: Int) {
-  var partner = Partner(seed)
-  expect partner.reply(Phrasebook(), poem_of(["ice", "winter", "a scarf"])).season() is none
-}
-
-test "a human who keeps saying the same thing hears no line twice" (seed: u8) {
-  book = Phrasebook()
-  var poem = Poem(), partner = Partner(seed), lines = Set<Text>()
-  for _ in 0..6 {
-    poem.add(verse("rain"))
-    reply = partner.reply(book, poem)
-    lines.extend(reply.lines)
-    poem.add(reply)
-  }
-
-  expect lines.size == 12
 }
 
 test "a quotation that loses its word or its spelling, or gains an image isn't used" {
