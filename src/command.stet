@@ -42,7 +42,7 @@ pub fn parse_lesson(line: Str) -> Lesson {
 
 // A command's name, in lower case, and its arguments as they were typed.
 fn split_command(line: Str) -> (Text, List<Str>) {
-  var parts = unicode.split_where(line, c => c.is_space()).filter(part => not part.is_empty())
+  var parts = unicode.words(line)
   name = if parts.is_empty() { "" } else { parts.remove(0) }
   (name.lower_ascii(), parts)
 }

@@ -80,6 +80,7 @@ pub fn Game.hear(edit self, typed: Str) -> Response {
       @draft.push(without_blank_end(typed))
       Response {}
     }
+    :empty if @draft.is_empty() => Response {}
     :empty => Response { lines: @end_stanza() }
   }
 }
@@ -119,7 +120,6 @@ fn Game.obey(edit self, line: Str) -> Response {
 }
 
 fn Game.end_stanza(edit self) -> List<Text> {
-  if @draft.is_empty() { return [] }
   lines = match @play_draft() {
     :answered => commentary.latest_reply(@poem)
     :refused(stanza) => messages.handed_back(@poem, stanza)

@@ -97,21 +97,19 @@ fn movement(poem: Poem, line: Stanza) -> Int {
   claim -1000 <= result <= 1000
 
   last = poem.last()
+  (season, place) = (line.season(), line.place())
   var points = 0
-  if differ(last.season(), line.season()) { points -= blunder_penalty }
+  if differ(last.season(), season) { points -= blunder_penalty }
   if differ(hour(last), hour(line)) { points -= other_hour_penalty }
-  if agree(last.place(), line.place()) { points += same_place_bonus }
-  if agree(last.season(), line.season()) {
-    run = poem.stanzas.last_items(season_run).count(stanza => stanza.season() == line.season())
+  if agree(last.place(), place) { points += same_place_bonus }
+  if agree(last.season(), season) {
+    run = poem.stanzas.last_items(season_run).count(stanza => stanza.season() == season)
     points += if run < season_run { same_season_bonus } else { -blunder_penalty }
   }
 
   left_behind = poem.last_but_one() else return points
-  if agree(left_behind.place(), line.place()) { points -= old_setting_penalty }
-  if last.season() is none and agree(left_behind.season(), line.season()) {
-    points -= old_setting_penalty
-  }
-
+  if agree(left_behind.place(), place) { points -= old_setting_penalty }
+  if last.season() is none and agree(left_behind.season(), season) { points -= old_setting_penalty }
   if closest_pairing(left_behind.images, line.images) is not none {
     points -= old_association_penalty
   }
