@@ -24,76 +24,62 @@
    A figure of speech is fine.
 
 ## Other rules
-- The human opens, and the partner has the last stanza.
-- Rests bind both poets: a stanza that names a resting image is handed back for another try.
-- The human's links and shifts are described in the notes, and never enforced.
-- A stanza with no word on the list is answered by quoting one of its words. That's spelled as it
-  was first typed in the stanza, with its capitals, its kind of apostrophe and any ending 's, but
-  without the punctuation around it. Every other note has its words in lower case.
-- Capitals and an ending 's make no difference to which word is quoted, or to whether two stanzas
-  share a word.
-- An image that rests for N stanzas is out of the N that follow its use. Most images don't rest.
-  Blossom, dream and moon rest for 7. Butterfly, firefly, goose, rainbow, snow and willow
-  rest for 5. Bell, cicada, deer, dew, frog, frost and thunder rest for 3.
-- A stanza that's handed back doesn't count towards any rest, or towards the rounds.
-- A stanza with no letters or digits is handed back too, since there's nothing in it to link to.
-  In the middle of a game, "I need a word to catch" is all that's said of it.
+
+### Reading a stanza
 - Words match whole, in any case or lettering (ligatures, wide or bold letters), with regular
-  plurals, possessives and the contractions 'd, 'll, 're and 've. A hyphen or an emoji separates
-  words.
+  plurals, possessives and the contractions 'd, 'll, 're and 've. A hyphen, a tab or an emoji
+  separates words.
 - An emoji that's made from a letter or a digit isn't a word or part of one. That's ℹ with U+FE0F
   after it, or a digit from 0 to 9 with U+FE0F, U+20E3 or both. Without U+FE0F, ℹ is a letter.
 - A single comma, full stop or colon with a digit on each side is part of a word, so "1,000", "2.5"
   and "3:15" are one word each.
 - Characters that can't be seen, such as soft hyphens and zero-width spaces, are left out of words,
   and don't separate them.
-- A stanza's season is the first that it names outright. Failing that, it's that of its first
-  month on the list, or word that was taught with a season or as one. Otherwise its season, like its
-  place, is the commonest among its images, and a tie goes to the first. A taught word never names a
-  season outright, even if it's "wintertime".
+- A stanza's season is the first that it names outright, which a taught word never does, even if
+  it's "wintertime". If no word sets a season, that's the commonest among its images, as its place
+  is, and a tie goes to the first.
+- A stanza with no letters or digits gets just "I need a word to catch", in the middle of a game or
+  from `/read`.
+- A stanza that's handed back doesn't count towards any rest, or towards the rounds.
+
+### Links and replies
+- Capitals and an ending 's make no difference to which word is quoted, or to whether two stanzas
+  share a word. A quotation keeps them, and its kind of apostrophe, but not the punctuation around
+  it. The notes on other links have their words in lower case.
 - A repeated word that was unknown in the earlier stanza is a link, whatever it names now. One that
-  was known there links only through the associations of the image that it named then.
-- Repeating a small word, such as "the", is a link only to a stanza that has no image.
-- The partner tends to keep the human's season until that has run for three stanzas, and
-  avoids the human's own images and any line that it has used. These are tastes, and not rules.
-- No lesson is refused for the partner's sake. It sets aside a line of its own that lessons have
-  given more than three images, a closing line that they've left with none, and a quoting line that
-  they've given any. If no line is left that keeps the rules, it uses a plain one that no lesson can
-  change: "nothing but the heron", "the heron is still here" or "“zeppelin,” once again".
-- A request outweighs those tastes. The image goes in a written opening that links, or failing that
-  in a written closing, or else in a written opening with a written closing that links. If none of
-  those keeps the rules, it goes in the plain closing. A reply that quotes a word has it in the
-  closing.
-- An image can be asked for while it's resting. Only a reply meets a request, so the human's own use
-  of the image leaves it open, and starts its rest as usual.
-- `/ask` takes IMAGE as `/teach` does, so "moons", "moon." and a taught word are refused.
-- If not even the plain quoting line could be used, the partner repeats the human's stanza, since
-  stopping would lose the poem.
-- A line that begins with a slash, after any blank space, is a command, even in the middle of a
-  stanza.
-- A stanza that's being typed when the game ends is played as it stands, or else said to be left
-  out, with no offer of another try. After Ctrl-C, that's the lines that were entered, without one
-  that was only begun.
-- A tab is printed as a tab, and separates words.
-- Blank space is whatever Unicode calls white space. In an indent it's shown as it would be inside a
-  line, so a carriage return or a form feed there is U+FFFD.
-- Line and paragraph separators, marks of writing direction and bytes that aren't UTF-8 are shown as
-  U+FFFD, as control characters are.
-- SIGHUP and SIGTERM stop the program at once, with no chain.
-- If the input can't be read, the chain so far is printed, and the exit code is 1.
+  was known there links only through the image that it named then.
+- Repeating a small word, such as "the", does link to a stanza that has no image.
+- The partner tends to keep the human's season until that has run for three stanzas, and avoids the
+  human's own images and any line that it has used. These are tastes, and a request outweighs them.
+- A requested image goes in a written opening that links, or failing that in a written closing, or
+  else in a written opening with a written closing that links. The plain closing comes last. A reply
+  that quotes a word has the image in its closing.
+- The human's own use of a requested image leaves the request open, and starts the image's rest.
+- IMAGE has to be an image's own name, so "moons", "moon." and a taught word are refused.
+
+### Lessons
 - A lesson's WORD is taken in plain lower-case letters, without a possessive or a contraction, so
   "Tulip's" teaches "tulip", and "we'll" is refused as "we" is. One with punctuation in it or around
   it, apart from apostrophes and the marks inside a number, is refused.
 - A regular plural ends in -es after s, x, z, ch or sh, in -ies for a y after a consonant or qu, and
-  otherwise in -s. So "leaves", "geese" and "tomatoes" are words of their own, and need their own
-  lessons.
+  otherwise in -s.
 - If only a WORD's plural is beyond a lesson's reach, the lesson is accepted and leaves the plural
   alone: teaching "hi" doesn't change "his". A lesson on a plural leaves its singular alone.
+- No lesson is refused for the partner's sake. It sets aside a line of its own that lessons have
+  given more than three images, a closing line that they've left with none, and a quoting line that
+  they've given any. Its plain quoting line is "“zeppelin,” once again".
 - In `/words`, a word that's taught again moves to the end of its image's words. A word that a later
   lesson covers as its plural, as one on "wood" covers "woods", is no longer shown by itself.
-- For lines with no word in them, `/read` says what playing them would: that a word is needed.
-- In the `--words` file, spaces around a line are ignored, even before a #. Every bad line is
-  reported, and not just the first. A lesson is saved in lower case, with single spaces.
+- In the `--words` file, spaces around a line are ignored, even before a #. A lesson is saved in
+  lower case, with single spaces.
 - A lesson that wasn't saved isn't tried again. A missing folder isn't made. If the file is a pipe
   or a device, or another program has it locked for five seconds, the lesson isn't saved.
 - Games that share a file each add their own lessons, and see the others' only when they start.
+
+### Input and output
+- Blank space is whatever Unicode calls white space. It can come before a command's slash. In an
+  indent it's shown as it would be inside a line, so a carriage return or a form feed is U+FFFD.
+- Line and paragraph separators, marks of writing direction and bytes that aren't UTF-8 are shown as
+  U+FFFD, as control characters are.
+- After Ctrl-C, the last stanza is the lines that were entered, without one that was only begun.
+- If the input can't be read, the chain so far is printed, and the exit code is 1.

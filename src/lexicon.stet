@@ -191,8 +191,8 @@ pub table Image | season: Season? | place: Place? | rest: Size | associations: [
   voice     | none    | none    | 0 | [:sound, :news]                 | "whisper laughter echo echoes shout"
 }
 
-// The rests that NOTES.md gives. Every other claim takes them from the table, so they're said again
-// here, where a slip in the table won't change them.
+// The rests that README.md gives. Every other claim takes them from the table, so they're said
+// again here, where a slip in the table won't change them.
 pub proof fn rests_are_as_promised(image: Image) {
   claim image.rest == match image {
     :blossom | :dream | :moon => 7
