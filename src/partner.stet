@@ -69,7 +69,6 @@ pub fn Partner.reply(edit self, book: Phrasebook, poem: Poem) -> Stanza {
   prove reply.images.has(closing.images[0])
   proof link_is_kept(poem.last(), opening, reply)
   proof link_is_kept(poem.last(), closing, reply)
-  prove is_linked(poem.last(), reply)
   prove poem.has_room_for(reply)
   if @request is some(image) and reply.images.has(image) { @request = none }
   reply

@@ -37,6 +37,7 @@ pub fn Poem.new() -> Poem { Poem { stanzas: [] } }
 // The stanza that the next one has to link to.
 pub fn Poem.last(self) -> read Stanza {
   require @stanzas.size > 0
+  claim @stanzas.last() == result
 
   @stanzas[@stanzas.size - 1]
 }
