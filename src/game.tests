@@ -325,12 +325,10 @@ test "a quotation and its note spell the word as it was first typed, and nothing
 test "whatever is typed, a quotation is a piece of it" (text: Text, seed: Int) {
   var game = Game(100, seed)
   line = "Q{text.replace("\n", " ")}"
-  if line.has(escape) {
-    expect game.enter(line) == [not_taken] and game.enter("").is_empty()
-    return
-  }
+  spoiled = if line.has(escape) { line } else { "{line}\u{1b}" }
+  expect game.enter(spoiled) == [not_taken] and game.enter("").is_empty()
 
-  if not Stanza([line], WordList()).images.is_empty() { return }
+  if line.has(escape) or not Stanza([line], WordList()).images.is_empty() { return }
   word = quoted_in(Answer(play_stanza(edit game, line)).opening) else panic("nothing is quoted")
   visible = unicode.split_where(line, c => unicode.is_default_ignorable(c)).join("")
   expect visible.contains(word)
